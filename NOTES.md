@@ -1,0 +1,16 @@
+# Notes
+
+## Open questions about the spec
+- **What is a "weak outer branch"?** An anti-kT tree mostly grows one particle at a time, so its own branches say little about a jet's shape. We use the usual trimming of Krohn, Thaler and Wang: regroup the jet into narrow kT subjets, and remove those with too small a share of its transverse momentum. We take "outer" to mean any subjet but the hardest, which always stays. The usual recipe can remove that one too.
+- **What goes in the rejected list?** We put there the particles that have no direction to cluster by, and those whose jet is below the caller's threshold. A particle that trimming removes still belongs to its jet.
+- **How near is a near tie?** We report two steps whose order could change if each one's separation were off by 10⁻¹². That covers the rounding of 64-bit floats, but not the caller's rounding of momenta to integers.
+
+## Rules that must always hold
+1. Every particle ends in exactly one jet or in the rejected list.
+2. Momenta add up exactly: each jet, branch and trimmed jet is the sum of its particles.
+3. Angles wrap around the beam: particles on either side of ±π are neighbors like any others.
+4. The jets have the same members as a plain version's, unless a near tie is reported.
+5. Trimming removes only weak branches, never the hardest, and accounts for all that it removes.
+
+## Other rules
+- With a radius of π or more, a merge can cancel all transverse momentum. That cluster is then measured as if its azimuth were 0 and its transverse momentum a millionth of a unit.
