@@ -1,0 +1,55 @@
+// Four-momenta. They're stored as integers, so a sum is exact in whatever order it's taken.
+
+// The beam runs along z. All four parts are in one unit of the caller's choice, such as keV.
+pub data Momentum { px: Int, py: Int, pz: Int, energy: Int }
+
+pub fn Momentum.plus(self, other: Momentum) -> Momentum {
+  claim result.px == @px + other.px and result.py == @py + other.py
+  claim result.pz == @pz + other.pz and result.energy == @energy + other.energy
+
+  Momentum {
+    px: @px + other.px,
+    py: @py + other.py,
+    pz: @pz + other.pz,
+    energy: @energy + other.energy,
+  }
+}
+
+pub fn Momentum.total(momenta: [Momentum]) -> Momentum {
+  claim result.px == momenta.sum(each => each.px) and result.py == momenta.sum(each => each.py)
+  claim result.pz == momenta.sum(each => each.pz)
+  claim result.energy == momenta.sum(each => each.energy)
+
+  var total = Momentum { px: 0, py: 0, pz: 0, energy: 0 }
+  for momentum in momenta { total = total.plus(momentum) }
+  total
+}
+
+// The transverse momentum, which is the part across the beam.
+pub fn Momentum.pt(self) -> F64 { (F64(@px) * F64(@px) + F64(@py) * F64(@py)).sqrt() }
+
+// The angle around the beam, from -π to π. It's 0 if there's no transverse momentum.
+pub fn Momentum.azimuth(self) -> F64 { F64(@py).atan2(F64(@px)) }
+
+pub fn Momentum.has_rapidity(self) -> Bool {
+  claim never panics
+  claim result == (@energy + @pz > 0 and @energy - @pz > 0)
+
+  @energy > 0 and -@energy < @pz < @energy
+}
+
+// The position along the beam, ½ ln((E + pz) / (E - pz)). Integers keep it within ±22.2.
+pub fn Momentum.rapidity(self) -> F64 {
+  require @has_rapidity()
+
+  // Near the beam E and pz almost cancel, so they're subtracted before they're rounded.
+  along = @pz.abs()
+  ratio = (F64(@energy) + F64(along)) / F64(@energy - along)
+  (0.5 * ratio.ln()).copysign(F64(@pz))
+}
+
+// This is why only the particles need checking, and not the clusters that are made from them.
+pub proof fn merging_keeps_a_rapidity(a: Momentum, b: Momentum) {
+  require a.has_rapidity() and b.has_rapidity()
+  claim a.plus(b).has_rapidity()
+}
