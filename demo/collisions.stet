@@ -1,0 +1,55 @@
+// A toy simulation of collisions, for the demo, the benchmark and the tests. Momenta are in keV.
+
+import jets { Momentum }
+import math { tau }
+import random { Rng }
+
+pub const gev = 1_000_000
+
+// A particle with no mass, from its transverse momentum in GeV and its direction.
+pub fn particle(pt: F64, rapidity: F64, azimuth: F64) -> Momentum {
+  Momentum {
+    px: in_kev(pt * azimuth.cos()),
+    py: in_kev(pt * azimuth.sin()),
+    pz: in_kev(pt * rapidity.sinh()),
+    energy: in_kev(pt * rapidity.cosh()),
+  }
+}
+
+fn in_kev(value: F64) -> Int {
+  (value * F64(gev)).round().to_int() else panic("a simulated momentum fits in an Int")
+}
+
+// Two hard sprays of two prongs each, back to back, over soft radiation in all directions.
+pub fn collision(edit rng: Rng, count: Size) -> List<Momentum> {
+  var particles = List<Momentum>()
+  prong_size = min(count / 8, 25)
+  heading = tau * rng.float()
+  for azimuth in [heading, heading + tau / 2.0] {
+    rapidity = rng.normal()
+    particles.append(spray(edit rng, prong_size, particle(200.0, rapidity, azimuth)))
+    particles.append(spray(edit rng, prong_size, particle(90.0, rapidity + 0.2, azimuth + 0.2)))
+  }
+
+  while particles.size < count {
+    pt = 0.1 + 0.5 * exponential(edit rng)
+    particles.push(particle(pt, 10.0 * rng.float() - 5.0, tau * rng.float()))
+  }
+
+  rng.shuffle(edit particles)
+  particles
+}
+
+// Particles that are scattered around a parent's direction, and roughly share its momentum.
+pub fn spray(edit rng: Rng, count: Size, parent: Momentum, width: F64 = 0.04) -> List<Momentum> {
+  var particles = List<Momentum>()
+  for _ in 0..count {
+    pt = parent.pt() * exponential(edit rng) / F64(count)
+    rapidity = parent.rapidity() + width * rng.normal()
+    particles.push(particle(pt, rapidity, parent.azimuth() + width * rng.normal()))
+  }
+
+  particles
+}
+
+fn exponential(edit rng: Rng) -> F64 { -(1.0 - rng.float()).ln() }
