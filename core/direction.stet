@@ -22,10 +22,10 @@ pub fn Direction.separation(self, other: Direction) -> F64 {
 pub data Ticks { rapidity: i32, azimuth: i32 }
 
 pub const full_turn = 1 << 32
-const azimuth_tick = tau / F64(full_turn)
+pub const azimuth_tick = tau / F64(full_turn)
 
 // Two rapidities differ by less than 64, so at this scale their difference fits in an i32.
-const rapidity_tick = 1.0 / F64(1 << 25)
+pub const rapidity_tick = 1.0 / F64(1 << 25)
 
 pub fn Direction.ticks(self) -> Ticks {
   rapidity = (@rapidity / rapidity_tick).floor().to_int() else panic("a rapidity is finite")
