@@ -44,7 +44,7 @@ pub fn collision(edit rng: Rng, count: Size) -> List<Momentum> {
 pub fn spray(edit rng: Rng, count: Size, parent: Momentum, width: F64 = 0.04) -> List<Momentum> {
   var particles = List<Momentum>()
   for _ in 0..count {
-    pt = parent.pt() * exponential(edit rng) / F64(count)
+    pt = parent.pt() / F64(gev) * exponential(edit rng) / F64(count)
     rapidity = parent.rapidity() + width * rng.normal()
     particles.push(particle(pt, rapidity, parent.azimuth() + width * rng.normal()))
   }
