@@ -19,6 +19,15 @@ pub type Radius = F64 where it > 0.0 and it.is_finite()
 // A cluster is named by the lowest index of its particles, and a merge has the lower name first.
 pub type Step = merge(Size, Size) | finish(Size)
 
+// A step that was taken, and another that rounding could have put first.
+pub data NearTie { chosen: Step, rival: Step }
+
+pub data History { steps: List<Step> = [], near_ties: List<NearTie> = [] }
+
+// How far a separation, or the radius, is taken to be uncertain. The rounding of F64 comes to less
+// than a tenth of this, even between the two ends of the beam.
+const uncertainty = 1e-12
+
 // Any transverse momentum but 0 is at least 1. This stands in for 0, to keep every weight finite.
 const least_pt = 1e-6
 
@@ -42,8 +51,8 @@ fn Cluster.point(self, id: u32) -> Point {
   Point { id, ticks: @direction.ticks(), weight: F32(@weight) }
 }
 
-// A cluster that's its own partner plans to finish.
-type Plan { partner: u32, made_at: u32 }
+// A cluster that's its own partner plans to finish. The rival is a partner that's nearly as good.
+type Plan { partner: u32, rival: u32?, at_most: F64, made_at: u32 }
 
 fn step_between(id: u32, partner: u32) -> Step {
   if id == partner { :finish(id) } else { :merge(min(id, partner), max(id, partner)) }
@@ -60,23 +69,25 @@ type Clustering {
 }
 
 // Every particle must have a rapidity, and no sum of them may overflow.
-pub fn history(particles: [Momentum], measure: Measure, radius: Radius) -> List<Step> {
-  var clustering = Clustering(particles, measure, radius), steps = List<Step>()
+pub fn history(particles: [Momentum], measure: Measure, radius: Radius) -> History {
+  var clustering = Clustering(particles, measure, radius), taken = History {}
 
   // Each step leaves one cluster fewer.
   for _ in 0..particles.size {
-    step = clustering.choose()
-    clustering.apply(step)
-    steps.push(step)
+    (chosen, runner_up) = clustering.choose()
+    if runner_up is some(rival) { taken.near_ties.push(NearTie { chosen, rival }) }
+    clustering.apply(chosen)
+    taken.steps.push(chosen)
   }
 
-  steps
+  taken
 }
 
 fn Clustering.new(particles: [Momentum], measure: Measure, radius: Radius) -> Clustering {
   clusters = particles.map(particle => Cluster(particle, measure, 0))
-  grid = Grid(List.filled_by(clusters.size, id => clusters[id].point(u32(id))), radius)
-  plans = List.filled(particles.size, Plan { partner: 0, made_at: 0 })
+  reach = radius + 3.0 * uncertainty  // A pair just past the radius can still be in a near tie.
+  grid = Grid(List.filled_by(clusters.size, id => clusters[id].point(u32(id))), reach)
+  plans = List.filled(particles.size, Plan { partner: 0, rival: none, at_most: 0.0, made_at: 0 })
   var clustering = Clustering {
     measure,
     radius,
@@ -90,10 +101,37 @@ fn Clustering.new(particles: [Momentum], measure: Measure, radius: Radius) -> Cl
   clustering
 }
 
-fn Clustering.choose(edit self) -> Step {
+// Returns the best step, and its rival if there's a near tie.
+fn Clustering.choose(edit self) -> (Step, Step?) {
   id = @first_fresh_within(F64.infinity()) else panic("every active cluster is in the queue")
-  step_between(id, @plans[id].partner)
+  chosen = step_between(id, @plans[id].partner)
+  rival = @take_rival(id, chosen)
+  if chosen is :finish(_) and rival is some(:finish(_)) {
+    // Two jets can finish in either order, with the same result. But the other one may hide a
+    // merge that's behind it in the queue. Looking around finds any that involves this cluster,
+    // and the rest will be rivals of the next step too.
+    @replan(id)
+    return (chosen, @planned_rival(id))
+  }
+
+  (chosen, rival)
 }
+
+// Takes the plans for the chosen step off the queue, and returns a different step that's as good,
+// within the uncertainty. Both clusters of a merge may have planned it.
+fn Clustering.take_rival(edit self, first: u32, chosen: Step) -> Step? {
+  limit = @plans[first].at_most
+  var id = first
+  loop {
+    if @planned_rival(id) is some(rival) { return rival }
+    @queue.remove(id)
+    id = try @first_fresh_within(limit)
+    next = step_between(id, @plans[id].partner)
+    if next != chosen { return next }
+  }
+}
+
+fn Clustering.planned_rival(self, id: u32) -> Step? { step_between(id, try @plans[id].rival) }
 
 // Returns the cluster with the best plan, unless that plan's distance is above the limit.
 fn Clustering.first_fresh_within(edit self, limit: F64) -> u32? {
@@ -105,6 +143,7 @@ fn Clustering.first_fresh_within(edit self, limit: F64) -> u32? {
 }
 
 fn Clustering.is_fresh(self, plan: Plan) -> Bool {
+  if plan.rival is some(rival) and @clusters[rival].changed_at > plan.made_at { return false }
   @clusters[plan.partner].changed_at <= plan.made_at
 }
 
@@ -132,25 +171,49 @@ fn Clustering.retire(edit self, id: u32) {
 // neighbors out, they're all measured.
 fn Clustering.replan(edit self, id: u32) {
   proposal = @grid.propose(id)
-  var best = @candidate(id, id)
-  if proposal.nearest is some(nearest) { best = better(best, @candidate(id, nearest)) }
-  if F64(proposal.others_at_least) <= best.distance {
-    @grid.each_around(id, other => { best = better(best, @candidate(id, other)) })
+  var contest = Contest { best: @candidate(id, id) }
+  if proposal.nearest is some(nearest) { contest.enter(@candidate(id, nearest)) }
+  if F64(proposal.others_at_least) <= contest.best.at_most {
+    @grid.each_around(id, other => {
+      if other != proposal.nearest { contest.enter(@candidate(id, other)) }
+    })
   }
 
-  @plans[id] = Plan { partner: best.partner, made_at: @now }
-  @queue.put(id, best.distance)
+  @plans[id] = contest.plan(@now)
+  @queue.put(id, contest.best.at_least)
 }
 
-type Candidate { partner: u32, distance: F64 }
+// A partner, and the range that its distance is in.
+type Candidate { partner: u32, at_least: F64, at_most: F64 }
 
 fn Clustering.candidate(self, id: u32, partner: u32) -> Candidate {
   own = @clusters[id]
   other = @clusters[partner]
   separation = if partner == id { @radius } else { own.direction.separation(other.direction) }
-  Candidate { partner, distance: separation * min(own.weight, other.weight) }
+  weight = min(own.weight, other.weight)
+  Candidate {
+    partner,
+    at_least: max(separation - uncertainty, 0.0) * weight,
+    at_most: (separation + uncertainty) * weight,
+  }
 }
 
-fn better(a: Candidate, b: Candidate) -> Candidate {
-  if b.distance < a.distance { b } else { a }
+type Contest { best: Candidate, second: Candidate? = none }
+
+fn Contest.enter(edit self, candidate: Candidate) {
+  if candidate.at_least < @best.at_least {
+    @second = replace(edit @best, candidate)
+  } else if candidate.at_least < (@second?.at_least else F64.infinity()) {
+    @second = candidate
+  }
+}
+
+fn Contest.plan(self, now: u32) -> Plan {
+  rival = if @second is some(second) and second.at_least <= @best.at_most {
+    some(second.partner)
+  } else {
+    none
+  }
+
+  Plan { partner: @best.partner, rival, at_most: @best.at_most, made_at: now }
 }

@@ -7,10 +7,13 @@ fn plain_power(measure: Measure) -> Int {
   if measure is :kt { plain.kt } else { plain.anti_kt }
 }
 
-// Finds a step's clusters among the plain version's active groups.
+// Finds a step's clusters among the plain version's active groups, in its order.
 fn positions(model: Plain, step: Step) -> (Int, Int) {
   match step {
-    :merge(a, b) => (position(model, a), position(model, b))
+    :merge(a, b) => {
+      (i, j) = (position(model, a), position(model, b))
+      (min(i, j), max(i, j))
+    }
     :finish(a) => (position(model, a), position(model, a))
   }
 }
@@ -19,16 +22,62 @@ fn position(model: Plain, name: Int) -> Int {
   model.active.find_where(group => group.members[0] == name) else panic("{name} isn't active")
 }
 
-// Takes each step in the plain version too, and expects it to be the one that it would choose.
+// The range of a plain distance, if its separation were off by `error`.
+fn bounds(model: Plain, pair: (Int, Int), error: F64) -> (F64, F64) {
+  (i, j) = pair
+  distance = model.distance(i, j).sqrt() * model.radius
+  slack = error * min(model.active[i].scale, model.active[j].scale).sqrt()
+  (distance - slack, distance + slack)
+}
+
+fn are_tied(model: Plain, a: (Int, Int), b: (Int, Int), error: F64) -> Bool {
+  first = bounds(model, a, error)
+  second = bounds(model, b, error)
+  first.0 <= second.1 and second.0 <= first.1
+}
+
+// Takes each step in the plain version too, and expects it to be the one that it would choose,
+// unless a near tie is reported.
 fn expect_plain_steps(particles: [Momentum], measure: Measure, radius: Radius) {
-  var model = Plain(particles, plain_power(measure), radius)
-  for step in history(particles, measure, radius) {
-    (i, j) = positions(model, step)
-    expect model.closest() == (min(i, j), max(i, j))
-    model.apply(i, j)
+  var model = Plain(particles, plain_power(measure), radius), is_report_due = false
+  taken = history(particles, measure, radius)
+  for step in taken.steps {
+    pair = positions(model, step)
+    closest = model.closest()
+    expect are_tied(model, pair, closest, 1.1e-12)
+    if taken.near_ties.first_where(tie => tie.chosen == step) is some(tie) {
+      expect tie.rival != step and are_tied(model, pair, positions(model, tie.rival), 1.1e-12)
+      is_report_due = false
+    } else if step is :finish(_) {
+      // Jets that tie with each other share one report of a merge that ties with them all.
+      if closest.0 != closest.1 { is_report_due = true }
+    } else {
+      expect pair == closest and not is_report_due
+    }
+
+    model.apply(pair.0, pair.1)
   }
 
-  expect model.active.is_empty()
+  expect model.active.is_empty() and not is_report_due
+}
+
+// Expects a report of each merge that ties with any step, and each finish that ties with a merge of
+// the same cluster.
+fn expect_ties_reported(particles: [Momentum], measure: Measure, radius: Radius) {
+  var model = Plain(particles, plain_power(measure), radius)
+  taken = history(particles, measure, radius)
+  for step in taken.steps {
+    pair = positions(model, step)
+    is_reported = taken.near_ties.any(tie => tie.chosen == step)
+    for j in 0..model.active.size {
+      for i in 0..=j {
+        matters = (i, j) != pair and (step is :merge(_, _) or i == pair.0 or j == pair.0)
+        expect is_reported or not (matters and are_tied(model, pair, (i, j), 0.9e-12))
+      }
+    }
+
+    model.apply(pair.0, pair.1)
+  }
 }
 
 test "small collisions take the plain version's steps" (seed: u32, measure: Measure) {
@@ -58,4 +107,47 @@ test "a merge may cancel all transverse momentum" {
   east = Momentum { px: 900, py: 0, pz: 0, energy: 900 }
   forward = Momentum { px: 0, py: 3, pz: 400, energy: 401 }
   expect_plain_steps([east, Momentum { ..east, px: -900 }, forward], :anti_kt, 5.0)
+}
+
+test "on a lattice across ±π, every tie is reported and every report is a tie" (
+  seed: u32,
+  measure: Measure,
+) {
+  var rng = random.new(seed), particles = List<Momentum>()
+  side = rng.between(2, 12)
+  for _ in 0..if rng.chance(0.1) { 70 } else { rng.below(16) } {
+    pt = 1e9 * F64(rng.between(1, 3))
+    particles.push(particle(pt, 0.2 * F64(rng.below(side)), 2.8 + 0.2 * F64(rng.below(side))))
+  }
+
+  radius = 0.1 * F64(rng.between(2, 5))
+  expect_plain_steps(particles, measure, radius)
+  expect_ties_reported(particles, measure, radius)
+}
+
+test "a particle at the edge of a jet is a near tie, and one that's clear of it isn't" {
+  offset = each(-1e-11, -1e-12, 0.0, 1e-12, 1e-11)
+  taken = history([particle(5e9, 0.0, 3.0), particle(1e9, 0.0, 3.4 + offset)], :anti_kt, 0.4)
+  expect taken.near_ties.size == Int(offset.abs() < 2e-12)
+  if offset != 0.0 {
+    expect taken.steps[0] == if offset < 0.0 { :merge(0, 1) } else { :finish(0) }
+  }
+}
+
+test "two jets with the same transverse momentum aren't a near tie" {
+  east = Momentum { px: 900, py: 0, pz: 0, energy: 900 }
+  expect history([east, Momentum { ..east, px: -900 }], :anti_kt, 0.4).near_ties.is_empty()
+}
+
+test "two jets with the same transverse momentum don't hide a near tie" {
+  // The last two merge into a cluster at the edge of the first, which has already made its plan.
+  east = particle(1e9, 0.0, 0.0)
+  particles = [
+    east,
+    Momentum { ..east, px: -east.px },
+    particle(2e9, 0.05, 0.4),
+    particle(2e9, -0.05, 0.4 + 1e-12),
+  ]
+  expect history(particles, :kt, 0.4).near_ties
+    == [NearTie { chosen: :finish(0), rival: :merge(0, 2) }]
 }
