@@ -1,0 +1,142 @@
+import math { pi }
+import random
+import ./demo/collisions { collision, gev, particle }
+import ./tests/plain
+
+fn memberships(event: Event) -> List<List<Int>> {
+  event.jets.map(jet => jet.particles.map(index => Int(index))).sorted()
+}
+
+// Expects the rules that hold of every event, whatever its ties.
+fn expect_sound(particles: [Momentum], event: Event) {
+  rejected = event.rejected.map(entry => entry.particle)
+  everything = event.jets.flat_map(jet => jet.particles) + rejected
+  expect everything.sorted() == List.filled_by(particles.size, index => Size(index))
+  expect rejected.is_sorted()
+  for at, jet in event.jets {
+    expect at == 0 or event.jets[at - 1].momentum().pt() >= jet.momentum().pt()
+    expect jet.momentum() == Momentum.total(jet.particles.map(index => particles[index]))
+    expect_sound_tree(particles, jet)
+  }
+}
+
+fn expect_sound_tree(particles: [Momentum], jet: Jet) {
+  expect jet.particles.is_sorted()
+  for at, index in jet.particles {
+    expect jet.tree[at] == Node { momentum: particles[index], origin: :particle(index) }
+  }
+
+  var branches = List<Int>()
+  for node in jet.tree[jet.particles.size..] {
+    :merge(harder, softer) = node.origin else panic("the particles come first")
+    expect jet.tree[harder].momentum.pt() >= jet.tree[softer].momentum.pt()
+    branches.extend([harder, softer])
+  }
+
+  // Every node but the root is a branch of exactly one merge.
+  expect branches.sorted() == List.filled_by(jet.tree.size - 1, at => at)
+}
+
+expect cluster([]) == Event { jets: [], rejected: [], near_ties: [] }
+
+test "a hard particle gathers its neighbors before they can gather each other" {
+  particles = [
+    particle(1.0, 0.55, 0.0),
+    particle(1.1, 0.35, 0.0),
+    particle(100.0, 0.0, 0.0),
+    particle(2.0, 0.0, 0.1),
+  ]
+  event = cluster(particles)
+  expect event.jets.map(jet => jet.particles) == [[1, 2, 3], [0]]
+  expect event.jets[0].tree.map(node => node.origin)
+    == [:particle(1), :particle(2), :particle(3), :merge(1, 2), :merge(3, 0)]
+}
+
+test "a jet can lie across ±π, or across 0" {
+  seam = each(0.0, pi)
+  event = cluster([particle(50.0, 0.0, seam - 0.1), particle(5.0, 0.0, seam + 0.1)])
+  expect memberships(event) == [[0, 1]]
+}
+
+test "turning a collision around the beam, or mirroring it, changes no jet" (seed: u32) {
+  var rng = random.new(seed)
+  var particles = collision(edit rng, 300)
+  original = cluster(particles)
+  for _ in 0..3 {
+    particles = particles.map(p => Momentum { ..p, px: -p.py, py: p.px, pz: -p.pz })
+    expect memberships(cluster(particles)) == memberships(original) or original.near_ties.size > 0
+  }
+}
+
+test "jets match the plain version's unless a near tie is reported" (seed: u32) {
+  var rng = random.new(seed)
+  particles = collision(edit rng, rng.below(120))
+  radius = 0.1 + rng.float()
+  event = cluster(particles, radius)
+  expect_sound(particles, event)
+  expected = plain.memberships(plain.plain_jets(particles, plain.anti_kt, radius))
+  expect memberships(event) == expected or event.near_ties.size > 0
+}
+
+test "an ordinary collision has no near ties, and matches the plain version" {
+  set_time_limit(120s)
+  var rng = random.new(1)
+  particles = collision(edit rng, 600)
+  event = cluster(particles)
+  expect event.near_ties.is_empty()
+  expect memberships(event) == plain.memberships(plain.plain_jets(particles, plain.anti_kt, 0.4))
+}
+
+test "each rejected particle has its reason, and a jet at the threshold is kept" {
+  particles = [
+    particle(19.0, 3.0, 0.0),
+    Momentum { px: 0, py: 0, pz: 5, energy: 9 },
+    particle(20.0, 0.0, 0.0),
+    Momentum { px: 1, py: 0, pz: -9, energy: 9 },
+    Momentum { px: 1, py: 0, pz: 0, energy: Int.min_value() },
+  ]
+
+  event = cluster(particles, min_pt: F64(20 * gev))
+  expect memberships(event) == [[2]]
+  expect event.rejected.map(entry => (entry.particle, entry.reason))
+    == [(0, :soft_jet), (1, :along_beam), (3, :no_rapidity), (4, :no_rapidity)]
+}
+
+test "a near tie names particles by the caller's indexes" {
+  at_rest = Momentum { px: 0, py: 0, pz: 0, energy: 1 }
+  event =
+    cluster([at_rest, particle(9.0, 0.0, 0.0), particle(1.0, 0.3, 0.0), particle(1.0, -0.3, 0.0)])
+  expect event.near_ties == [NearTie { chosen: :merge(1, 2), rival: :merge(1, 3) }]
+}
+
+test "momenta may add up to the largest Int, and no more" {
+  large = Momentum { px: Int.max_value() - 1, py: 0, pz: 0, energy: Int.max_value() - 1 }
+  small = Momentum { px: 1, py: 0, pz: 0, energy: 1 }
+  expect cluster([large, small]).jets[0].momentum().px == Int.max_value()
+  expect cluster([large, small, small]) fails TooLarge { particle: 2 }
+  expect cluster([Momentum { ..small, py: Int.min_value() }]) fails TooLarge { particle: 0 }
+}
+
+test "any momenta, with any radius, are accounted for or too large" (
+  particles: List<Momentum>,
+  radius: Radius,
+  min_pt: Threshold,
+) {
+  event = cluster(particles, radius, min_pt) catch _ {
+    limit = Int.max_value() / particles.size
+    expect particles.any(p => [p.px, p.py, p.energy].any(part => i128(part).abs() > limit))
+    return
+  }
+
+  expect_sound(particles, event)
+}
+
+test "small whole momenta, which are full of ties, are accounted for" (seed: u32) {
+  var rng = random.new(seed), particles = List<Momentum>()
+  for _ in 0..rng.below(200) {
+    (px, py, pz) = (rng.between(-2, 2), rng.between(-2, 2), rng.between(-2, 2))
+    particles.push(Momentum { px, py, pz, energy: rng.between(1, 5) })
+  }
+
+  expect_sound(particles, cluster(particles, 0.01 + 4.0 * rng.float(), min_pt: 3.0))
+}
