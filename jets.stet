@@ -1,10 +1,11 @@
-// Gathers the particles of a simulated collision into jets, by the anti-kT measure.
+// Gathers the particles of a simulated collision into jets, by the anti-kT measure, and trims them.
 
 pub module
 
 import ./core/clustering
 import ./core/jet as trees
 import ./core/momentum
+import ./core/trimming
 
 pub type Momentum = momentum.Momentum
 pub type Radius = clustering.Radius
@@ -13,6 +14,8 @@ pub type NearTie = clustering.NearTie
 pub type Jet = trees.Jet
 pub type Node = trees.Node
 pub type Origin = trees.Origin
+pub type Fraction = trimming.Fraction
+pub type Trimmed = trimming.Trimmed
 
 // A transverse momentum, in the same unit as the particles'.
 pub type Threshold = F64 where it >= 0.0
@@ -74,6 +77,15 @@ pub fn cluster(particles: [Momentum], radius: Radius = 0.4, min_pt: Threshold = 
 
   rejected.sort_by_int(entry => entry.particle)
   Event { jets, rejected, near_ties }
+}
+
+// Regroups a jet into branches of a smaller radius, and removes those that have less than
+// `min_fraction` of its transverse momentum. The hardest branch always stays.
+pub fn trim(jet: Jet, radius: Radius = 0.2, min_fraction: Fraction = 0.05) -> Trimmed {
+  tested claim (result.kept + result.removed).flat_map(branch => branch.particles).sorted()
+    == jet.particles.sorted()
+
+  trimming.trim(jet, radius, min_fraction)
 }
 
 // Says why a particle has no direction to cluster by. Its mass isn't checked, since rounding leaves

@@ -140,3 +140,55 @@ test "small whole momenta, which are full of ties, are accounted for" (seed: u32
 
   expect_sound(particles, cluster(particles, 0.01 + 4.0 * rng.float(), min_pt: 3.0))
 }
+
+test "trimming keeps both prongs of a jet across ±π, and removes the stray particle" {
+  particles = [
+    particle(1.0, 3.0, 0.0),
+    particle(60.0, 0.0, pi - 0.15),
+    particle(30.0, 0.0, pi + 0.15),
+    particle(1.0, 0.3, pi),
+    particle(1.0, 0.05, pi + 0.15),
+  ]
+
+  trimmed = trim(cluster(particles).jets[0])
+  expect trimmed.kept.map(branch => branch.particles) == [[1], [2, 4]]
+  expect trimmed.removed.map(branch => branch.particles) == [[3]]
+  expect trimmed.particles() == [1, 2, 4]
+}
+
+test "a branch with exactly the least fraction stays, and so does the hardest" {
+  core = Momentum { px: 93, py: 0, pz: 0, energy: 93 }
+  jet = cluster([core, Momentum { px: 7, py: 0, pz: 2, energy: 7 }]).jets[0]
+  expect trim(jet, min_fraction: 0.07).particles() == [0, 1]
+  expect trim(jet, min_fraction: 0.0701).particles() == [0]
+  expect trim(jet, min_fraction: 1.0).momentum == core
+}
+
+test "a jet with no transverse momentum has no weak branches" {
+  east = Momentum { px: 5, py: 0, pz: 0, energy: 5 }
+  jet = cluster([east, Momentum { ..east, px: -5 }], radius: 4.0).jets[0]
+  expect trim(jet).particles() == [0, 1]
+}
+
+test "trimming reports its own near ties" {
+  event = cluster([particle(1.0, 3.0, 0.0), particle(9e9, 0.0, 0.0), particle(1e8, 0.2, 0.0)])
+  expect event.near_ties.is_empty()
+  [tie] = trim(event.jets[0]).near_ties else panic("there should be one near tie")
+  expect Set.of([tie.chosen, tie.rival]) == Set.of([Step.finish(2), :merge(1, 2)])
+}
+
+test "trimming matches the plain version, and accounts for all that it removes" (seed: u32) {
+  var rng = random.new(seed)
+  particles = collision(edit rng, rng.below(150))
+  (radius, min_fraction) = (0.05 + 0.3 * rng.float(), 0.3 * rng.float())
+  for jet in cluster(particles, radius: 1.0).jets {
+    trimmed = trim(jet, radius, min_fraction)
+    lost = Momentum.total(trimmed.removed.map(branch => branch.momentum()))
+    expect trimmed.momentum.plus(lost) == jet.momentum()
+    expect trimmed.momentum == Momentum.total(trimmed.particles().map(index => particles[index]))
+    for branch in trimmed.kept + trimmed.removed { expect_sound_tree(particles, branch) }
+
+    kept = plain.plain_trim(jet.particles.map(index => particles[index]), radius, min_fraction)
+    expect trimmed.particles() == kept.map(at => jet.particles[at]) or trimmed.near_ties.size > 0
+  }
+}

@@ -81,6 +81,17 @@ pub fn plain_jets(particles: [Momentum], power: Int, radius: F64) -> List<Group>
   plain.finished
 }
 
+// The positions of the particles of one jet that trimming keeps.
+pub fn plain_trim(particles: [Momentum], radius: F64, min_fraction: F64) -> List<Int> {
+  jet_pt = F64(particles.sum(p => p.px)).hypot(F64(particles.sum(p => p.py)))
+  branches = plain_jets(particles, kt, radius)
+  hardest_pt = branches.map(pt_of).max() else panic("a jet has a particle")
+  kept = branches.filter(branch => pt_of(branch) >= min(min_fraction * jet_pt, hardest_pt))
+  kept.flat_map(branch => branch.members).sorted()
+}
+
+fn pt_of(group: Group) -> F64 { F64(group.momentum.px).hypot(F64(group.momentum.py)) }
+
 pub fn memberships(groups: [Group]) -> List<List<Int>> {
   groups.map(group => group.members).sorted()
 }

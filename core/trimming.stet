@@ -1,0 +1,59 @@
+// Finds a jet's inner branches, and removes the weak ones.
+//
+// An anti-kT tree mostly grows one particle at a time, so it doesn't show where a jet's prongs are.
+// The kT measure does, since it merges the soft particles first.
+
+import ./clustering { NearTie, Radius }
+import ./jet { Jet, gather }
+import ./momentum { Momentum }
+
+pub type Fraction = F64 where 0.0 <= it <= 1.0
+
+// The branches are narrow jets, with the hardest first. `momentum` is the sum of those that were
+// kept, and the near ties are those that came up in finding the branches.
+pub data Trimmed {
+  momentum: Momentum,
+  kept: List<Jet>,
+  removed: List<Jet>,
+  near_ties: List<NearTie>,
+}
+
+// The indexes of the particles that were kept, in rising order.
+pub fn Trimmed.particles(self) -> List<Size> { @kept.flat_map(branch => branch.particles).sorted() }
+
+pub fn trim(whole: Jet, radius: Radius, min_fraction: Fraction) -> Trimmed {
+  momenta = whole.tree[..whole.particles.size].map(node => node.momentum)
+  (branches, near_ties) = gather(whole.particles, momenta, :kt, radius)
+  (kept, removed) = split_off_weak(branches, whole.momentum().pt(), min_fraction)
+  Trimmed {
+    momentum: Momentum.total(kept.map(branch => branch.momentum())),
+    kept,
+    removed,
+    near_ties,
+  }
+}
+
+// The branches come with the hardest first. That one is the jet's core, and stays even if it's
+// weak.
+fn split_off_weak(
+  take branches: List<Jet>,
+  whole_pt: F64,
+  min_fraction: Fraction,
+) -> (List<Jet>, List<Jet>) {
+  require not branches.is_empty()
+  claim result.0 + result.1 == old branches
+  claim not result.0.is_empty()
+
+  var strong = 1
+  while strong < branches.size and not is_weak(branches[strong], whole_pt, min_fraction) {
+    strong += 1
+  }
+
+  weak = branches.split_off(strong)
+  (branches, weak)
+}
+
+// Dividing, and not multiplying, makes 7 out of 100 exactly 0.07.
+fn is_weak(branch: Jet, whole_pt: F64, min_fraction: Fraction) -> Bool {
+  branch.momentum().pt() / whole_pt < min_fraction
+}
