@@ -169,14 +169,26 @@ inline fn Leaders.add(edit self, ids: [u32; lanes], distances: [F32; lanes]) {
 }
 
 inline fn Leaders.proposal(self) -> Proposal {
-  var least = F32.infinity(), second = F32.infinity(), nearest = vacant
+  overall = @joined(4).joined(2).joined(1)
+  nearest = overall.ids[0]
+  Proposal {
+    nearest: if nearest == vacant { none } else { nearest },
+    others_at_least: overall.second[0],
+  }
+}
+
+// Combines each lane with the one whose number differs from its own in this bit.
+inline fn Leaders.joined(self, bit: Size) -> Leaders {
+  var other = self, both = self
   for k in 0..lanes {
-    nearest = if @least[k] < least { @ids[k] } else { nearest }
-    second = lesser(lesser(second, @second[k]), greater(least, @least[k]))
-    least = lesser(least, @least[k])
+    other.ids[k] = @ids[k ^ bit]
+    other.least[k] = @least[k ^ bit]
+    other.second[k] = @second[k ^ bit]
   }
 
-  Proposal { nearest: if nearest == vacant { none } else { nearest }, others_at_least: second }
+  both.add(other.ids, other.least)
+  for k in 0..lanes { both.second[k] = lesser(both.second[k], other.second[k]) }
+  both
 }
 
 // Each of these is one instruction, where `min` and `max` also have to handle a NaN.

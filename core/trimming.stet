@@ -22,6 +22,11 @@ pub data Trimmed {
 pub fn Trimmed.particles(self) -> List<Size> { @kept.flat_map(branch => branch.particles).sorted() }
 
 pub fn trim(whole: Jet, radius: Radius, min_fraction: Fraction) -> Trimmed {
+  // Most jets of a sparse event are single particles, and aren't worth setting up a search for.
+  if whole.particles.size == 1 {
+    return Trimmed { momentum: whole.momentum(), kept: [whole], removed: [], near_ties: [] }
+  }
+
   momenta = whole.tree[..whole.particles.size].map(node => node.momentum)
   (branches, near_ties) = gather(whole.particles, momenta, :kt, radius)
   (kept, removed) = split_off_weak(branches, whole.momentum().pt(), min_fraction)
