@@ -192,3 +192,11 @@ test "trimming matches the plain version, and accounts for all that it removes" 
     expect trimmed.particles() == kept.map(at => jet.particles[at]) or trimmed.near_ties.size > 0
   }
 }
+
+test "the widest radius makes one jet, and the narrowest makes a jet of each particle" {
+  var rng = random.new(2)
+  particles = collision(edit rng, 100)
+  [everything] = cluster(particles, F64.max_value()).jets else panic("there should be one jet")
+  expect trim(everything, F64.max_value()).kept[0].particles.size == 100
+  expect cluster(particles, F64.smallest_normal()).jets.size == 100
+}

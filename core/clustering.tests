@@ -151,3 +151,23 @@ test "two jets with the same transverse momentum don't hide a near tie" {
   expect history(particles, :kt, 0.4).near_ties
     == [NearTie { chosen: :finish(0), rival: :merge(0, 2) }]
 }
+
+test "momenta of every size, up to the beam's edge, take the plain version's steps" (
+  seed: u32,
+  measure: Measure,
+) {
+  var rng = random.new(seed), particles = List<Momentum>()
+  for _ in 0..if rng.chance(0.1) { 70 } else { rng.below(16) } {
+    (px, py, pz) = (of_any_size(edit rng), of_any_size(edit rng), of_any_size(edit rng))
+    particles.push(Momentum { px, py, pz, energy: pz.abs() + of_any_size(edit rng).abs() })
+  }
+
+  radius = 100.0 * 1e-4.pow(rng.float())
+  expect_plain_steps(particles, measure, radius)
+  expect_ties_reported(particles, measure, radius)
+}
+
+fn of_any_size(edit rng: random.Rng) -> Int {
+  magnitude = 1 + rng.below(1 << rng.below(55))
+  if rng.chance(0.5) { magnitude } else { -magnitude }
+}
