@@ -3,7 +3,7 @@
 pub module
 
 import ./core/clustering
-import ./core/jet as trees
+import ./core/jet as trees { appearances }
 import ./core/momentum
 import ./core/trimming
 
@@ -44,8 +44,11 @@ TooLarge is Shown {
 pub fn cluster(particles: [Momentum], radius: Radius = 0.4, min_pt: Threshold = 0.0) -> Event
     fails TooLarge {
   require particles.size <= u32.max_value()
-  tested claim if succeeds {
-    every index in 0..particles.size { appearances(result, index) == 1 }
+  claim if succeeds {
+    every index: Int {
+      appearances(result.jets, index) + rejections(result.rejected, index)
+        == Int(0 <= index < particles.size)
+    }
   }
 
   tested claim if succeeds {
@@ -54,20 +57,54 @@ pub fn cluster(particles: [Momentum], radius: Radius = 0.4, min_pt: Threshold = 
     }
   }
 
+  (accepted, flawed) = screen(particles)
+  check_sums_fit(particles, accepted)
+  (found, near_ties) =
+    trees.gather(accepted, accepted.map(index => particles[index]), :anti_kt, radius)
+
+  (jets, rejected) = reject_soft_jets(found, flawed, min_pt)
+  Event { jets, rejected, near_ties }
+}
+
+// Returns the indexes of the particles that can be clustered, and the rejections of the rest.
+fn screen(particles: [Momentum]) -> (List<Size>, List<Rejected>) {
+  claim every index: Int {
+    result.0.count(each => each == index) + rejections(result.1, index)
+      == Int(0 <= index < particles.size)
+  }
+
   var accepted = List<Size>(), rejected = List<Rejected>()
   for index, particle in particles {
+    invariant every other: Int {
+      accepted.count(each => each == other) + rejections(rejected, other) == Int(0 <= other < index)
+    }
+
     match flaw(particle) {
       some(reason) => rejected.push(Rejected { particle: index, reason })
       none => accepted.push(index)
     }
   }
 
-  check_sums_fit(particles, accepted)
-  (found, near_ties) =
-    trees.gather(accepted, accepted.map(index => particles[index]), :anti_kt, radius)
+  (accepted, rejected)
+}
+
+fn reject_soft_jets(
+  take found: List<Jet>,
+  take rejected: List<Rejected>,
+  min_pt: Threshold,
+) -> (List<Jet>, List<Rejected>) {
+  claim every index: Int {
+    appearances(result.0, index) + rejections(result.1, index)
+      == appearances(old found, index) + rejections(old rejected, index)
+  }
 
   var jets = List<Jet>()
-  for jet in take found {
+  for at, jet in take found {
+    invariant every index: Int {
+      appearances(jets, index) + rejections(rejected, index)
+        == appearances((old found)[..at], index) + rejections(old rejected, index)
+    }
+
     if jet.momentum().pt() >= min_pt {
       jets.push(jet)
     } else {
@@ -76,14 +113,16 @@ pub fn cluster(particles: [Momentum], radius: Radius = 0.4, min_pt: Threshold = 
   }
 
   rejected.sort_by_int(entry => entry.particle)
-  Event { jets, rejected, near_ties }
+  (jets, rejected)
 }
 
 // Regroups a jet into branches of a smaller radius, and removes those that have less than
 // `min_fraction` of its transverse momentum. The hardest branch always stays.
 pub fn trim(jet: Jet, radius: Radius = 0.2, min_fraction: Fraction = 0.05) -> Trimmed {
-  tested claim (result.kept + result.removed).flat_map(branch => branch.particles).sorted()
-    == jet.particles.sorted()
+  claim every index: Int {
+    appearances(result.kept, index) + appearances(result.removed, index)
+      == jet.particles.count(each => each == index)
+  }
 
   trimming.trim(jet, radius, min_fraction)
 }
@@ -108,7 +147,6 @@ fn check_sums_fit(particles: [Momentum], accepted: [Size]) {
   }
 }
 
-spec fn appearances(event: Event, index: Int) -> Int {
-  event.jets.sum(jet => jet.particles.count(particle => particle == index))
-    + event.rejected.count(entry => entry.particle == index)
+spec fn rejections(rejected: [Rejected], index: Int) -> Int {
+  rejected.count(entry => entry.particle == index)
 }

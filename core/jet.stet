@@ -42,6 +42,11 @@ fn Jet.add_merge(edit self, a: Size, b: Size) -> Size {
   @tree.size - 1
 }
 
+// How many times a particle is listed in these jets.
+pub spec fn appearances(jets: [Jet], index: Int) -> Int {
+  jets.sum(jet => jet.particles.count(each => each == index))
+}
+
 // Clusters some of the caller's particles, which have these indexes and momenta. The hardest jet
 // comes first.
 pub fn gather(
@@ -51,6 +56,9 @@ pub fn gather(
   radius: Radius,
 ) -> (List<Jet>, List<NearTie>) {
   require indexes.size == momenta.size
+  claim every index: Int {
+    appearances(result.0, index) == indexes.count(each => each == index)
+  }
 
   history = clustering.history(momenta, measure, radius)
   var jets = assemble(indexes, momenta, history.steps)
@@ -71,9 +79,16 @@ fn renamed(step: Step, indexes: [Size]) -> Step {
 }
 
 fn assemble(indexes: [Size], momenta: [Momentum], steps: [Step]) -> List<Jet> {
+  require indexes.size == momenta.size
+  claim every index: Int {
+    appearances(result, index) == indexes.count(each => each == index)
+  }
+
   // Going backward, a cluster's jet is known before those of the clusters that it absorbed.
   var jets = List<Jet>(), jet_of = List.filled(momenta.size, 0)
   for step in reverse steps {
+    invariant every index: Int { appearances(jets, index) == 0 }
+
     match step {
       :merge(kept, absorbed) => jet_of[absorbed] = jet_of[kept]
       :finish(cluster) => {
@@ -85,10 +100,18 @@ fn assemble(indexes: [Size], momenta: [Momentum], steps: [Step]) -> List<Jet> {
 
   var node_of = List<Size>()
   for at, momentum in momenta {
+    invariant every index: Int {
+      appearances(jets, index) == indexes[..at].count(each => each == index)
+    }
+
     node_of.push(jets[jet_of[at]].add_particle(indexes[at], momentum))
   }
 
   for step in steps {
+    invariant every index: Int {
+      appearances(jets, index) == indexes.count(each => each == index)
+    }
+
     if step is :merge(kept, absorbed) {
       node_of[kept] = jets[jet_of[kept]].add_merge(node_of[kept], node_of[absorbed])
     }
