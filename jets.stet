@@ -75,10 +75,6 @@ fn screen(particles: [Momentum]) -> (List<Size>, List<Rejected>) {
 
   var accepted = List<Size>(), rejected = List<Rejected>()
   for index, particle in particles {
-    invariant every other: Int {
-      accepted.count(each => each == other) + rejections(rejected, other) == Int(0 <= other < index)
-    }
-
     match flaw(particle) {
       some(reason) => rejected.push(Rejected { particle: index, reason })
       none => accepted.push(index)

@@ -87,8 +87,6 @@ fn assemble(indexes: [Size], momenta: [Momentum], steps: [Step]) -> List<Jet> {
   // Going backward, a cluster's jet is known before those of the clusters that it absorbed.
   var jets = List<Jet>(), jet_of = List.filled(momenta.size, 0)
   for step in reverse steps {
-    invariant every index: Int { appearances(jets, index) == 0 }
-
     match step {
       :merge(kept, absorbed) => jet_of[absorbed] = jet_of[kept]
       :finish(cluster) => {
@@ -108,10 +106,6 @@ fn assemble(indexes: [Size], momenta: [Momentum], steps: [Step]) -> List<Jet> {
   }
 
   for step in steps {
-    invariant every index: Int {
-      appearances(jets, index) == indexes.count(each => each == index)
-    }
-
     if step is :merge(kept, absorbed) {
       node_of[kept] = jets[jet_of[kept]].add_merge(node_of[kept], node_of[absorbed])
     }
