@@ -71,7 +71,7 @@ These are rough times for toy collisions, on one Xeon core with AVX2:
 | 100,000 | 0.5 s | 0.2 s |
 | 1,000,000 (in 270 MB) | 49 s | 12 s |
 
-Time grows with the square of the number of particles that are within a radius of each other. The slowest shape that we tried was 10,000 identical particles, at 1 s. To time it yourself:
+Time grows with the square of the number of particles that are within a radius of each other. The slowest event of 10,000 that we tried had them all identical, and took about 1 s. To time it yourself:
 
     stet build bench/main.stet -o tmp/bench && tmp/bench
 
