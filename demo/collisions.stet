@@ -31,6 +31,32 @@ pub fn collision(edit rng: Rng, count: Size) -> List<Momentum> {
     particles.append(spray(edit rng, prong_size, particle(90.0, rapidity + 0.2, azimuth + 0.2)))
   }
 
+  with_soft_radiation(edit rng, particles, count)
+}
+
+// Two to six hard sprays of one to three prongs each, over soft radiation in all directions. The
+// sprays alone can come to more than `count` particles.
+pub fn busy_collision(edit rng: Rng, count: Size) -> List<Momentum> {
+  var particles = List<Momentum>()
+  for _ in 0..rng.between(2, 6) {
+    (rapidity, azimuth) = (5.0 * rng.float() - 2.5, tau * rng.float())
+    (prongs, size) = (rng.between(1, 3), rng.between(20, 75))
+    for prong in 0..prongs {
+      pt = 20.0 + 280.0 * rng.float()
+      parent = particle(pt, rapidity + 0.15 * rng.normal(), azimuth + 0.15 * rng.normal())
+      particles.append(spray(edit rng, (size + prong) / prongs, parent))
+    }
+  }
+
+  with_soft_radiation(edit rng, particles, count)
+}
+
+// Adds particles of about 0.6 GeV until there are `count`, and shuffles them all.
+fn with_soft_radiation(
+  edit rng: Rng,
+  take particles: List<Momentum>,
+  count: Size,
+) -> List<Momentum> {
   while particles.size < count {
     pt = 0.1 + 0.5 * exponential(edit rng)
     particles.push(particle(pt, 10.0 * rng.float() - 5.0, tau * rng.float()))
