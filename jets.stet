@@ -3,7 +3,7 @@
 pub module
 
 import ./core/clustering
-import ./core/jet as trees { appearances }
+import ./core/jet as trees { appearances, rejections }
 import ./core/momentum
 import ./core/trimming
 
@@ -14,22 +14,14 @@ pub type NearTie = clustering.NearTie
 pub type Jet = trees.Jet
 pub type Node = trees.Node
 pub type Origin = trees.Origin
+pub type Event = trees.Event
+pub type Rejected = trees.Rejected
+pub type Reason = trees.Reason
 pub type Fraction = trimming.Fraction
 pub type Trimmed = trimming.Trimmed
 
 // A transverse momentum, in the same unit as the particles'.
 pub type Threshold = F64 where it >= 0.0
-
-pub type Reason =
-  | along_beam   // It has no transverse momentum, and so no angle around the beam.
-  | no_rapidity  // Its energy isn't above its momentum along the beam.
-  | soft_jet     // Its jet was below `min_pt`.
-
-pub data Rejected { particle: Size, reason: Reason }
-
-// The hardest jet is first, the rejected particles are in the caller's order, and the near ties are
-// in the order that they came up.
-pub data Event { jets: List<Jet>, rejected: List<Rejected>, near_ties: List<NearTie> }
 
 // With this particle, a sum of momenta might not fit in an Int.
 pub data TooLarge { particle: Size }
@@ -59,11 +51,13 @@ pub fn cluster(particles: [Momentum], radius: Radius = 0.4, min_pt: Threshold = 
 
   (accepted, flawed) = screen(particles)
   check_sums_fit(particles, accepted)
-  (found, near_ties) =
-    trees.gather(accepted, accepted.map(index => particles[index]), :anti_kt, radius)
+  var event = trees.gather(accepted, at => particles[accepted[at]], :anti_kt, radius, min_pt)
+  if not flawed.is_empty() {
+    event.rejected.append(flawed)
+    event.rejected.sort_by_int(entry => entry.particle)
+  }
 
-  (jets, rejected) = reject_soft_jets(found, flawed, min_pt)
-  Event { jets, rejected, near_ties }
+  event
 }
 
 // Returns the indexes of the particles that can be clustered, and the rejections of the rest.
@@ -74,6 +68,7 @@ fn screen(particles: [Momentum]) -> (List<Size>, List<Rejected>) {
   }
 
   var accepted = List<Size>(), rejected = List<Rejected>()
+  accepted.reserve_exact(particles.size)
   for index, particle in particles {
     match flaw(particle) {
       some(reason) => rejected.push(Rejected { particle: index, reason })
@@ -82,34 +77,6 @@ fn screen(particles: [Momentum]) -> (List<Size>, List<Rejected>) {
   }
 
   (accepted, rejected)
-}
-
-fn reject_soft_jets(
-  take found: List<Jet>,
-  take rejected: List<Rejected>,
-  min_pt: Threshold,
-) -> (List<Jet>, List<Rejected>) {
-  claim every index: Int {
-    appearances(result.0, index) + rejections(result.1, index)
-      == appearances(old found, index) + rejections(old rejected, index)
-  }
-
-  var jets = List<Jet>()
-  for at, jet in take found {
-    invariant every index: Int {
-      appearances(jets, index) + rejections(rejected, index)
-        == appearances((old found)[..at], index) + rejections(old rejected, index)
-    }
-
-    if jet.momentum().pt() >= min_pt {
-      jets.push(jet)
-    } else {
-      for particle in jet.particles { rejected.push(Rejected { particle, reason: :soft_jet }) }
-    }
-  }
-
-  rejected.sort_by_int(entry => entry.particle)
-  (jets, rejected)
 }
 
 // Regroups a jet into branches of a smaller radius, and removes those that have less than
@@ -141,8 +108,4 @@ fn check_sums_fit(particles: [Momentum], accepted: [Size]) {
     total += max(i128(particle.energy), max(i128(particle.px).abs(), i128(particle.py).abs()))
     if total > Int.max_value() { fail TooLarge { particle: index } }
   }
-}
-
-spec fn rejections(rejected: [Rejected], index: Int) -> Int {
-  rejected.count(entry => entry.particle == index)
 }

@@ -2,6 +2,7 @@
 
 import ./clustering { Measure, NearTie, Radius, Step }
 import ./momentum { Momentum }
+import ./outcome { Outcome }
 
 // A particle has its index in the caller's list. A merge has the positions of its two branches in
 // the same tree, with the harder one first.
@@ -28,14 +29,21 @@ spec fn is_sum(whole: Momentum, a: Momentum, b: Momentum) -> Bool {
 pub fn Jet.root(self) -> Node { @tree[@tree.size - 1] }
 pub fn Jet.momentum(self) -> Momentum { @root().momentum }
 
+fn Jet.with_room(size: Size) -> Jet {
+  var jet = Jet { particles: [], tree: [] }
+  jet.particles.reserve_exact(size)
+  jet.tree.reserve_exact(2 * size - 1)
+  jet
+}
+
 // Each of these returns the position of the node that it adds.
-fn Jet.add_particle(edit self, index: Size, momentum: Momentum) -> Size {
+inline fn Jet.add_particle(edit self, index: Size, momentum: Momentum) -> Size {
   @particles.push(index)
   @tree.push(Node { momentum, origin: :particle(index) })
   @tree.size - 1
 }
 
-fn Jet.add_merge(edit self, a: Size, b: Size) -> Size {
+inline fn Jet.add_merge(edit self, a: Size, b: Size) -> Size {
   (first, second) = (@tree[a].momentum, @tree[b].momentum)
   origin: Origin = if first.pt() >= second.pt() { :merge(a, b) } else { :merge(b, a) }
   @tree.push(Node { momentum: first.plus(second), origin })
@@ -47,28 +55,44 @@ pub spec fn appearances(jets: [Jet], index: Int) -> Int {
   jets.sum(jet => jet.particles.count(each => each == index))
 }
 
-// Clusters some of the caller's particles, which have these indexes and momenta. The hardest jet
-// comes first.
+pub type Reason =
+  | along_beam   // It has no transverse momentum, and so no angle around the beam.
+  | no_rapidity  // Its energy isn't above its momentum along the beam.
+  | soft_jet     // Its jet was below `min_pt`.
+
+pub data Rejected { particle: Size, reason: Reason }
+
+pub spec fn rejections(rejected: [Rejected], index: Int) -> Int {
+  rejected.count(entry => entry.particle == index)
+}
+
+// The hardest jet is first, the rejected particles are in the caller's order, and the near ties are
+// in the order that they came up.
+pub data Event { jets: List<Jet>, rejected: List<Rejected>, near_ties: List<NearTie> }
+
+// Clusters the caller's particles that have these indexes. `momentum_at` takes a position in
+// `indexes`.
 pub fn gather(
   indexes: [Size],
-  momenta: [Momentum],
+  momentum_at: pure fn(Int) -> Momentum,
   measure: Measure,
   radius: Radius,
-) -> (List<Jet>, List<NearTie>) {
-  require indexes.size == momenta.size
-  claim every index: Int {
-    appearances(result.0, index) == indexes.count(each => each == index)
+  min_pt: F64,
+) -> Event {
+  tested claim every index: Int {
+    appearances(result.jets, index) + rejections(result.rejected, index)
+      == indexes.count(each => each == index)
   }
 
+  momenta = List.filled_by(indexes.size, momentum_at)
   history = clustering.history(momenta, measure, radius)
-  var jets = assemble(indexes, momenta, history.steps)
-  jets.sort_by(jet => -jet.momentum().pt())
+  (jets, rejected) = assemble(indexes, momentum_at, Outcome.of(history, momenta, min_pt))
   near_ties = history.near_ties.map(tie => NearTie {
     chosen: renamed(tie.chosen, indexes),
     rival: renamed(tie.rival, indexes),
   })
 
-  (jets, near_ties)
+  Event { jets, rejected, near_ties }
 }
 
 fn renamed(step: Step, indexes: [Size]) -> Step {
@@ -78,38 +102,56 @@ fn renamed(step: Step, indexes: [Size]) -> Step {
   }
 }
 
-fn assemble(indexes: [Size], momenta: [Momentum], steps: [Step]) -> List<Jet> {
-  require indexes.size == momenta.size
-  claim every index: Int {
-    appearances(result, index) == indexes.count(each => each == index)
-  }
+// A cluster's jet, and its latest node in that jet's tree. Every jet that's too soft to keep has
+// the number after the last one that's kept.
+type Place { jet: u32, node: Size = 0 }
+
+// Returns each particle's place, and how many particles each jet has.
+fn places_of(count: Size, outcome: Outcome) -> (List<Place>, List<Size>) {
+  var places = List.filled(count, Place { jet: u32(outcome.jets.size) })
+  var sizes: List<Size> = List.filled(outcome.jets.size + 1, 1)
+  for at, jet in outcome.jets { places[jet.name].jet = u32(at) }
 
   // Going backward, a cluster's jet is known before those of the clusters that it absorbed.
-  var jets = List<Jet>(), jet_of = List.filled(momenta.size, 0)
-  for step in reverse steps {
-    match step {
-      :merge(kept, absorbed) => jet_of[absorbed] = jet_of[kept]
-      :finish(cluster) => {
-        jet_of[cluster] = jets.size
-        jets.push(Jet { particles: [], tree: [] })
-      }
+  for merge in reverse outcome.merges {
+    jet = places[merge.kept].jet
+    places[merge.absorbed].jet = jet
+    sizes[jet] += 1
+  }
+
+  sizes.pop()
+  (places, sizes)
+}
+
+fn assemble(
+  indexes: [Size],
+  momentum_at: pure fn(Int) -> Momentum,
+  take outcome: Outcome,
+) -> (List<Jet>, List<Rejected>) {
+  tested claim every index: Int {
+    appearances(result.0, index) + rejections(result.1, index)
+      == indexes.count(each => each == index)
+  }
+
+  outcome.jets.reverse()
+  outcome.jets.sort_with((a, b) => a.pt > b.pt)
+  var (places, sizes) = places_of(indexes.size, outcome)
+  var jets = sizes.map(Jet.with_room), rejected = List<Rejected>()
+  rejected.reserve_exact(indexes.size - sizes.sum())
+  for at, particle in indexes {
+    edit place = places[at]
+    if place.jet < jets.size {
+      place.node = jets[place.jet].add_particle(particle, momentum_at(at))
+    } else {
+      rejected.push(Rejected { particle, reason: :soft_jet })
     }
   }
 
-  var node_of = List<Size>()
-  for at, momentum in momenta {
-    invariant every index: Int {
-      appearances(jets, index) == indexes[..at].count(each => each == index)
-    }
-
-    node_of.push(jets[jet_of[at]].add_particle(indexes[at], momentum))
+  for merge in outcome.merges {
+    absorbed = places[merge.absorbed].node
+    edit place = places[merge.kept]
+    if place.jet < jets.size { place.node = jets[place.jet].add_merge(place.node, absorbed) }
   }
 
-  for step in steps {
-    if step is :merge(kept, absorbed) {
-      node_of[kept] = jets[jet_of[kept]].add_merge(node_of[kept], node_of[absorbed])
-    }
-  }
-
-  jets
+  (jets, rejected)
 }

@@ -4,7 +4,7 @@
 // The kT measure does, since it merges the soft particles first.
 
 import ./clustering { NearTie, Radius }
-import ./jet { Jet, gather }
+import ./jet { Event, Jet, gather }
 import ./momentum { Momentum }
 
 pub type Fraction = F64 where 0.0 <= it <= 1.0
@@ -27,8 +27,8 @@ pub fn trim(whole: Jet, radius: Radius, min_fraction: Fraction) -> Trimmed {
     return Trimmed { momentum: whole.momentum(), kept: [whole], removed: [], near_ties: [] }
   }
 
-  momenta = whole.tree[..whole.particles.size].map(node => node.momentum)
-  (branches, near_ties) = gather(whole.particles, momenta, :kt, radius)
+  Event { jets: branches, near_ties, .. } =
+    gather(whole.particles, at => whole.tree[at].momentum, :kt, radius, 0.0)
   (kept, removed) = split_off_weak(branches, whole.momentum().pt(), min_fraction)
   Trimmed {
     momentum: Momentum.total(kept.map(branch => branch.momentum())),
