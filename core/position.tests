@@ -1,0 +1,38 @@
+import random
+import ./direction { Direction }
+
+fn expect_close(momentum: Momentum) {
+  position = Position(momentum)
+  exact = Direction(momentum)
+  azimuth = F64(position.azimuth >> azimuth_shift) * grain
+  expect (F64(position.rapidity) * grain).is_near(exact.rapidity, 0.9 * grain)
+  expect exact.separation(Direction { ..exact, azimuth }) <= 0.9 * grain
+}
+
+test "every piece of both tables is close to the true direction" {
+  count = 40_009
+  for at in 0..=count {
+    expect_close(Momentum { px: count - at, py: at, pz: at, energy: 2 * count + at })
+  }
+}
+
+test "a position is close to the true direction, for momenta of every size" (seed: u32) {
+  var rng = random.new(seed)
+  for _ in 0..20 {
+    (px, py, pz) = (of_any_size(edit rng), of_any_size(edit rng), of_any_size(edit rng))
+    expect_close(Momentum { px, py, pz, energy: pz.abs() + of_any_size(edit rng).abs() })
+  }
+}
+
+fn of_any_size(edit rng: random.Rng) -> Int {
+  magnitude = 1 + rng.below(1 << rng.below(62))
+  if rng.chance(0.5) { magnitude } else { -magnitude }
+}
+
+test "a position is close to the true direction, on the axes and at the beam's edge" {
+  most = Int.max_value()
+  (px, py) = (each(-most, -1, 0, 1, most), each(-most, -1, 0, 1, most))
+  if px != 0 or py != 0 {
+    expect_close(Momentum { px, py, pz: each(1 - most, 0, most - 1), energy: most })
+  }
+}
