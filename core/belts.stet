@@ -386,7 +386,7 @@ inline fn Leaders.keys(self) -> [Key; lanes] {
 }
 
 // Each of these is one instruction, and returns b if either is a NaN.
-inline fn lesser(a: F32, b: F32) -> F32 {
+pub inline fn lesser(a: F32, b: F32) -> F32 {
   if a < b { a } else { b }
 }
 

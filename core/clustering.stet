@@ -54,7 +54,7 @@ fn Cluster.point(self, id: u32) -> Point {
 // A cluster that's its own partner plans to finish. The rival is a partner that's nearly as good.
 type Plan { partner: u32, rival: u32?, at_most: F64, made_at: u32 }
 
-fn step_between(id: u32, partner: u32) -> Step {
+pub fn step_between(id: u32, partner: u32) -> Step {
   if id == partner { :finish(id) } else { :merge(min(id, partner), max(id, partner)) }
 }
 
@@ -190,12 +190,32 @@ fn Clustering.candidate(self, id: u32, partner: u32) -> Candidate {
   own = @clusters[id]
   other = @clusters[partner]
   separation = if partner == id { @radius } else { own.direction.separation(other.direction) }
-  weight = min(own.weight, other.weight)
+  Candidate(partner, separation, min(own.weight, other.weight))
+}
+
+fn Candidate.new(partner: u32, separation: F64, weight: F64) -> Candidate {
   Candidate {
     partner,
     at_least: max(separation - uncertainty, 0.0) * weight,
     at_most: (separation + uncertainty) * weight,
   }
+}
+
+// The position of the best of some different steps, unless it's in a near tie with another of them.
+// `momenta` has each cluster's under its name.
+pub fn clear_best(steps: [Step], momenta: [Momentum], measure: Measure, radius: Radius) -> u32? {
+  candidates = List.filled_by(steps.size, at => match steps[at] {
+    :finish(a) => Candidate(u32(at), radius, measure.weight(momenta[a]))
+    :merge(a, b) => {
+      (own, other) = (Cluster(momenta[a], measure, 0), Cluster(momenta[b], measure, 0))
+      Candidate(u32(at), own.direction.separation(other.direction), min(own.weight, other.weight))
+    }
+  })
+
+  var contest = Contest { best: candidates[0] }
+  for candidate in candidates[1..] { contest.enter(candidate) }
+  plan = contest.plan(0)
+  if plan.rival is none { plan.partner } else { none }
 }
 
 type Contest { best: Candidate, second: Candidate? = none }

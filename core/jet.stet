@@ -3,6 +3,7 @@
 import ./clustering { Measure, NearTie, Radius, Step }
 import ./momentum { Momentum }
 import ./outcome { Outcome }
+import ./quick
 
 // A particle has its index in the caller's list. A merge has the positions of its two branches in
 // the same tree, with the harder one first.
@@ -84,15 +85,30 @@ pub fn gather(
       == indexes.count(each => each == index)
   }
 
-  momenta = List.filled_by(indexes.size, momentum_at)
-  history = clustering.history(momenta, measure, radius)
-  (jets, rejected) = assemble(indexes, momentum_at, Outcome.of(history, momenta, min_pt))
-  near_ties = history.near_ties.map(tie => NearTie {
+  (found, ties) = search(indexes.size, momentum_at, measure, radius, min_pt)
+  (jets, rejected) = assemble(indexes, momentum_at, found)
+  near_ties = ties.map(tie => NearTie {
     chosen: renamed(tie.chosen, indexes),
     rival: renamed(tie.rival, indexes),
   })
 
   Event { jets, rejected, near_ties }
+}
+
+fn search(
+  count: Size,
+  momentum_at: pure fn(Int) -> Momentum,
+  measure: Measure,
+  radius: Radius,
+  min_pt: F64,
+) -> (Outcome, List<NearTie>) {
+  if quick.outcome_of(List.filled_by(count, momentum_at), measure, radius, min_pt) is some(found) {
+    return (found, [])
+  }
+
+  momenta = List.filled_by(count, momentum_at)
+  history = clustering.history(momenta, measure, radius)
+  (Outcome.of(history, momenta, min_pt), history.near_ties)
 }
 
 fn renamed(step: Step, indexes: [Size]) -> Step {

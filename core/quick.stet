@@ -1,0 +1,214 @@
+// Takes the same steps as `clustering.history`, in far less time, as long as none is a near tie.
+//
+// It decides in F32 wherever one step is clearly the best, and settles a close call in F64. If that
+// turns out to be a near tie it gives up, and leaves the whole event to the careful version.
+//
+// Every pair of clusters is covered by the plan of one of them: at first the lighter, and later the
+// one that changed last. So no step is below the least key on the agenda.
+
+import hint
+import ./agenda { Agenda }
+import ./belts { Belts, Plan, Point, ceiling, unknown }
+import ./clustering { Measure, Radius }
+import ./momentum { Momentum }
+import ./outcome { Merge, Outcome }
+import ./position { Position }
+import ./rows { Key, Slot, lanes, no_key }
+
+// From π up, a merge could cancel all transverse momentum, and leave a cluster with no position.
+const widest_radius = 3.0
+
+// Times count the steps that have been taken.
+type Cluster { name: u32, changed_at: u32, planned_at: u32, partner: Slot, others: Key }
+
+type Search {
+  measure: Measure,
+  radius: Radius,
+  min_pt: F64,
+  momenta: List<Momentum>,  // By name.
+  clusters: List<Cluster>,  // By slot.
+  belts: Belts,
+  agenda: Agenda,
+  outcome: Outcome,
+  now: u32 = 0,
+}
+
+// Every particle must have a direction, and no sum of them may overflow.
+pub fn outcome_of(
+  take momenta: List<Momentum>,
+  measure: Measure,
+  radius: Radius,
+  min_pt: F64,
+) -> Outcome? {
+  if momenta.is_empty() { return Outcome {} }
+  if radius > widest_radius { return none }
+
+  var search = Search(momenta, measure, radius, min_pt)
+  if search.run() { take search.outcome } else { none }
+}
+
+// Weights are the squares of the careful version's, scaled to the middle of an F32's range.
+inline fn point_of(momentum: Momentum, measure: Measure) -> Point {
+  (x, y) = (F64(momentum.px), F64(momentum.py))
+  position = Position(momentum)
+  squared = F32(x.mul_add(x, y * y) * 1e-19)
+  Point { position, weight: if measure is :kt { squared } else { 1.0 / squared } }
+}
+
+simd fn Search.new(
+  take momenta: List<Momentum>,
+  measure: Measure,
+  radius: Radius,
+  min_pt: F64,
+) -> Search {
+  (sorted, names) = Belts.of(momenta.map(momentum => point_of(momentum, measure)), radius)
+  var clusters =
+    names.map(name => Cluster { name, changed_at: 0, planned_at: 0, partner: 0, others: 0 })
+  var keys = List.filled(names.size.ceil_div(lanes), [no_key; lanes])
+  for at in 0..keys.size {
+    plans = sorted.first_plans(at)
+    keys[at] = plans.keys
+    for lane in 0..min(lanes, clusters.size - at * lanes) {
+      edit cluster = clusters[at * lanes + lane]
+      (cluster.partner, cluster.others) = (plans.partners[lane], plans.others[lane])
+    }
+  }
+
+  var found = Outcome {}
+  found.merges.reserve_exact(momenta.size - 1)
+  Search {
+    measure,
+    radius,
+    min_pt,
+    momenta,
+    clusters,
+    belts: sorted,
+    agenda: Agenda(keys),
+    outcome: found,
+  }
+}
+
+// Returns false if it gave up.
+simd fn Search.run(edit self) -> Bool {
+  while @agenda.least() != no_key {
+    // This cluster is taken in hand, and stays out of the agenda and the belts while it has the
+    // best step.
+    var slot = @agenda.first()
+    var point = @belts.point_at(slot)
+    var plan = Plan {
+      key: @agenda.least() & -lanes,
+      partner: @clusters[slot].partner,
+      others: @clusters[slot].others,
+    }
+
+    var is_fresh = @is_fresh(slot)
+    @belts.vacate(slot)
+    @agenda.remove(slot)
+    loop {
+      if not is_fresh {
+        plan = @belts.plan(slot, point)
+        if plan.key > @agenda.least() {
+          @put_back(slot, point, plan)
+          break
+        }
+      }
+
+      is_fresh = false
+      var partner = plan.partner
+      var other = point
+      var rivals = plan.others
+      if partner != slot {
+        other = @belts.point_at(partner)
+        theirs = @clusters[partner]
+        rivals =
+          min(rivals, if theirs.partner == slot { theirs.others } else { @agenda.key_of(partner) })
+      }
+
+      limit = ceiling(plan.key, belts.lesser(point.weight, other.weight))
+      their_key = @agenda.key_of(partner)
+      @belts.vacate(partner)
+      if partner != slot { @agenda.remove(partner) }
+      if min(rivals, @agenda.least()) <= limit {
+        hint.cold_path()
+        @put_back(slot, point, plan)
+        if partner != slot {
+          @belts.store(partner, other)
+          @agenda.insert(partner, their_key)
+        }
+
+        (slot, partner) = @settle(limit) else return false
+        (point, other) = (@belts.point_at(slot), @belts.point_at(partner))
+        @withdraw(slot)
+        @withdraw(partner)
+      }
+
+      @now += 1
+      @clusters[slot].changed_at = @now
+      @clusters[partner].changed_at = @now
+      (name, their_name) = (@clusters[slot].name, @clusters[partner].name)
+      if partner == slot {
+        @outcome.finish(name, @momenta[name], @min_pt)
+        break
+      }
+
+      sum = @momenta[name].plus(@momenta[their_name])
+      merge = Merge { kept: min(name, their_name), absorbed: max(name, their_name) }
+
+      // The sum is nearest to the harder of the two, so it stays in that one's belt.
+      slot ^= (slot ^ partner) * u32((other.weight > point.weight) == (@measure is :kt))
+      point = point_of(sum, @measure)
+      @momenta[merge.kept] = sum
+      @clusters[slot].name = merge.kept
+      @outcome.merges.push(merge)
+    }
+  }
+
+  if @now != @momenta.size { panic("each step leaves one cluster fewer") }
+  true
+}
+
+simd fn Search.withdraw(edit self, slot: Slot) {
+  hint.no_inline()
+  @belts.vacate(slot)
+  @agenda.remove(slot)
+}
+
+inline fn Search.is_fresh(self, slot: Slot) -> Bool {
+  cluster = @clusters[slot]
+  cluster.partner != unknown and @clusters[cluster.partner].changed_at <= cluster.planned_at
+}
+
+inline fn Search.put_back(edit self, slot: Slot, point: Point, plan: Plan) {
+  @belts.store(slot, point)
+  @agenda.insert(slot, plan.key)
+  edit cluster = @clusters[slot]
+  (cluster.planned_at, cluster.partner, cluster.others) = (@now, plan.partner, plan.others)
+}
+
+// Returns the best of the steps whose keys are within the limit, unless there's a near tie.
+simd fn Search.settle(edit self, limit: Key) -> (Slot, Slot)? {
+  hint.no_inline()
+  var owners = List<(Slot, Key)>(), steps = List<(Slot, Slot)>()
+  while @agenda.least() <= limit {
+    slot = @agenda.first()
+    owners.push((slot, @agenda.least()))
+    @agenda.remove(slot)
+    if @clusters[slot].others <= limit {
+      for partner in @belts.partners_within(slot, limit) {
+        steps.push((min(slot, partner), max(slot, partner)))
+      }
+    } else if @is_fresh(slot) {
+      partner = @clusters[slot].partner
+      steps.push((min(slot, partner), max(slot, partner)))
+    }
+
+    if steps.size > 64 + @clusters.size / 1024 { return none }
+  }
+
+  for (slot, key) in owners { @agenda.insert(slot, key) }
+  steps.sort()
+  steps.dedup()
+  if steps.size == 1 { return steps[0] }
+  named = steps.map(((a, b)) => clustering.step_between(@clusters[a].name, @clusters[b].name))
+  steps[try clustering.clear_best(named, @momenta, @measure, @radius)]
+}

@@ -1,0 +1,81 @@
+import math { pi }
+import random { Rng }
+import ../demo/collisions { busy_collision, collision, particle, spray }
+
+// Expects the careful version's very steps, unless the quick one gives up. Returns whether it did.
+fn gives_up(particles: [Momentum], measure: Measure, radius: Radius) -> Bool {
+  found = outcome_of(particles, measure, radius, 0.0) else return true
+  history = clustering.history(particles, measure, radius)
+  expect history.near_ties.is_empty()
+  expect found == Outcome.of(history, particles, 0.0)
+  false
+}
+
+test "collisions take the careful version's steps" (seed: u32, measure: Measure) {
+  var rng = random.new(seed)
+  particles = collision(edit rng, rng.below(200))
+  expect not gives_up(particles, measure, 0.01 + 2.99 * rng.float().powi(2))
+}
+
+test "a large collision takes the careful version's steps" {
+  set_time_limit(120s)
+  var rng = random.new(5)
+  expect not gives_up(busy_collision(edit rng, 3000), each(Measure.all), each(0.4, 1.0))
+}
+
+// A lattice across ±π, in which each particle is moved by up to `jitter`.
+fn lattice(edit rng: Rng, count: Size, jitter: F64) -> List<Momentum> {
+  var particles = List<Momentum>()
+  side = count.isqrt() + 1
+  for at in 0..count {
+    pt = 1e9 * (F64(rng.between(1, 3)) + jitter * rng.float())
+    (rapidity, azimuth) = (0.2 * F64(at / side), 2.8 + 0.2 * F64(at % side))
+    particles.push(particle(pt, rapidity + jitter * rng.float(), azimuth + jitter * rng.float()))
+  }
+
+  rng.shuffle(edit particles)
+  particles
+}
+
+test "calls that are too close for F32 are settled, and ties are given up" {
+  var rng = random.new(1)
+  (measure, count) = (each(Measure.all), each(9, 30))
+  expect not gives_up(lattice(edit rng, count, 1e-6), measure, 0.4)
+  expect gives_up(lattice(edit rng, count, 0.0), measure, 0.4)
+}
+
+test "no close call on a lattice goes the wrong way" (seed: u32, measure: Measure) {
+  var rng = random.new(seed)
+  particles = lattice(edit rng, rng.below(1 << rng.between(2, 7)), 0.1.powi(rng.between(3, 13)))
+  _ = gives_up(particles, measure, 0.1 * F64(rng.between(2, 5)))
+}
+
+test "a tie between steps that are far apart isn't missed" (seed: u32, measure: Measure) {
+  var rng = random.new(seed)
+  pair = spray(edit rng, 2, particle(1e3, 6.0, 0.0), width: 0.01)
+  mirrored = pair.map(p => Momentum { ..p, pz: -p.pz })
+  particles = (collision(edit rng, rng.below(100)) + pair + mirrored).filter(p => p.has_rapidity())
+  expect gives_up(particles, measure, 0.4)
+}
+
+test "sprays of every width take the careful version's steps" (seed: u32, measure: Measure) {
+  var rng = random.new(seed)
+  width = 1e-8.pow(rng.float())
+  particles = spray(edit rng, rng.below(1 << rng.between(2, 7)), particle(1e9, 0.5, pi), width)
+  _ = gives_up(particles, measure, if rng.chance(0.5) { 0.4 } else { width })
+}
+
+test "momenta of every size take the careful version's steps" (seed: u32, measure: Measure) {
+  var rng = random.new(seed), particles = List<Momentum>()
+  for _ in 0..rng.below(1 << rng.between(2, 7)) {
+    (px, py, pz) = (of_any_size(edit rng), of_any_size(edit rng), of_any_size(edit rng))
+    particles.push(Momentum { px, py, pz, energy: pz.abs() + of_any_size(edit rng).abs() })
+  }
+
+  _ = gives_up(particles, measure, 0.01 + 3.0 * rng.float())
+}
+
+fn of_any_size(edit rng: Rng) -> Int {
+  magnitude = 1 + rng.below(1 << rng.below(55))
+  if rng.chance(0.5) { magnitude } else { -magnitude }
+}
