@@ -2,54 +2,16 @@
 //
 // The clusters are sorted by rapidity, so each row of them is a belt around the beam. A search
 // reads the belts nearby, and then any others that could hold something better.
-//
-// A distance here is a squared separation in grains, times the lesser of two weights. It's a little
-// too low, so that `ceiling` can allow for every rounding at once.
 
 import masks
-import ./position { Position, azimuth_shift, grain }
-import ./rows { Key, Slot, lanes, least_of, marked, no_key, slot_at }
-
-// A separation s is off by less than 3 grains, and so its square by less than 6s + 9. That's at
-// most s² × 4e-6, plus this.
-const slack = F32(2.26e6)
-
-// Twice that 4e-6, twice 8 roundings to F32, and the bits that two keys give up for their lanes.
-const ceiling_margin = F32(1.0 + 1.4e-5)
+import ./distance {
+  Leaders, Plan, Point, Points, distance_of, key_of, lesser, squared, squared_separation, unknown,
+}
+import ./position { grain }
+import ./rows { Key, Slot, lanes, least_of, no_key, slot_at }
 
 // How many belts on each side of a cluster's own count as nearby.
 const nearby = 2
-
-pub data Point { position: Position, weight: F32 }
-
-// A cluster's best step, and a key that none of its other steps is below. A cluster that's its own
-// partner plans to finish.
-pub data Plan { key: Key, partner: Slot, others: Key }
-
-// The partner in a plan whose key is only a lower bound.
-pub const unknown = u32.max_value()
-
-// A vacant slot's weight is a NaN, so its distances lose every comparison.
-type Belt {
-  rapidities: [i32; lanes] = [0; lanes],
-  azimuths: [i32; lanes] = [0; lanes],
-  weights: [F32; lanes] = [F32.nan(); lanes],
-}
-
-inline fn Belt.point(self, lane: Int) -> Point {
-  require 0 <= lane < lanes
-
-  position = Position { rapidity: @rapidities[lane], azimuth: @azimuths[lane] }
-  Point { position, weight: @weights[lane] }
-}
-
-inline fn Belt.store(edit self, lane: Int, point: Point) {
-  require 0 <= lane < lanes
-
-  @rapidities[lane] = point.position.rapidity
-  @azimuths[lane] = point.position.azimuth
-  @weights[lane] = point.weight
-}
 
 // Equal ranges of rapidity, and the slot where each one's particles started.
 type Bins { lowest: i32, shift: Shift, starts: List<Slot> }
@@ -61,7 +23,7 @@ inline fn Bins.bin_of(self, rapidity: Int) -> Int {
 }
 
 pub type Belts {
-  belts: List<Belt>,
+  belts: List<Points>,
   bins: Bins,
 
   // Bounds on what each belt holds, with a row of empty ones at the end.
@@ -95,7 +57,7 @@ pub simd fn Belts.of(points: [Point], radius: F64) -> (Belts, List<u32>) {
     start = total
   }
 
-  var belts = List.filled(count, Belt {}), names = List.filled(points.size, u32(0))
+  var belts = List.filled(count, Points {}), names = List.filled(points.size, u32(0))
   for at, point in points {
     edit slot = starts[(Int(point.position.rapidity) - low) >> shift]
     slot -= 1
@@ -111,11 +73,11 @@ pub simd fn Belts.of(points: [Point], radius: F64) -> (Belts, List<u32>) {
     var least = high, most = low
     for k in 0..lanes { least = min(least, belt.rapidities[k]) }
     for k in 0..lanes { most = max(most, belt.rapidities[k]) }
-    (lowest[at], highest[at], lightest[at]) = (least, most, belt.lightest())
+    (lowest[at], highest[at], lightest[at]) = (least, most, lightest_of(belt))
     homes[at] = (least, most)
   }
 
-  reach = radius / grain + 4.0
+  reach = 1.00001 * radius / grain + 4.0  // A pair just past the radius can still be in a near tie.
   made = Belts {
     belts,
     bins: Bins { lowest: low, shift, starts },
@@ -124,8 +86,8 @@ pub simd fn Belts.of(points: [Point], radius: F64) -> (Belts, List<u32>) {
     lightest,
     drift: 0,
     homes,
-    radius_squared: F32((radius / grain).powi(2)) - slack,
-    reach_squared: F32(reach * reach) * ceiling_margin,
+    radius_squared: squared(F32(radius / grain)),
+    reach_squared: F32(reach * reach),
     reach: i32(reach.to_int() else panic("a radius is finite")),
   }
 
@@ -133,9 +95,9 @@ pub simd fn Belts.of(points: [Point], radius: F64) -> (Belts, List<u32>) {
 }
 
 // This is a NaN if the belt is empty.
-inline fn Belt.lightest(self) -> F32 {
+inline fn lightest_of(belt: Points) -> F32 {
   var least = u32.max_value()
-  for k in 0..lanes { least = min(least, @weights[k].bits()) }
+  for k in 0..lanes { least = min(least, belt.weights[k].bits()) }
   F32.from_bits(least)
 }
 
@@ -154,19 +116,6 @@ pub inline fn Belts.store(edit self, slot: Slot, point: Point) {
   @lightest[at] = lesser(@lightest[at], point.weight)
   @drift = max(@drift, max(@homes[at].0 -% rapidity, rapidity -% @homes[at].1))
 }
-
-// A step certainly comes before all those whose keys are above this.
-pub inline fn ceiling(key: Key, weight: F32) -> Key {
-  i32.wrap((weight.mul_add(2.0 * slack, F32.from_bits(u32.wrap(key))) * ceiling_margin).bits())
-}
-
-inline fn squared_separation(a: Position, b: Position) -> F32 {
-  along = F32(a.rapidity -% b.rapidity)
-  around = F32((a.azimuth -% b.azimuth) >> azimuth_shift)
-  around.mul_add(around, along.mul_add(along, -slack))
-}
-
-inline fn key_of(distance: F32) -> Key { max(i32.wrap(distance.bits()), 0) & -lanes }
 
 inline fn Belts.window_around(self, at: Int) -> (Int, Int) {
   first = max(min(at - nearby, @belts.size - 2 * nearby - 1), 0)
@@ -188,7 +137,7 @@ pub inline fn Belts.first_plans(self, at: Size) -> RowOfPlans {
   var slots = [u32(0); lanes]
   for k in 0..lanes { slots[k] = u32.wrap(at * lanes) +% u32(k) }
 
-  var leaders = Leaders { least: [@radius_squared; lanes], owners: slots }
+  var leaders = Nearest { least: [@radius_squared; lanes], owners: slots }
   (first, end) = @window_around(at)
   for other in first..end {
     belt = @belts[other]
@@ -196,7 +145,7 @@ pub inline fn Belts.first_plans(self, at: Size) -> RowOfPlans {
       for lane in 0..lanes {
         to = belt.point(lane)
         slot = u32.wrap(other * lanes + lane)
-        var distances = own.separations_from_heavier(to)
+        var distances = separations_from_heavier(own, to)
         for k in 0..lanes {
           distances[k] = if slots[k] == slot { F32.infinity() } else { distances[k] }
         }
@@ -205,7 +154,7 @@ pub inline fn Belts.first_plans(self, at: Size) -> RowOfPlans {
       }
     } else {
       for lane in 0..lanes {
-        leaders.add(u32.wrap(other * lanes + lane), own.separations_from_heavier(belt.point(lane)))
+        leaders.add(u32.wrap(other * lanes + lane), separations_from_heavier(own, belt.point(lane)))
       }
     }
   }
@@ -221,7 +170,7 @@ pub inline fn Belts.first_plans(self, at: Size) -> RowOfPlans {
     gap = F32(
       min(max(own.rapidities[k] -% floor, open_below), max(roof -% own.rapidities[k], open_above))
     )
-    outside = gap.mul_add(gap, -slack)
+    outside = squared(gap)
     weight = own.weights[k]
     key = key_of(lesser(leaders.least[k], outside) * weight) | i32(k)
     plans.keys[k] = if weight > 0.0 { key } else { no_key }
@@ -232,10 +181,10 @@ pub inline fn Belts.first_plans(self, at: Size) -> RowOfPlans {
   plans
 }
 
-inline fn Belt.separations_from_heavier(self, to: Point) -> [F32; lanes] {
+inline fn separations_from_heavier(belt: Points, to: Point) -> [F32; lanes] {
   var separations = [F32(0); lanes]
   for k in 0..lanes {
-    from = @point(k)
+    from = belt.point(k)
     separation = squared_separation(from.position, to.position)
     separations[k] = if from.weight <= to.weight { separation } else { F32.infinity() }
   }
@@ -245,57 +194,34 @@ inline fn Belt.separations_from_heavier(self, to: Point) -> [F32; lanes] {
 
 // Plans for a cluster whose slot has been vacated.
 pub inline fn Belts.plan(edit self, slot: Slot, from: Point) -> Plan {
-  var leaders = Leaders { least: [F32.infinity(); lanes], owners: [slot / lanes; lanes] }
-  for k in 0..lanes {
-    leaders.least[k] = if u32(k) == slot % lanes {
-      @radius_squared * from.weight
-    } else {
-      F32.infinity()
-    }
-  }
-
+  var leaders = Leaders()
   (near_first, near_end) = @window_around(slot / lanes)
   for at, belt in @belts[near_first..near_end] {
-    leaders.add(u32.wrap(near_first + at), belt.distances(from, @reach_squared))
+    leaders.add(at, belt.distances(from, @reach_squared))
   }
 
-  var keys = leaders.keys()
-  var best = least_of(keys)
-  limit = F32.from_bits(u32.wrap(best)) * 1.5
-  var skipped = [F32.infinity(); lanes]
+  (key, place, others) = leaders.best()
+  finish = Plan { key: key_of(@radius_squared * from.weight), partner: slot, others: no_key }
+  var plan = Plan { key, partner: u32.wrap(near_first * lanes + place), others }.or_else(finish)
+
+  // Looking a little further keeps the belts that are skipped out of a close call.
+  limit = distance.ceiling(plan.key, 2.0 * from.weight) +% (1 << 16)
+  plan.others = min(plan.others, limit)
   (first, end) = @range_around(from.position.rapidity)
+  var nearest = Nearest { least: [F32.infinity(); lanes], owners: [0; lanes] }, has_looked = false
   for start in first..end by lanes {
     bounds = @distances_at_least(start, from, near_first, near_end)
-    for k in 0..lanes {
-      skipped[k] = if bounds[k] > limit { lesser(bounds[k], skipped[k]) } else { skipped[k] }
-    }
-
-    var found = u64(masks.bitmask_x16(k => bounds[k] <= limit))
-    if found != 0 {
-      while found != 0 {
-        at = start + masks.first_set_bit(found)
-        found = masks.clear_first_set_bit(found)
-        leaders.add(u32.wrap(at), @belts[at].distances(from, @reach_squared))
-        @lightest[at] = @belts[at].lightest()
-      }
-
-      keys = leaders.keys()
-      best = least_of(keys)
+    var found = u64(masks.bitmask_x16(k => bounds[k] <= distance_of(limit)))
+    while found != 0 {
+      at = start + masks.first_set_bit(found)
+      found = masks.clear_first_set_bit(found)
+      nearest.add(u32.wrap(at), @belts[at].distances(from, @reach_squared))
+      @lightest[at] = lightest_of(@belts[at])
+      has_looked = true
     }
   }
 
-  var others = [no_key; lanes]
-  for k in 0..lanes {
-    other = if keys[k] == best { leaders.second[k] } else { leaders.least[k] }
-    others[k] = i32.wrap(lesser(other, skipped[k]).bits())
-  }
-
-  owners = copy leaders.owners
-  Plan {
-    key: best & -lanes,
-    partner: slot_at(owners[best & (lanes - 1)], best),
-    others: max(least_of(others), 0),
-  }
+  if has_looked { nearest.plan().or_else(plan) } else { plan }
 }
 
 // A lower bound for each of a row of belts, leaving out those that have been searched.
@@ -314,7 +240,7 @@ inline fn Belts.distances_at_least(
   var bounds = [F32(0); lanes]
   for k in 0..lanes {
     gap = F32(max(max(lowest[k] -% rapidity, rapidity -% highest[k]), 0))
-    separation = gap.mul_add(gap, -slack)
+    separation = squared(gap)
     bound = separation * lesser(from.weight, lightest[k])
     is_open = (separation <= @reach_squared) & (offset +% u32(k) >= done)
     bounds[k] = if is_open { bound } else { F32.infinity() }
@@ -352,26 +278,14 @@ inline fn each_lane(mask: u16, visit: fn(Int)) {
   }
 }
 
-inline fn Belt.distances(self, from: Point, reach_squared: F32) -> [F32; lanes] {
-  var distances = [F32(0); lanes]
-  for k in 0..lanes {
-    to = @point(k)
-    separation = squared_separation(to.position, from.position)
-    distance = separation * lesser(from.weight, to.weight)
-    distances[k] = if separation <= reach_squared { distance } else { F32.infinity() }
-  }
-
-  distances
-}
-
 // The two least distances that each lane has seen, and whose the least was.
-type Leaders {
+type Nearest {
   least: [F32; lanes],
   second: [F32; lanes] = [F32.infinity(); lanes],
   owners: [u32; lanes],
 }
 
-inline fn Leaders.add(edit self, owner: u32, distances: [F32; lanes]) {
+inline fn Nearest.add(edit self, owner: u32, distances: [F32; lanes]) {
   for k in 0..lanes {
     @owners[k] = if distances[k] < @least[k] { owner } else { @owners[k] }
     @second[k] = lesser(greater(@least[k], distances[k]), @second[k])
@@ -379,15 +293,21 @@ inline fn Leaders.add(edit self, owner: u32, distances: [F32; lanes]) {
   }
 }
 
-inline fn Leaders.keys(self) -> [Key; lanes] {
-  var keys = [no_key; lanes]
+// The owners must be belts.
+inline fn Nearest.plan(self) -> Plan {
+  var keys = [no_key; lanes], others = [no_key; lanes]
   for k in 0..lanes { keys[k] = key_of(@least[k]) | i32(k) }
-  keys
-}
+  best = least_of(keys)
+  for k in 0..lanes {
+    others[k] = if keys[k] == best { key_of(@second[k]) } else { key_of(@least[k]) }
+  }
 
-// Each of these is one instruction, and returns b if either is a NaN.
-pub inline fn lesser(a: F32, b: F32) -> F32 {
-  if a < b { a } else { b }
+  owners = copy @owners
+  Plan {
+    key: best & -lanes,
+    partner: slot_at(owners[best & (lanes - 1)], best),
+    others: least_of(others),
+  }
 }
 
 inline fn greater(a: F32, b: F32) -> F32 {

@@ -1,4 +1,5 @@
 import random { Rng }
+import ./position { Position, azimuth_shift }
 
 fn random_point(edit rng: Rng, spread: Int) -> Point {
   position = Position {
@@ -27,7 +28,9 @@ fn steps_of(belts: Belts, slot: Slot, others: [Slot]) -> List<(Key, Slot)> {
 fn expect_right_plan(plan: Plan, steps: [(Key, Slot)]) {
   expect plan.key <= steps[0].0
   expect plan.partner == unknown or steps.has((plan.key, plan.partner))
-  expect steps.all(((key, partner)) => partner == plan.partner or plan.others & -lanes <= key)
+  expect steps.all(
+    ((key, partner)) => partner == plan.partner or plan.others & -distance.places <= key
+  )
 }
 
 fn random_belts(edit rng: Rng, spread: Int) -> (Belts, List<Slot>) {
@@ -65,7 +68,7 @@ test "a search agrees with one of every point, as points move and leave" (seed: 
     slot = slots.swap_remove(rng.below(slots.size))
     steps = steps_of(belts, slot, slots)
     limit = steps[rng.below(steps.size)].0
-    expect belts.partners_within(slot, limit + lanes - 1).sorted()
+    expect belts.partners_within(slot, limit + distance.places - 1).sorted()
       == steps.filter(step => step.0 <= limit).map(step => step.1).sorted()
 
     from = belts.point_at(slot)

@@ -1,6 +1,7 @@
 // A direction in fixed point, which is read from tables in a fraction of the time of `ln` and
 // `atan2`.
 
+import hint
 import math { tau }
 import ./momentum { Momentum }
 
@@ -19,10 +20,15 @@ pub inline fn Position.new(momentum: Momentum) -> Position {
 }
 
 inline fn rapidity_of(momentum: Momentum) -> i32 {
-  // Both are positive, and fit in a u64 even if they don't fit in an Int.
-  forward = u64.wrap(momentum.energy +% momentum.pz)
-  backward = u64.wrap(momentum.energy -% momentum.pz)
-  bits = (F64(forward) / F64(backward)).bits()
+  ratio = if momentum.energy < 1 << 62 {
+    F64(momentum.energy + momentum.pz) / F64(momentum.energy - momentum.pz)
+  } else {
+    // Both are positive, so they fit in a u64 even if they don't fit in an Int.
+    hint.cold_path()
+    F64(u64.wrap(momentum.energy +% momentum.pz)) / F64(u64.wrap(momentum.energy -% momentum.pz))
+  }
+
+  bits = ratio.bits()
   octaves = i8.wrap(Int(bits >> 52) - 1023)
   within = octave_pieces[Int((bits >> 45) & 127)].at(Int((bits >> 21) & last_offset))
   i32((Int(octaves) * octave + within) >> 32)

@@ -8,8 +8,9 @@
 
 import hint
 import ./agenda { Agenda }
-import ./belts { Belts, Plan, Point, ceiling, unknown }
+import ./belts { Belts }
 import ./clustering { Measure, Radius }
+import ./distance { Plan, Point, ceiling, lesser, unknown }
 import ./momentum { Momentum }
 import ./outcome { Merge, Outcome }
 import ./position { Position }
@@ -124,7 +125,7 @@ simd fn Search.run(edit self) -> Bool {
           min(rivals, if theirs.partner == slot { theirs.others } else { @agenda.key_of(partner) })
       }
 
-      limit = ceiling(plan.key, belts.lesser(point.weight, other.weight))
+      limit = ceiling(plan.key, lesser(point.weight, other.weight))
       their_key = @agenda.key_of(partner)
       @belts.vacate(partner)
       if partner != slot { @agenda.remove(partner) }

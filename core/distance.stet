@@ -1,0 +1,116 @@
+// How the quick search measures a step, in F32.
+//
+// A distance is a squared separation in grains, times the lesser of two weights. It's a little too
+// low, so that `ceiling` can allow for every rounding at once.
+
+import ./position { Position, azimuth_shift }
+import ./rows { Key, Slot, lanes, least_of, no_key }
+
+// A separation s is off by less than 3 grains, and so its square by less than 6s + 9. That's at
+// most s² × 4e-6, plus this.
+const slack = F32(2.26e6)
+
+// While a search compares keys, their low bits say which of this many slots they came from.
+pub const places = 128
+
+// Twice that 4e-6, twice 8 roundings to F32, and the bits that a key gives up for its place.
+const ceiling_margin = F32(1.0 + 2.6e-5)
+
+pub data Point { position: Position, weight: F32 }
+
+// A cluster's best step, and a key that none of its other steps is below. A cluster that's its own
+// partner plans to finish.
+pub data Plan { key: Key, partner: Slot, others: Key }
+
+// The partner in a plan whose key is only a lower bound.
+pub const unknown = u32.max_value()
+
+pub inline fn squared(separation: F32) -> F32 { separation.mul_add(separation, -slack) }
+
+pub inline fn squared_separation(a: Position, b: Position) -> F32 {
+  around = F32((a.azimuth -% b.azimuth) >> azimuth_shift)
+  around.mul_add(around, squared(F32(a.rapidity -% b.rapidity)))
+}
+
+pub inline fn key_of(distance: F32) -> Key { max(i32.wrap(distance.bits()), 0) & -places }
+
+pub inline fn distance_of(key: Key) -> F32 { F32.from_bits(u32.wrap(key)) }
+
+// A step certainly comes before all those whose keys are above this.
+pub inline fn ceiling(key: Key, weight: F32) -> Key {
+  i32.wrap((weight.mul_add(2.0 * slack, distance_of(key)) * ceiling_margin).bits())
+}
+
+// A row of points. A vacant slot's weight is a NaN, whose key is above every distance's.
+pub data Points {
+  rapidities: [i32; lanes] = [0; lanes],
+  azimuths: [i32; lanes] = [0; lanes],
+  weights: [F32; lanes] = [F32.nan(); lanes],
+}
+
+pub inline fn Points.point(self, lane: Int) -> Point {
+  require 0 <= lane < lanes
+
+  position = Position { rapidity: @rapidities[lane], azimuth: @azimuths[lane] }
+  Point { position, weight: @weights[lane] }
+}
+
+pub inline fn Points.store(edit self, lane: Int, point: Point) {
+  require 0 <= lane < lanes
+
+  @rapidities[lane] = point.position.rapidity
+  @azimuths[lane] = point.position.azimuth
+  @weights[lane] = point.weight
+}
+
+// A distance is infinite where a point is out of reach.
+pub inline fn Points.distances(self, from: Point, reach_squared: F32) -> [F32; lanes] {
+  var distances = [F32(0); lanes]
+  for k in 0..lanes {
+    to = @point(k)
+    separation = squared_separation(to.position, from.position)
+    distance = separation * lesser(from.weight, to.weight)
+    distances[k] = if separation <= reach_squared { distance } else { F32.infinity() }
+  }
+
+  distances
+}
+
+// The two least keys that each lane has seen, marked with their places.
+pub type Leaders { least: [Key; lanes] = [no_key; lanes], second: [Key; lanes] = [no_key; lanes] }
+
+pub inline fn Leaders.new() -> Leaders { Leaders {} }
+
+pub inline fn Leaders.add(edit self, row: Int, distances: [F32; lanes]) {
+  first = i32.wrap(row *% lanes)
+  for k in 0..lanes {
+    key = (i32.wrap(distances[k].bits()) & -places) | (first +% i32(k))
+    @second[k] = min(@second[k], max(@least[k], key))
+    @least[k] = min(@least[k], key)
+  }
+}
+
+// The least key with its place, and the next key.
+pub inline fn Leaders.best(self) -> (Key, Int, Key) {
+  best = least_of(@least)
+  var others = [no_key; lanes]
+  for k in 0..lanes {
+    others[k] = if @least[k] == best { @second[k] } else { @least[k] }
+  }
+
+  (max(best, 0) & -places, best & (places - 1), max(least_of(others), 0) & -places)
+}
+
+// The better of two plans that cover different steps.
+pub inline fn Plan.or_else(self, other: Plan) -> Plan {
+  Plan {
+    key: min(@key, other.key),
+    partner: other.partner ^ ((@partner ^ other.partner) & u32.wrap(-Int(@key < other.key))),
+    others: min(min(@others, other.others), max(@key, other.key)),
+  }
+}
+
+// This is one instruction, and returns b if either is a NaN.
+pub inline fn lesser(a: F32, b: F32) -> F32 {
+  if a < b { a } else { b }
+}
