@@ -5,7 +5,8 @@
 
 import masks
 import ./distance {
-  Leaders, Plan, Point, Points, distance_of, key_of, lesser, squared, squared_separation, unknown,
+  Leaders, Place, places, Plan, Point, Points, distance_of, key_of, lesser, squared,
+  squared_separation, unknown,
 }
 import ./position { grain }
 import ./rows { Key, Slot, lanes, least_of, no_key, slot_at }
@@ -37,7 +38,10 @@ pub type Belts {
 
   radius_squared: F32,
   reach_squared: F32,
-  reach: i32,
+  pub readonly reach: i32,
+
+  // The squared radius of a circle that started with one particle in it, on average.
+  pub readonly spacing_squared: F32,
 }
 
 // Returns the belts, and which point is in each slot. The radius must be less than π.
@@ -84,6 +88,7 @@ pub simd fn Belts.of(points: [Point], radius: F64) -> (Belts, List<u32>) {
     lowest,
     highest,
     lightest,
+    spacing_squared: F32(Int(high) - low + 1) * F32(2.0 / grain) / F32(points.size),
     drift: 0,
     homes,
     radius_squared: squared(F32(radius / grain)),
@@ -123,9 +128,9 @@ inline fn Belts.window_around(self, at: Int) -> (Int, Int) {
 }
 
 // The belts that can hold a cluster within reach of this rapidity.
-inline fn Belts.range_around(self, rapidity: i32) -> (Int, Int) {
-  first = @bins.starts[@bins.bin_of(Int(rapidity) - @reach - @drift)]
-  end = @bins.starts[@bins.bin_of(Int(rapidity) + @reach + @drift) + 1]
+inline fn Belts.range_around(self, rapidity: i32, reach: i32) -> (Int, Int) {
+  first = @bins.starts[@bins.bin_of(Int(rapidity) - reach - @drift)]
+  end = @bins.starts[@bins.bin_of(Int(rapidity) + reach + @drift) + 1]
   (first / lanes, (Int(end) + lanes - 1) / lanes)
 }
 
@@ -192,6 +197,10 @@ inline fn separations_from_heavier(belt: Points, to: Point) -> [F32; lanes] {
   separations
 }
 
+pub inline fn Belts.finish(self, slot: Slot, point: Point) -> Plan {
+  Plan { key: key_of(@radius_squared * point.weight), partner: slot, others: no_key }
+}
+
 // Plans for a cluster whose slot has been vacated.
 pub inline fn Belts.plan(edit self, slot: Slot, from: Point) -> Plan {
   var leaders = Leaders()
@@ -201,13 +210,13 @@ pub inline fn Belts.plan(edit self, slot: Slot, from: Point) -> Plan {
   }
 
   (key, place, others) = leaders.best()
-  finish = Plan { key: key_of(@radius_squared * from.weight), partner: slot, others: no_key }
-  var plan = Plan { key, partner: u32.wrap(near_first * lanes + place), others }.or_else(finish)
+  var plan =
+    Plan { key, partner: u32.wrap(near_first * lanes + place), others }.or_else(@finish(slot, from))
 
   // Looking a little further keeps the belts that are skipped out of a close call.
   limit = distance.ceiling(plan.key, 2.0 * from.weight) +% (1 << 16)
   plan.others = min(plan.others, limit)
-  (first, end) = @range_around(from.position.rapidity)
+  (first, end) = @range_around(from.position.rapidity, @reach)
   var nearest = Nearest { least: [F32.infinity(); lanes], owners: [0; lanes] }, has_looked = false
   for start in first..end by lanes {
     bounds = @distances_at_least(start, from, near_first, near_end)
@@ -255,7 +264,7 @@ pub simd fn Belts.partners_within(self, slot: Slot, limit: Key) -> List<Slot> {
   most = F32.from_bits(u32.wrap(limit))
   var partners = List<Slot>()
   if @radius_squared * from.weight <= most { partners.push(slot) }
-  (first, end) = @range_around(from.position.rapidity)
+  (first, end) = @range_around(from.position.rapidity, @reach)
   for start in first..end by lanes {
     bounds = @distances_at_least(start, from, 0, 0)
     each_lane(masks.bitmask_x16(k => bounds[k] <= most), offset => {
@@ -268,6 +277,48 @@ pub simd fn Belts.partners_within(self, slot: Slot, limit: Key) -> List<Slot> {
   }
 
   partners
+}
+
+// Counts the clusters that are within `span` of a point, or lighter than it and within `range`. If
+// there are at most `places` of them, it numbers them and calls `visit` with each.
+pub inline fn Belts.each_around(
+  self,
+  from: Point,
+  span: F32,
+  range: i32,
+  visit: fn(Place, Slot, Point),
+) -> Int {
+  (span_squared, range_squared) = (span * span, F32(range) * F32(range))
+
+  // Neither loop has a branch that depends on where the clusters are.
+  var found = [u64(0); places + 1], at: Size = 0, count = 0
+  (first, end) = @range_around(from.position.rapidity, range)
+  for offset, belt in @belts[first..end] {
+    mask = masks.bitmask_x16(k => {
+      to = belt.point(k)
+      separation = squared_separation(to.position, from.position)
+      limit = if to.weight < from.weight { range_squared } else { span_squared }
+      (separation <= limit) & (to.weight > 0.0)
+    })
+
+    found[min(at, places)] = (u64.wrap(first + offset) <<% lanes) | mask
+    at += Int(mask != 0)
+    count += mask.count_ones()
+  }
+
+  if count > places { return count }
+  at = 0
+  var entry = found[0]
+  for place in 0..count {
+    slot = (u32.wrap(entry >> lanes) *% lanes) | u32(entry.trailing_zeros() % lanes)
+    visit(place, slot, @point_at(slot))
+    entry = masks.clear_first_set_bit(entry)
+    is_done = u16.wrap(entry) == 0
+    entry ^= (entry ^ found[at + 1]) & u64.wrap(-Int(is_done))
+    at += Int(is_done)
+  }
+
+  count
 }
 
 inline fn each_lane(mask: u16, visit: fn(Int)) {

@@ -13,6 +13,8 @@ const slack = F32(2.26e6)
 // While a search compares keys, their low bits say which of this many slots they came from.
 pub const places = 128
 
+pub type Place = Int where 0 <= it < places
+
 // Twice that 4e-6, twice 8 roundings to F32, and the bits that a key gives up for its place.
 const ceiling_margin = F32(1.0 + 2.6e-5)
 
@@ -30,6 +32,10 @@ pub inline fn squared(separation: F32) -> F32 { separation.mul_add(separation, -
 pub inline fn squared_separation(a: Position, b: Position) -> F32 {
   around = F32((a.azimuth -% b.azimuth) >> azimuth_shift)
   around.mul_add(around, squared(F32(a.rapidity -% b.rapidity)))
+}
+
+pub inline fn separation_at_most(a: Position, b: Position) -> F32 {
+  ((squared_separation(a, b) + 2.0 * slack) * ceiling_margin).sqrt()
 }
 
 pub inline fn key_of(distance: F32) -> Key { max(i32.wrap(distance.bits()), 0) & -places }
@@ -91,7 +97,7 @@ pub inline fn Leaders.add(edit self, row: Int, distances: [F32; lanes]) {
 }
 
 // The least key with its place, and the next key.
-pub inline fn Leaders.best(self) -> (Key, Int, Key) {
+pub inline fn Leaders.best(self) -> (Key, Place, Key) {
   best = least_of(@least)
   var others = [no_key; lanes]
   for k in 0..lanes {

@@ -15,9 +15,12 @@ import ./momentum { Momentum }
 import ./outcome { Merge, Outcome }
 import ./position { Position }
 import ./rows { Key, Slot, lanes, no_key }
+import ./shortlist { Shortlist }
 
 // From π up, a merge could cancel all transverse momentum, and leave a cluster with no position.
 const widest_radius = 3.0
+
+const sprint_after = 3
 
 // Times count the steps that have been taken.
 type Cluster { name: u32, changed_at: u32, planned_at: u32, partner: Slot, others: Key }
@@ -91,6 +94,7 @@ simd fn Search.new(
 
 // Returns false if it gave up.
 simd fn Search.run(edit self) -> Bool {
+  var list = Shortlist()
   while @agenda.least() != no_key {
     // This cluster is taken in hand, and stays out of the agenda and the belts while it has the
     // best step.
@@ -102,12 +106,18 @@ simd fn Search.run(edit self) -> Bool {
       others: @clusters[slot].others,
     }
 
-    var is_fresh = @is_fresh(slot)
+    var is_fresh = @is_fresh(slot), streak = 0
     @belts.vacate(slot)
     @agenda.remove(slot)
     loop {
       if not is_fresh {
-        plan = @belts.plan(slot, point)
+        if streak >= sprint_after and @measure is :anti_kt {
+          (point, plan) = @sprint(edit list, slot, point)
+        } else {
+          plan.partner = unknown
+        }
+
+        if plan.partner == unknown { plan = @belts.plan(slot, point) }
         if plan.key > @agenda.least() {
           @put_back(slot, point, plan)
           break
@@ -161,11 +171,67 @@ simd fn Search.run(edit self) -> Bool {
       @momenta[merge.kept] = sum
       @clusters[slot].name = merge.kept
       @outcome.merges.push(merge)
+      streak += 1
     }
   }
 
   if @now != @momenta.size { panic("each step leaves one cluster fewer") }
   true
+}
+
+// Lets the cluster in hand gather its neighbors for as long as that's clearly the best step.
+// Returns where that leaves it, and its next plan if that's known.
+simd fn Search.sprint(edit self, edit list: Shortlist, slot: Slot, start: Point) -> (Point, Plan) {
+  hint.no_inline()
+  var name = @clusters[slot].name, point = start
+  var sum = @momenta[name], plan = Plan { key: 0, partner: unknown, others: 0 }
+  wanted = F32(48)
+  var cleared = F32(0), shell = wanted * @belts.spacing_squared, setbacks = 0
+  while plan.partner == unknown and setbacks < 8 {
+    count = list.fill(@belts, point, (cleared + shell).sqrt())
+    shell *= (wanted + 16.0) / F32(count + 16)
+    setbacks += 1
+    if count > distance.places {
+      shell *= 0.25
+      continue
+    }
+
+    heaviest = point.weight
+    while point.weight <= heaviest {
+      (key, place, second) = list.best(point)
+      partner = list.slot_at(place)
+      finish = @belts.finish(slot, point)
+      horizon = list.horizon(point)
+      if ceiling(key, point.weight) >= min(second, min(min(finish.key, @agenda.least()), horizon)) {
+        if ceiling(min(key, finish.key), point.weight) < horizon {
+          plan = Plan { key, partner, others: min(second, horizon) }.or_else(finish)
+        }
+
+        cleared = distance.distance_of(min(key, horizon)) / point.weight
+        break
+      }
+
+      edit absorbed = @clusters[partner]
+      sum = sum.plus(@momenta[absorbed.name])
+      point = point_of(sum, :anti_kt)
+      list.remove(place)
+      @now += 1
+      absorbed.changed_at = @now
+      @outcome.merges.push(Merge {
+        kept: min(name, absorbed.name),
+        absorbed: max(name, absorbed.name),
+      })
+
+      name = min(name, absorbed.name)
+      @belts.vacate(partner)
+      @agenda.remove(partner)
+      setbacks = 0
+    }
+  }
+
+  @momenta[name] = sum
+  @clusters[slot].name = name
+  (point, plan)
 }
 
 simd fn Search.withdraw(edit self, slot: Slot) {

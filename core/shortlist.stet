@@ -1,0 +1,85 @@
+// A copy of the clusters around one that's gathering its neighbors, packed into a few rows.
+//
+// By the anti-kT measure, a cluster that has made a few merges in a row usually goes on until it's
+// a jet. Meanwhile nothing else moves, so one shortlist serves for many steps.
+
+import ./belts { Belts }
+import ./distance {
+  Leaders, Place, Point, Points, key_of, lesser, places, squared, squared_separation,
+}
+import ./position { Position }
+import ./rows { Key, Slot, lanes }
+
+pub type Shortlist {
+  points: [Points; places / lanes] = [Points {}; places / lanes],
+  slots: [Slot; places] = [0; places],
+  row_count: RowCount = 0,
+
+  // It has every cluster within `span` of the center, and every lighter one that's within reach
+  // of any position within `leeway` of it.
+  center: Position = Position { rapidity: 0, azimuth: 0 },
+  span: F32 = 0.0,
+  leeway: F32 = 0.0,
+}
+
+type RowCount = Int where 0 <= it <= places / lanes
+
+pub inline fn Shortlist.new() -> Shortlist { Shortlist {} }
+
+// Returns how many clusters there are within the span. If that's above `places`, they don't fit,
+// and the shortlist has to be filled again.
+pub simd fn Shortlist.fill(edit self, belts: Belts, from: Point, span: F32) -> Int {
+  @center = from.position
+  @leeway = F32(belts.reach / 4)
+  @span = lesser(span, F32(belts.reach) + @leeway)
+  count = belts.each_around(from, @span, belts.reach + belts.reach / 4, (at, slot, point) => {
+    @points[at / lanes].store(at % lanes, point)
+    @slots[at] = slot
+  })
+
+  if count <= places {
+    @row_count = count.ceil_div(lanes)
+    if @row_count > 0 {
+      edit last = @points[@row_count - 1].weights
+      used = i32(count - (@row_count - 1) * lanes)
+      for k in 0..lanes {
+        last[k] = if i32(k) < used { last[k] } else { F32.nan() }
+      }
+    }
+  }
+
+  count
+}
+
+// The best partner's key and place, and the next key.
+pub inline fn Shortlist.best(self, from: Point) -> (Key, Place, Key) {
+  var leaders = Leaders()
+  for row in 0..@row_count {
+    var distances = [F32(0); lanes]
+    for k in 0..lanes {
+      to = @points[row].point(k)
+      distances[k] = squared_separation(to.position, from.position) * lesser(from.weight, to.weight)
+    }
+
+    leaders.add(row, distances)
+  }
+
+  leaders.best()
+}
+
+// A key that's below that of every partner that isn't on the list. The cluster must be no heavier
+// than when it was filled.
+pub inline fn Shortlist.horizon(self, from: Point) -> Key {
+  drift = distance.separation_at_most(@center, from.position)
+  if drift < lesser(@span, @leeway) {
+    key_of(squared(0.9999 * @span - drift) * from.weight)
+  } else {
+    0
+  }
+}
+
+pub inline fn Shortlist.slot_at(self, place: Place) -> Slot { @slots[place] }
+
+pub inline fn Shortlist.remove(edit self, place: Place) {
+  @points[place / lanes].weights[place % lanes] = F32.nan()
+}
