@@ -5,11 +5,11 @@
 
 import masks
 import ./distance {
-  Leaders, Place, places, Plan, Point, Points, distance_of, key_of, lesser, squared,
+  Leaders, Place, places, Plan, Point, Points, Reach, distance_of, key_of, lesser, squared,
   squared_separation, unknown,
 }
 import ./position { grain }
-import ./rows { Key, Slot, lanes, least_of, no_key, slot_at }
+import ./rows { Key, Slot, each_lane, lanes, least_of, no_key, slot_at }
 
 // How many belts on each side of a cluster's own count as nearby.
 const nearby = 2
@@ -36,9 +36,7 @@ pub type Belts {
   drift: i32,
   homes: List<(i32, i32)>,
 
-  radius_squared: F32,
-  reach_squared: F32,
-  pub readonly reach: i32,
+  pub readonly reach: Reach,
 
   // The squared radius of a circle that started with one particle in it, on average.
   pub readonly spacing_squared: F32,
@@ -81,7 +79,6 @@ pub simd fn Belts.of(points: [Point], radius: F64) -> (Belts, List<u32>) {
     homes[at] = (least, most)
   }
 
-  reach = 1.00001 * radius / grain + 4.0  // A pair just past the radius can still be in a near tie.
   made = Belts {
     belts,
     bins: Bins { lowest: low, shift, starts },
@@ -91,9 +88,7 @@ pub simd fn Belts.of(points: [Point], radius: F64) -> (Belts, List<u32>) {
     spacing_squared: F32(Int(high) - low + 1) * F32(2.0 / grain) / F32(points.size),
     drift: 0,
     homes,
-    radius_squared: squared(F32(radius / grain)),
-    reach_squared: F32(reach * reach),
-    reach: i32(reach.to_int() else panic("a radius is finite")),
+    reach: Reach(radius),
   }
 
   (made, names)
@@ -142,7 +137,7 @@ pub inline fn Belts.first_plans(self, at: Size) -> RowOfPlans {
   var slots = [u32(0); lanes]
   for k in 0..lanes { slots[k] = u32.wrap(at * lanes) +% u32(k) }
 
-  var leaders = Nearest { least: [@radius_squared; lanes], owners: slots }
+  var leaders = Nearest { least: [@reach.radius_squared; lanes], owners: slots }
   (first, end) = @window_around(at)
   for other in first..end {
     belt = @belts[other]
@@ -198,7 +193,7 @@ inline fn separations_from_heavier(belt: Points, to: Point) -> [F32; lanes] {
 }
 
 pub inline fn Belts.finish(self, slot: Slot, point: Point) -> Plan {
-  Plan { key: key_of(@radius_squared * point.weight), partner: slot, others: no_key }
+  Plan { key: key_of(@reach.radius_squared * point.weight), partner: slot, others: no_key }
 }
 
 // Plans for a cluster whose slot has been vacated.
@@ -206,7 +201,7 @@ pub inline fn Belts.plan(edit self, slot: Slot, from: Point) -> Plan {
   var leaders = Leaders()
   (near_first, near_end) = @window_around(slot / lanes)
   for at, belt in @belts[near_first..near_end] {
-    leaders.add(at, belt.distances(from, @reach_squared))
+    leaders.add(at, belt.distances(from, @reach.squared))
   }
 
   (key, place, others) = leaders.best()
@@ -216,7 +211,7 @@ pub inline fn Belts.plan(edit self, slot: Slot, from: Point) -> Plan {
   // Looking a little further keeps the belts that are skipped out of a close call.
   limit = distance.ceiling(plan.key, 2.0 * from.weight) +% (1 << 16)
   plan.others = min(plan.others, limit)
-  (first, end) = @range_around(from.position.rapidity, @reach)
+  (first, end) = @range_around(from.position.rapidity, @reach.grains)
   var nearest = Nearest { least: [F32.infinity(); lanes], owners: [0; lanes] }, has_looked = false
   for start in first..end by lanes {
     bounds = @distances_at_least(start, from, near_first, near_end)
@@ -224,7 +219,7 @@ pub inline fn Belts.plan(edit self, slot: Slot, from: Point) -> Plan {
     while found != 0 {
       at = start + masks.first_set_bit(found)
       found = masks.clear_first_set_bit(found)
-      nearest.add(u32.wrap(at), @belts[at].distances(from, @reach_squared))
+      nearest.add(u32.wrap(at), @belts[at].distances(from, @reach.squared))
       @lightest[at] = lightest_of(@belts[at])
       has_looked = true
     }
@@ -251,7 +246,7 @@ inline fn Belts.distances_at_least(
     gap = F32(max(max(lowest[k] -% rapidity, rapidity -% highest[k]), 0))
     separation = squared(gap)
     bound = separation * lesser(from.weight, lightest[k])
-    is_open = (separation <= @reach_squared) & (offset +% u32(k) >= done)
+    is_open = (separation <= @reach.squared) & (offset +% u32(k) >= done)
     bounds[k] = if is_open { bound } else { F32.infinity() }
   }
 
@@ -263,12 +258,12 @@ pub simd fn Belts.partners_within(self, slot: Slot, limit: Key) -> List<Slot> {
   from = @point_at(slot)
   most = F32.from_bits(u32.wrap(limit))
   var partners = List<Slot>()
-  if @radius_squared * from.weight <= most { partners.push(slot) }
-  (first, end) = @range_around(from.position.rapidity, @reach)
+  if @reach.radius_squared * from.weight <= most { partners.push(slot) }
+  (first, end) = @range_around(from.position.rapidity, @reach.grains)
   for start in first..end by lanes {
     bounds = @distances_at_least(start, from, 0, 0)
     each_lane(masks.bitmask_x16(k => bounds[k] <= most), offset => {
-      distances = @belts[start + offset].distances(from, @reach_squared)
+      distances = @belts[start + offset].distances(from, @reach.squared)
       each_lane(masks.bitmask_x16(k => distances[k] <= most), lane => {
         partner = u32((start + offset) * lanes + lane)
         if partner != slot { partners.push(partner) }
@@ -319,14 +314,6 @@ pub inline fn Belts.each_around(
   }
 
   count
-}
-
-inline fn each_lane(mask: u16, visit: fn(Int)) {
-  var left = u64(mask)
-  while left != 0 {
-    visit(masks.first_set_bit(left))
-    left = masks.clear_first_set_bit(left)
-  }
 }
 
 // The two least distances that each lane has seen, and whose the least was.

@@ -13,11 +13,11 @@ fn random_point(edit rng: Rng, spread: Int) -> Point {
 // The key of each step that's open to a slot, with its partner, best first.
 fn steps_of(belts: Belts, slot: Slot, others: [Slot]) -> List<(Key, Slot)> {
   from = belts.point_at(slot)
-  var steps: List<(Key, Slot)> = [(key_of(belts.radius_squared * from.weight), slot)]
+  var steps: List<(Key, Slot)> = [(key_of(belts.reach.radius_squared * from.weight), slot)]
   for other in others {
     to = belts.point_at(other)
     separation = squared_separation(from.position, to.position)
-    if other != slot and separation <= belts.reach_squared {
+    if other != slot and separation <= belts.reach.squared {
       steps.push((key_of(separation * min(from.weight, to.weight)), other))
     }
   }

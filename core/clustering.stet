@@ -54,7 +54,7 @@ fn Cluster.point(self, id: u32) -> Point {
 // A cluster that's its own partner plans to finish. The rival is a partner that's nearly as good.
 type Plan { partner: u32, rival: u32?, at_most: F64, made_at: u32 }
 
-pub fn step_between(id: u32, partner: u32) -> Step {
+fn step_between(id: u32, partner: u32) -> Step {
   if id == partner { :finish(id) } else { :merge(min(id, partner), max(id, partner)) }
 }
 
@@ -201,21 +201,28 @@ fn Candidate.new(partner: u32, separation: F64, weight: F64) -> Candidate {
   }
 }
 
-// The position of the best of some different steps, unless it's in a near tie with another of them.
-// `momenta` has each cluster's under its name.
-pub fn clear_best(steps: [Step], momenta: [Momentum], measure: Measure, radius: Radius) -> u32? {
-  candidates = List.filled_by(steps.size, at => match steps[at] {
-    :finish(a) => Candidate(u32(at), radius, measure.weight(momenta[a]))
-    :merge(a, b) => {
-      (own, other) = (Cluster(momenta[a], measure, 0), Cluster(momenta[b], measure, 0))
-      Candidate(u32(at), own.direction.separation(other.direction), min(own.weight, other.weight))
-    }
+// The best of the steps between these pairs of clusters, unless it's in a near tie with another.
+pub fn clear_best(
+  pairs: [(u32, u32)],
+  momentum_of: fn(u32) -> Momentum,
+  measure: Measure,
+  radius: Radius,
+) -> (u32, u32)? {
+  var steps = pairs.map(((a, b)) => (min(a, b), max(a, b))).sorted()
+  steps.dedup()
+  if steps.size == 1 { return steps[0] }
+
+  candidates = List.filled_by(steps.size, at => {
+    (a, b) = steps[at]
+    (own, other) = (Cluster(momentum_of(a), measure, 0), Cluster(momentum_of(b), measure, 0))
+    separation = if a == b { radius } else { own.direction.separation(other.direction) }
+    Candidate(u32(at), separation, min(own.weight, other.weight))
   })
 
   var contest = Contest { best: candidates[0] }
   for candidate in candidates[1..] { contest.enter(candidate) }
   plan = contest.plan(0)
-  if plan.rival is none { plan.partner } else { none }
+  if plan.rival is none { steps[plan.partner] } else { none }
 }
 
 type Contest { best: Candidate, second: Candidate? = none }

@@ -3,7 +3,9 @@
 // A distance is a squared separation in grains, times the lesser of two weights. It's a little too
 // low, so that `ceiling` can allow for every rounding at once.
 
-import ./position { Position, azimuth_shift }
+import ./clustering { Measure }
+import ./momentum { Momentum }
+import ./position { Position, azimuth_shift, grain }
 import ./rows { Key, Slot, lanes, least_of, no_key }
 
 // A separation s is off by less than 3 grains, and so its square by less than 6s + 9. That's at
@@ -19,6 +21,28 @@ pub type Place = Int where 0 <= it < places
 const ceiling_margin = F32(1.0 + 2.6e-5)
 
 pub data Point { position: Position, weight: F32 }
+
+// Weights are the squares of the careful version's, scaled to the middle of an F32's range.
+pub inline fn point_of(momentum: Momentum, measure: Measure) -> Point {
+  (x, y) = (F64(momentum.px), F64(momentum.py))
+  position = Position(momentum)
+  squared = F32(x.mul_add(x, y * y) * 1e-19)
+  Point { position, weight: if measure is :kt { squared } else { 1.0 / squared } }
+}
+
+// A radius, and how far apart two clusters can be and still matter. That's a little more, since a
+// pair just past the radius can still be in a near tie.
+pub data Reach { radius_squared: F32, grains: i32, squared: F32 }
+
+// The radius must be less than π.
+pub inline fn Reach.new(radius: F64) -> Reach {
+  reach = 1.00001 * (radius / grain) + 4.0
+  Reach {
+    radius_squared: squared(F32(radius / grain)),
+    grains: i32(reach.to_int() else panic("a radius is finite")),
+    squared: F32(reach * reach),
+  }
+}
 
 // A cluster's best step, and a key that none of its other steps is below. A cluster that's its own
 // partner plans to finish.

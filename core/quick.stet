@@ -8,17 +8,23 @@
 
 import hint
 import ./agenda { Agenda }
+import ./all_pairs
 import ./belts { Belts }
 import ./clustering { Measure, Radius }
-import ./distance { Plan, Point, ceiling, lesser, unknown }
+import ./distance { Plan, Point, ceiling, lesser, point_of, unknown }
 import ./momentum { Momentum }
 import ./outcome { Merge, Outcome }
-import ./position { Position }
 import ./rows { Key, Slot, lanes, no_key }
 import ./shortlist { Shortlist }
 
 // From π up, a merge could cancel all transverse momentum, and leave a cluster with no position.
 const widest_radius = 3.0
+
+// Up to this many particles, it's quickest to compare all pairs.
+table all_pairs_limit(measure: Measure) -> Size {
+  :anti_kt => 100
+  :kt      => 400
+}
 
 const sprint_after = 3
 
@@ -46,17 +52,12 @@ pub fn outcome_of(
 ) -> Outcome? {
   if momenta.is_empty() { return Outcome {} }
   if radius > widest_radius { return none }
+  if momenta.size <= all_pairs_limit(measure) {
+    return all_pairs.outcome_of(momenta, measure, radius, min_pt)
+  }
 
   var search = Search(momenta, measure, radius, min_pt)
   if search.run() { take search.outcome } else { none }
-}
-
-// Weights are the squares of the careful version's, scaled to the middle of an F32's range.
-inline fn point_of(momentum: Momentum, measure: Measure) -> Point {
-  (x, y) = (F64(momentum.px), F64(momentum.py))
-  position = Position(momentum)
-  squared = F32(x.mul_add(x, y * y) * 1e-19)
-  Point { position, weight: if measure is :kt { squared } else { 1.0 / squared } }
 }
 
 simd fn Search.new(
@@ -261,21 +262,15 @@ simd fn Search.settle(edit self, limit: Key) -> (Slot, Slot)? {
     owners.push((slot, @agenda.least()))
     @agenda.remove(slot)
     if @clusters[slot].others <= limit {
-      for partner in @belts.partners_within(slot, limit) {
-        steps.push((min(slot, partner), max(slot, partner)))
-      }
+      for partner in @belts.partners_within(slot, limit) { steps.push((slot, partner)) }
     } else if @is_fresh(slot) {
       partner = @clusters[slot].partner
-      steps.push((min(slot, partner), max(slot, partner)))
+      steps.push((slot, partner))
     }
 
     if steps.size > 64 + @clusters.size / 1024 { return none }
   }
 
   for (slot, key) in owners { @agenda.insert(slot, key) }
-  steps.sort()
-  steps.dedup()
-  if steps.size == 1 { return steps[0] }
-  named = steps.map(((a, b)) => clustering.step_between(@clusters[a].name, @clusters[b].name))
-  steps[try clustering.clear_best(named, @momenta, @measure, @radius)]
+  clustering.clear_best(steps, slot => @momenta[@clusters[slot].name], @measure, @radius)
 }

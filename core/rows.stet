@@ -1,5 +1,7 @@
 // The quick search keeps its clusters in rows of slots, and works on a whole row at a time.
 
+import masks
+
 pub const lanes = 16
 
 // A row's number times `lanes`, plus a lane.
@@ -23,4 +25,12 @@ pub inline fn least_of(keys: [Key; lanes]) -> Key {
   var least = no_key
   for k in 0..lanes { least = min(least, keys[k]) }
   least
+}
+
+pub inline fn each_lane(mask: u16, visit: fn(Int)) {
+  var left = u64(mask)
+  while left != 0 {
+    visit(masks.first_set_bit(left))
+    left = masks.clear_first_set_bit(left)
+  }
 }

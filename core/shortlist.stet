@@ -30,12 +30,17 @@ pub inline fn Shortlist.new() -> Shortlist { Shortlist {} }
 // and the shortlist has to be filled again.
 pub simd fn Shortlist.fill(edit self, belts: Belts, from: Point, span: F32) -> Int {
   @center = from.position
-  @leeway = F32(belts.reach / 4)
-  @span = lesser(span, F32(belts.reach) + @leeway)
-  count = belts.each_around(from, @span, belts.reach + belts.reach / 4, (at, slot, point) => {
-    @points[at / lanes].store(at % lanes, point)
-    @slots[at] = slot
-  })
+  @leeway = F32(belts.reach.grains / 4)
+  @span = lesser(span, F32(belts.reach.grains) + @leeway)
+  count = belts.each_around(
+    from,
+    @span,
+    belts.reach.grains + belts.reach.grains / 4,
+    (at, slot, point) => {
+      @points[at / lanes].store(at % lanes, point)
+      @slots[at] = slot
+    },
+  )
 
   if count <= places {
     @row_count = count.ceil_div(lanes)

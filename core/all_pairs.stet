@@ -1,0 +1,261 @@
+// The quick search for a few hundred particles or fewer, as in trimming a jet.
+//
+// Each cluster remembers its best step, and a key that its others aren't below. A new cluster is
+// measured against all the rest, and each of them takes on that pair. So a step is one pass over
+// the rows, which also finds the next step.
+
+import hint
+import masks
+import ./clustering { Measure, Radius }
+import ./distance { Point, Points, Reach, ceiling, lesser, point_of, squared_separation }
+import ./momentum { Momentum }
+import ./outcome { Merge, Outcome }
+import ./rows { Key, Slot, lanes, least_of, no_key }
+
+// A best key's low bits are its partner's slot. When that partner changes or leaves, the best key
+// falls back on the second, and a cluster whose two keys are that close has to look around again.
+type Row {
+  points: Points = Points {},
+  best: [Key; lanes] = [no_key; lanes],
+  second: [Key; lanes] = [no_key; lanes],
+  names: [u32; lanes] = [0; lanes],
+}
+
+// The least key, whose low bits are its cluster's slot, and the least of any other cluster.
+type Front { key: Key, next: Key }
+
+// Stands for no slot.
+const nobody = u32.max_value()
+
+pub simd fn outcome_of(
+  take momenta: List<Momentum>,
+  measure: Measure,
+  radius: Radius,
+  min_pt: F64,
+) -> Outcome? {
+  var clusters = List.filled(momenta.size.ceil_div(lanes), Row {})
+  for slot, momentum in momenta {
+    edit row = clusters[slot / lanes]
+    row.points.store(slot % lanes, point_of(momentum, measure))
+    row.names[slot % lanes] = u32(slot)
+  }
+
+  reach = Reach(radius)
+  mask = i32((1 << (clusters.size * lanes - 1).bit_width()) - 1)
+  plan_all(edit clusters, momenta.size, reach, mask)
+  var found = Outcome {}
+  found.merges.reserve_exact(momenta.size - 1)
+  if run(edit clusters, edit momenta, edit found, measure, radius, min_pt, mask) {
+    found
+  } else {
+    none
+  }
+}
+
+inline fn marked(distance: F32, slot: i32, mask: Key) -> Key {
+  (i32.wrap(distance.bits()) & ~mask) | slot
+}
+
+// Each pair is left to its lighter particle, which is likely to be the first of the two to change.
+inline fn plan_all(edit clusters: [Row], count: Size, reach: Reach, mask: Key) {
+  var slots = [i32(0); lanes]
+  for k in 0..lanes { slots[k] = i32(k) }
+  for at in 0..clusters.size {
+    own = copy clusters[at].points
+    var best = [no_key; lanes], second = [no_key; lanes], ranks = [no_key; lanes]
+    for k in 0..lanes {
+      best[k] = marked(reach.radius_squared * own.weights[k], slots[k], mask)
+      ranks[k] = marked(own.weights[k], slots[k], mask)
+    }
+
+    for slot in 0..count {
+      to = clusters[slot / lanes].points.point(slot % lanes)
+      for k in 0..lanes {
+        from = own.point(k)
+        distance = squared_separation(from.position, to.position) * lesser(from.weight, to.weight)
+        key = if ranks[k] < marked(to.weight, i32.wrap(slot), mask) {
+          marked(distance, i32.wrap(slot), mask)
+        } else {
+          no_key
+        }
+
+        second[k] = min(second[k], max(best[k], key))
+        best[k] = min(best[k], key)
+      }
+    }
+
+    (clusters[at].best, clusters[at].second) = (best, second)
+    for k in 0..lanes { slots[k] = slots[k] +% lanes }
+  }
+}
+
+simd fn run(
+  edit clusters: [Row],
+  edit momenta: [Momentum],
+  edit found: Outcome,
+  measure: Measure,
+  radius: Radius,
+  min_pt: F64,
+  mask: Key,
+) -> Bool {
+  hint.no_inline()
+  reach = Reach(radius)
+  var count = u32(momenta.size), looks = 0
+  var changed = nobody, gone = nobody, point = clusters[0].points.point(0), range = -F32.infinity()
+  while count > 0 {
+    var front =
+      update(edit clusters[..(count + lanes - 1) / lanes], point, range, changed, gone, count, mask)
+    if changed != nobody {
+      finish = marked(reach.radius_squared * point.weight, i32.wrap(changed), mask)
+      edit row = clusters[changed / lanes]
+      row.points.store(changed % lanes, point)
+      (row.best[changed % lanes], row.second[changed % lanes]) = (finish, no_key)
+      front = Front { key: min(front.key, finish), next: min(front.next, max(front.key, finish)) }
+    }
+
+    var slot = u32.wrap(front.key & mask)
+    var partner = u32.wrap(clusters[slot / lanes].best[slot % lanes] & mask)
+    point = clusters[slot / lanes].points.point(slot % lanes)
+    second = clusters[slot / lanes].second[slot % lanes]
+    if second <= front.key | mask and looks < count {
+      looks += 1
+      vacate(edit clusters[slot / lanes], slot % lanes)
+      (changed, gone, range) = (slot, nobody, reach.squared)
+      continue
+    }
+
+    weight = lesser(clusters[partner / lanes].points.weights[partner % lanes], point.weight)
+    if min(front.next, second) & ~mask <= ceiling(max(front.key, 0) | mask, weight) {
+      hint.cold_path()
+      (slot, partner) = settle(clusters, momenta[..count], measure, radius) else return false
+    }
+
+    (name, their_name) =
+      (clusters[slot / lanes].names[slot % lanes], clusters[partner / lanes].names[partner % lanes])
+    gone = max(slot, partner)
+    (count, looks) = (count - 1, 0)
+    if slot == partner {
+      found.finish(name, momenta[slot], min_pt)
+      move(edit clusters, edit momenta, count, gone)
+      (changed, range) = (nobody, -F32.infinity())
+    } else {
+      (changed, range) = (min(slot, partner), reach.squared)
+      sum = momenta[slot].plus(momenta[partner])
+      momenta[changed] = sum
+      move(edit clusters, edit momenta, count, gone)
+      vacate(edit clusters[changed / lanes], changed % lanes)
+      clusters[changed / lanes].names[changed % lanes] = min(name, their_name)
+      point = point_of(sum, measure)
+      found.merges.push(Merge { kept: min(name, their_name), absorbed: max(name, their_name) })
+    }
+  }
+
+  true
+}
+
+inline fn vacate(edit row: Row, lane: Int) {
+  require 0 <= lane < lanes
+
+  (row.points.weights[lane], row.best[lane], row.second[lane]) = (F32.nan(), no_key, no_key)
+}
+
+inline fn move(edit clusters: [Row], edit momenta: [Momentum], from: Slot, to: Slot) {
+  momenta[to] = momenta[from]
+  (source, lane) = (from / lanes, from % lanes)
+  point = clusters[source].points.point(lane)
+  (best, second, name) =
+    (clusters[source].best[lane], clusters[source].second[lane], clusters[source].names[lane])
+  edit row = clusters[to / lanes]
+  row.points.store(to % lanes, point)
+  (row.best[to % lanes], row.second[to % lanes], row.names[to % lanes]) = (best, second, name)
+  vacate(edit clusters[source], lane)
+}
+
+// Tells every cluster that `changed` is now at this point, and that `moved` has replaced `gone`.
+inline fn update(
+  edit clusters: [Row],
+  point: Point,
+  range: F32,
+  changed: Slot,
+  gone: Slot,
+  moved: Slot,
+  mask: Key,
+) -> Front {
+  var least = [no_key; lanes], next = [no_key; lanes], slots = [i32(0); lanes]
+  for k in 0..lanes { slots[k] = i32(k) }
+  for edit row in clusters {
+    distances = row.points.distances(point, range)
+    for k in 0..lanes {
+      partner = u32.wrap(row.best[k] & mask)
+      renamed = if partner == moved {
+        row.best[k] ^ (i32.wrap(moved ^ gone) & mask)
+      } else {
+        row.best[k]
+      }
+
+      before = if (partner == changed) | (partner == gone) { row.second[k] } else { renamed }
+      key = marked(distances[k], i32.wrap(changed) & mask, mask)
+      best = min(before, key)
+      row.second[k] = min(row.second[k], max(before, key))
+      row.best[k] = best
+      own = (best & ~mask) | slots[k]
+      next[k] = min(next[k], max(least[k], own))
+      least[k] = min(least[k], own)
+      slots[k] = slots[k] +% lanes
+    }
+  }
+
+  key = least_of(least)
+  for k in 0..lanes {
+    next[k] = if least[k] == key { next[k] } else { least[k] }
+  }
+
+  Front { key, next: least_of(next) }
+}
+
+// Returns the best step, unless there's a near tie.
+simd fn settle(
+  clusters: [Row],
+  momenta: [Momentum],
+  measure: Measure,
+  radius: Radius,
+) -> (Slot, Slot)? {
+  hint.no_inline()
+  reach = Reach(radius)
+  mask = i32((1 << (clusters.size * lanes - 1).bit_width()) - 1)
+  var order = List.filled_by(
+    momenta.size,
+    slot => (clusters[slot / lanes].best[slot % lanes] & ~mask) | i32(slot),
+  )
+  var limit = i32.wrap(F32.max_value().bits()), steps = List<(F32, Slot, Slot)>()
+  while order.min() is some(key) and key & ~mask <= limit {
+    slot = u32(key & mask)
+    order[slot] = no_key
+    from = clusters[slot / lanes].points.point(slot % lanes)
+    finish = reach.radius_squared * from.weight
+    steps.push((finish, slot, slot))
+    limit = min(limit, ceiling(distance.key_of(finish), from.weight))
+    for at, row in clusters[..momenta.size.ceil_div(lanes)] {
+      distances = row.points.distances(from, reach.squared)
+      most = distance.distance_of(limit)
+      rows.each_lane(masks.bitmask_x16(k => distances[k] <= most), lane => {
+        partner = u32(at * lanes + lane)
+        if partner != slot {
+          steps.push((distances[lane], slot, partner))
+          limit = min(
+            limit,
+            ceiling(
+              distance.key_of(distances[lane]),
+              lesser(from.weight, row.points.weights[lane]),
+            ),
+          )
+        }
+      })
+    }
+
+    steps.retain(step => step.0 <= distance.distance_of(limit))
+    if steps.size > 64 { return none }
+  }
+
+  clustering.clear_best(steps.map(step => (step.1, step.2)), slot => momenta[slot], measure, radius)
+}
