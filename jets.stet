@@ -49,8 +49,14 @@ pub fn cluster(particles: [Momentum], radius: Radius = 0.4, min_pt: Threshold = 
     }
   }
 
-  (accepted, flawed) = screen(particles)
-  check_sums_fit(particles, accepted)
+  is_ordinary = are_ordinary(particles)
+  (accepted, flawed) = if is_ordinary {
+    (List.filled_by(particles.size, at => Size(at)), List<Rejected>())
+  } else {
+    screen(particles)
+  }
+
+  if not is_ordinary { check_sums_fit(particles, accepted) }
   var event = trees.gather(accepted, at => particles[accepted[at]], :anti_kt, radius, min_pt)
   if not flawed.is_empty() {
     event.rejected.append(flawed)
@@ -59,6 +65,21 @@ pub fn cluster(particles: [Momentum], radius: Radius = 0.4, min_pt: Threshold = 
 
   event
 }
+
+// A quick test, which is only true if no particle has a flaw and no sum of them could be too large.
+simd fn are_ordinary(particles: [Momentum]) -> Bool {
+  var largest = u64(0), flaws = 0
+  for particle in particles {
+    across = max(magnitude(particle.px), magnitude(particle.py))
+    energy = u64(max(particle.energy, 0))
+    flaws |= Int((across == 0) | (energy <= magnitude(particle.pz)))
+    largest = max(largest, max(across, energy))
+  }
+
+  flaws == 0 and i128(largest) * particles.size <= Int.max_value()
+}
+
+inline fn magnitude(part: Int) -> u64 { u64.wrap(max(part, 0 -% part)) }
 
 // Returns the indexes of the particles that can be clustered, and the rejections of the rest.
 fn screen(particles: [Momentum]) -> (List<Size>, List<Rejected>) {

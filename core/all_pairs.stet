@@ -33,12 +33,12 @@ pub simd fn outcome_of(
   radius: Radius,
   min_pt: F64,
 ) -> Outcome? {
-  var clusters = List.filled(momenta.size.ceil_div(lanes), Row {})
-  for slot, momentum in momenta {
-    edit row = clusters[slot / lanes]
-    row.points.store(slot % lanes, point_of(momentum, measure))
-    row.names[slot % lanes] = u32(slot)
-  }
+  points = distance.points_of(momenta, measure)
+  var clusters = List.filled_by(points.size, at => {
+    var names = [u32(0); lanes]
+    for k in 0..lanes { names[k] = u32.wrap(at * lanes) +% u32(k) }
+    Row { points: points[at], names }
+  })
 
   reach = Reach(radius)
   mask = i32((1 << (clusters.size * lanes - 1).bit_width()) - 1)

@@ -43,31 +43,38 @@ pub type Belts {
 }
 
 // Returns the belts, and which point is in each slot. The radius must be less than π.
-pub simd fn Belts.of(points: [Point], radius: F64) -> (Belts, List<u32>) {
-  count = points.size.ceil_div(lanes)
+pub simd fn Belts.of(points: [Points], size: Size, radius: F64) -> (Belts, List<u32>) {
+  require points.size == size.ceil_div(lanes)
+
+  count = points.size
   var low = i32.max_value(), high = i32.min_value()
-  for point in points {
-    (low, high) = (min(low, point.position.rapidity), max(high, point.position.rapidity))
+  for row in points {
+    for k in 0..lanes { low = min(low, row.rapidities[k]) }
+    for k in 0..lanes { high = max(high, row.rapidities[k]) }
   }
 
-  shift: Shift = ((Int(high) - low) / points.size).bit_width()
+  shift: Shift = ((Int(high) - low) / (size / 2 + 1)).bit_width()
   var starts = List.filled(((Int(high) - low) >> shift) + 2, u32(0))
-  for point in points { starts[(Int(point.position.rapidity) - low) >> shift] += 1 }
+  for at in 0..size {
+    starts[(Int(points[at / lanes].rapidities[at % lanes]) - low) >> shift] += 1
+  }
+
   var total = u32(0)
   for edit start in starts {
     total += start
     start = total
   }
 
-  var belts = List.filled(count, Points {}), names = List.filled(points.size, u32(0))
-  for at, point in points {
+  var belts = List.filled(count, Points {}), names = List.filled(size, u32(0))
+  for at in 0..size {
+    point = points[at / lanes].point(at % lanes)
     edit slot = starts[(Int(point.position.rapidity) - low) >> shift]
     slot -= 1
     belts[slot / lanes].store(slot % lanes, point)
     names[slot] = u32(at)
   }
 
-  for lane in points.size - (count - 1) * lanes..lanes { belts[count - 1].rapidities[lane] = high }
+  for lane in size - (count - 1) * lanes..lanes { belts[count - 1].rapidities[lane] = high }
 
   var lowest = List.filled(count + lanes, high), highest = List.filled(count + lanes, high)
   var lightest = List.filled(count + lanes, F32.nan()), homes = List.filled(count, (low, low))
@@ -85,7 +92,7 @@ pub simd fn Belts.of(points: [Point], radius: F64) -> (Belts, List<u32>) {
     lowest,
     highest,
     lightest,
-    spacing_squared: F32(Int(high) - low + 1) * F32(2.0 / grain) / F32(points.size),
+    spacing_squared: F32(Int(high) - low + 1) * F32(2.0 / grain) / F32(size),
     drift: 0,
     homes,
     reach: Reach(radius),

@@ -1,14 +1,5 @@
 import random { Rng }
-import ./position { Position, azimuth_shift }
-
-fn random_point(edit rng: Rng, spread: Int) -> Point {
-  position = Position {
-    rapidity: i32(rng.between(-spread, spread)),
-    azimuth: i32.wrap(rng.below(1 << 28) << azimuth_shift),
-  }
-
-  Point { position, weight: F32(1 << rng.below(8)) }
-}
+import ../tests/generators { random_point, random_points }
 
 // The key of each step that's open to a slot, with its partner, best first.
 fn steps_of(belts: Belts, slot: Slot, others: [Slot]) -> List<(Key, Slot)> {
@@ -34,12 +25,15 @@ fn expect_right_plan(plan: Plan, steps: [(Key, Slot)]) {
 }
 
 fn random_belts(edit rng: Rng, spread: Int) -> (Belts, List<Slot>) {
-  var points = List<Point>()
-  for _ in 0..rng.between(1, 160) { points.push(random_point(edit rng, spread)) }
+  count = rng.between(1, 160)
+  points = random_points(edit rng, count, spread)
+  (belts, names) = Belts.of(points, count, 0.01 + 2.9 * rng.float())
+  slots = List.filled_by(count, slot => u32(slot))
+  expect names.sorted() == slots
+  for slot, name in names {
+    expect belts.point_at(u32(slot)) == points[name / lanes].point(name % lanes)
+  }
 
-  (belts, names) = Belts.of(points, 0.01 + 2.9 * rng.float())
-  slots = List.filled_by(points.size, slot => u32(slot))
-  expect names.sorted() == slots and slots.all(slot => belts.point_at(slot) == points[names[slot]])
   (belts, slots)
 }
 

@@ -22,12 +22,19 @@ const ceiling_margin = F32(1.0 + 2.6e-5)
 
 pub data Point { position: Position, weight: F32 }
 
-// Weights are the squares of the careful version's, scaled to the middle of an F32's range.
 pub inline fn point_of(momentum: Momentum, measure: Measure) -> Point {
+  Point { position: Position(momentum), weight: weight_of(pt_squared(momentum), measure) }
+}
+
+// This is scaled to the middle of an F32's range.
+inline fn pt_squared(momentum: Momentum) -> F32 {
   (x, y) = (F64(momentum.px), F64(momentum.py))
-  position = Position(momentum)
-  squared = F32(x.mul_add(x, y * y) * 1e-19)
-  Point { position, weight: if measure is :kt { squared } else { 1.0 / squared } }
+  F32(x.mul_add(x, y * y) * 1e-19)
+}
+
+// Weights are the squares of the careful version's.
+inline fn weight_of(pt_squared: F32, measure: Measure) -> F32 {
+  if measure is :kt { pt_squared } else { 1.0 / pt_squared }
 }
 
 // A radius, and how far apart two clusters can be and still matter. That's a little more, since a
@@ -76,6 +83,43 @@ pub data Points {
   rapidities: [i32; lanes] = [0; lanes],
   azimuths: [i32; lanes] = [0; lanes],
   weights: [F32; lanes] = [F32.nan(); lanes],
+}
+
+// The particles' points in order, with vacant slots to fill the last row.
+pub simd fn points_of(momenta: [Momentum], measure: Measure) -> List<Points> {
+  var all = List<Points>()
+  all.reserve_exact(momenta.size.ceil_div(lanes))
+  whole = momenta.size.round_down(lanes)
+  for at in 0..whole by lanes { all.push(Points.of(momenta[at..at + lanes], measure)) }
+  if whole < momenta.size {
+    var rest = [momenta[whole]; lanes]
+    rest[..momenta.size - whole].copy_from(momenta[whole..])
+    var last = Points.of(rest, measure)
+    last.truncate(momenta.size - whole)
+    all.push(last)
+  }
+
+  all
+}
+
+inline fn Points.of(momenta: [Momentum], measure: Measure) -> Points {
+  require momenta.size == lanes
+
+  var rapidities = [i32(0); lanes], azimuths = [i32(0); lanes], weights = [F32(0); lanes]
+  for k in 0..lanes {
+    position = Position.by_series(momenta[k])
+    (rapidities[k], azimuths[k]) = (position.rapidity, position.azimuth)
+    weights[k] = weight_of(pt_squared(momenta[k]), measure)
+  }
+
+  Points { rapidities, azimuths, weights }
+}
+
+// Vacates all but the first few slots.
+pub inline fn Points.truncate(edit self, count: Int) {
+  for k in 0..lanes {
+    @weights[k] = if i32(k) < i32(count) { @weights[k] } else { F32.nan() }
+  }
 }
 
 pub inline fn Points.point(self, lane: Int) -> Point {

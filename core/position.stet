@@ -19,6 +19,44 @@ pub inline fn Position.new(momentum: Momentum) -> Position {
   Position { rapidity: rapidity_of(momentum), azimuth: azimuth_of(momentum) }
 }
 
+// The same, within its rounding, by arithmetic alone. That suits a loop that's vectorized.
+pub inline fn Position.by_series(momentum: Momentum) -> Position {
+  along = max(momentum.pz, 0 -% momentum.pz)
+  (forward, backward) = (F64(momentum.energy) + F64(along), F64(momentum.energy -% along))
+
+  // Subtracting the bits estimates a logarithm, and this leaves the two within a factor of 1.51.
+  octaves = (forward.bits() -% backward.bits() +% (1 << 51)) >> 52
+  scaled = F64.from_bits(backward.bits() +% (octaves <<% 52))
+  rest = odd_series((forward - scaled) / (forward + scaled), atanh_terms)
+  rapidity = F64(Int(octaves)).mul_add(half_ln_2, rest).copysign(F64(momentum.pz))
+
+  (x, y) = (F64(momentum.px), F64(momentum.py))
+  from_y_axis = tau / 8.0 + odd_series((x.abs() - y.abs()) / (x.abs() + y.abs()), atan_terms)
+  azimuth = (tau / 4.0 - from_y_axis.copysign(x)).copysign(y)
+  Position { rapidity: nearest_grain(rapidity), azimuth: nearest_grain(azimuth) <<% azimuth_shift }
+}
+
+// Chebyshev fits, up to 0.21 and up to 1. Each is good to a sixteenth of a grain.
+const atanh_terms = [0.999999983955, 0.333338171128, 0.199607972369, 0.154508284079]
+
+const atan_terms = [
+  0.999999974874, -0.333331468445, 0.199958545589, -0.142426147598, 0.108582186557, -0.081637560795,
+  0.054263610041, -0.027795584134, 0.009221374878, -0.001436768207,
+]
+
+const half_ln_2 = 0.5 * 2.0.ln()
+
+inline fn odd_series<n>(x: F64, terms: [F64; n]) -> F64 {
+  var sum = terms[n - 1]
+  for at in 1..n { sum = sum.mul_add(x * x, terms[n - 1 - at]) }
+  sum * x
+}
+
+// Adding 1.5 × 2⁵² leaves the nearest integer in the low bits.
+inline fn nearest_grain(value: F64) -> i32 {
+  i32.wrap(value.mul_add(1.0 / grain, F64(3 << 51)).bits())
+}
+
 inline fn rapidity_of(momentum: Momentum) -> i32 {
   ratio = if momentum.energy < 1 << 62 {
     F64(momentum.energy + momentum.pz) / F64(momentum.energy - momentum.pz)
@@ -77,7 +115,7 @@ fn in_grains(value: F64, fraction_bits: Int) -> Int {
 }
 
 // What doubling (E + pz) / (E - pz) adds to a rapidity.
-const octave = in_grains(0.5 * 2.0.ln(), 32)
+const octave = in_grains(half_ln_2, 32)
 
 // The rapidity as that ratio goes from 1 to 2.
 const octave_pieces: List<Piece> =

@@ -1,9 +1,14 @@
 import random
+import ../tests/generators { of_any_size }
 import ./direction { Direction }
 
 fn expect_close(momentum: Momentum) {
-  position = Position(momentum)
-  exact = Direction(momentum)
+  for position in [Position(momentum), Position.by_series(momentum)] {
+    expect_at(position, Direction(momentum))
+  }
+}
+
+fn expect_at(position: Position, exact: Direction) {
   azimuth = F64(position.azimuth >> azimuth_shift) * grain
   expect (F64(position.rapidity) * grain).is_near(exact.rapidity, 0.9 * grain)
   expect exact.separation(Direction { ..exact, azimuth }) <= 0.9 * grain
@@ -18,15 +23,7 @@ test "every piece of both tables is close to the true direction" {
 
 test "a position is close to the true direction, for momenta of every size" (seed: u32) {
   var rng = random.new(seed)
-  for _ in 0..20 {
-    (px, py, pz) = (of_any_size(edit rng), of_any_size(edit rng), of_any_size(edit rng))
-    expect_close(Momentum { px, py, pz, energy: pz.abs() + of_any_size(edit rng).abs() })
-  }
-}
-
-fn of_any_size(edit rng: random.Rng) -> Int {
-  magnitude = 1 + rng.below(1 << rng.below(62))
-  if rng.chance(0.5) { magnitude } else { -magnitude }
+  for _ in 0..20 { expect_close(of_any_size(edit rng, 62)) }
 }
 
 test "a position is close to the true direction, on the axes and at the beam's edge" {

@@ -66,7 +66,7 @@ simd fn Search.new(
   radius: Radius,
   min_pt: F64,
 ) -> Search {
-  (sorted, names) = Belts.of(momenta.map(momentum => point_of(momentum, measure)), radius)
+  (sorted, names) = Belts.of(distance.points_of(momenta, measure), momenta.size, radius)
   var clusters =
     names.map(name => Cluster { name, changed_at: 0, planned_at: 0, partner: 0, others: 0 })
   var keys = List.filled(names.size.ceil_div(lanes), [no_key; lanes])

@@ -1,6 +1,7 @@
 import math { pi }
 import random { Rng }
 import ../demo/collisions { busy_collision, collision, particle, spray }
+import ../tests/generators { of_any_size }
 
 // Expects the careful version's very steps, unless the quick one gives up. Returns whether it did.
 fn gives_up(particles: [Momentum], measure: Measure, radius: Radius) -> Bool {
@@ -67,15 +68,7 @@ test "sprays of every width take the careful version's steps" (seed: u32, measur
 
 test "momenta of every size take the careful version's steps" (seed: u32, measure: Measure) {
   var rng = random.new(seed), particles = List<Momentum>()
-  for _ in 0..rng.below(1 << rng.between(2, 7)) {
-    (px, py, pz) = (of_any_size(edit rng), of_any_size(edit rng), of_any_size(edit rng))
-    particles.push(Momentum { px, py, pz, energy: pz.abs() + of_any_size(edit rng).abs() })
-  }
+  for _ in 0..rng.below(1 << rng.between(2, 7)) { particles.push(of_any_size(edit rng, 55)) }
 
   _ = gives_up(particles, measure, 0.01 + 3.0 * rng.float())
-}
-
-fn of_any_size(edit rng: Rng) -> Int {
-  magnitude = 1 + rng.below(1 << rng.below(55))
-  if rng.chance(0.5) { magnitude } else { -magnitude }
 }

@@ -44,13 +44,7 @@ pub simd fn Shortlist.fill(edit self, belts: Belts, from: Point, span: F32) -> I
 
   if count <= places {
     @row_count = count.ceil_div(lanes)
-    if @row_count > 0 {
-      edit last = @points[@row_count - 1].weights
-      used = i32(count - (@row_count - 1) * lanes)
-      for k in 0..lanes {
-        last[k] = if i32(k) < used { last[k] } else { F32.nan() }
-      }
-    }
+    if count % lanes != 0 { @points[count / lanes].truncate(count % lanes) }
   }
 
   count

@@ -1,15 +1,13 @@
 import random
-import ./position { azimuth_shift, grain }
+import ../tests/generators { random_points }
+import ./position { grain }
 
 test "a shortlist has every partner that's below its horizon" (seed: u32) {
-  var rng = random.new(seed), points = List<Point>()
-  for _ in 0..rng.between(1, 200) {
-    (rapidity, azimuth) = (i32(rng.below(1 << 27)), i32.wrap(rng.below(1 << 28) << azimuth_shift))
-    points.push(Point { position: Position { rapidity, azimuth }, weight: F32(1 << rng.below(8)) })
-  }
-
-  var (sorted, _) = Belts.of(points, 0.1 + 2.0 * rng.float()), list = Shortlist()
-  slot = u32(rng.below(points.size))
+  var rng = random.new(seed), list = Shortlist()
+  count = rng.between(1, 200)
+  points = random_points(edit rng, count, 1 << 26)
+  var (sorted, _) = Belts.of(points, count, 0.1 + 2.0 * rng.float())
+  slot = u32(rng.below(count))
   var from = sorted.point_at(slot)
   sorted.vacate(slot)
   if list.fill(sorted, from, F32(2.0 * rng.float() / grain)) > places { return }
