@@ -10,9 +10,11 @@ inline fn entry_for(key: Key, row: Int) -> Int { (Int(key) << 32) | row }
 
 // Each key must already be marked with its lane.
 pub simd fn Agenda.new(take keys: List<[Key; lanes]>) -> Agenda {
-  var winners = List.filled(2 * keys.size, 0)
-  for at, row in keys { winners[keys.size + at] = entry_for(least_of(row), at) }
-  for at in reverse 1..keys.size { winners[at] = min(winners[2 * at], winners[2 * at + 1]) }
+  // With every row at the same depth, the loops over the rounds are predictable.
+  leaves = 1 << (keys.size - 1).bit_width()
+  var winners = List.filled(2 * leaves, entry_for(no_key, 0))
+  for at, row in keys { winners[leaves + at] = entry_for(least_of(row), at) }
+  for at in reverse 1..leaves { winners[at] = min(winners[2 * at], winners[2 * at + 1]) }
   Agenda { keys, winners }
 }
 
@@ -29,7 +31,7 @@ pub inline fn Agenda.insert(edit self, slot: Slot, key: Key) {
   marked = rows.marked(key, slot % lanes)
   @keys[slot / lanes][slot % lanes] = marked
   entry = entry_for(marked, slot / lanes)
-  var at = @keys.size + slot / lanes
+  var at = (@winners.size >> 1) + slot / lanes
   while at > 0 {
     @winners[at] = min(@winners[at], entry)
     at >>= 1
@@ -40,7 +42,7 @@ pub inline fn Agenda.insert(edit self, slot: Slot, key: Key) {
 pub inline fn Agenda.remove(edit self, slot: Slot) {
   row = slot / lanes
   key = @key_of(slot)
-  var at = @keys.size + row
+  var at = (@winners.size >> 1) + row
   if @winners[at] >> 32 == key {
     // The row is read before it's written, since a vector load waits for a narrower store.
     var others = copy @keys[row]

@@ -288,12 +288,13 @@ pub inline fn Belts.each_around(
   from: Point,
   span: F32,
   range: i32,
+  edit found: [u64; places + 1],
   visit: fn(Place, Slot, Point),
 ) -> Int {
   (span_squared, range_squared) = (span * span, F32(range) * F32(range))
 
   // Neither loop has a branch that depends on where the clusters are.
-  var found = [u64(0); places + 1], at: Size = 0, count = 0
+  var at: Size = 0, count = 0
   (first, end) = @range_around(from.position.rapidity, range)
   for offset, belt in @belts[first..end] {
     mask = masks.bitmask_x16(k => {

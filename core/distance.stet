@@ -17,7 +17,7 @@ pub const places = 128
 
 pub type Place = Int where 0 <= it < places
 
-// Twice that 4e-6, twice 8 roundings to F32, and the bits that a key gives up for its place.
+// Twice that 4e-6, twice 12 roundings to F32, and the bits that a key gives up for its place.
 const ceiling_margin = F32(1.0 + 2.6e-5)
 
 pub data Point { position: Position, weight: F32 }
@@ -26,10 +26,12 @@ pub inline fn point_of(momentum: Momentum, measure: Measure) -> Point {
   Point { position: Position(momentum), weight: weight_of(pt_squared(momentum), measure) }
 }
 
-// This is scaled to the middle of an F32's range.
+// This puts a weight in the middle of an F32's range.
+const pt_scale = F32(0.5.powi(63))
+
 inline fn pt_squared(momentum: Momentum) -> F32 {
-  (x, y) = (F64(momentum.px), F64(momentum.py))
-  F32(x.mul_add(x, y * y) * 1e-19)
+  (x, y) = (F32(momentum.px), F32(momentum.py))
+  x.mul_add(x, y * y) * pt_scale
 }
 
 // Weights are the squares of the careful version's.
@@ -109,7 +111,11 @@ inline fn Points.of(momenta: [Momentum], measure: Measure) -> Points {
   for k in 0..lanes {
     position = Position.by_series(momenta[k])
     (rapidities[k], azimuths[k]) = (position.rapidity, position.azimuth)
-    weights[k] = weight_of(pt_squared(momenta[k]), measure)
+  }
+
+  for k in 0..lanes { weights[k] = pt_squared(momenta[k]) }
+  if measure is :anti_kt {
+    for k in 0..lanes { weights[k] = weight_of(weights[k], :anti_kt) }
   }
 
   Points { rapidities, azimuths, weights }

@@ -16,7 +16,12 @@ pub data Position { rapidity: i32, azimuth: i32 }
 
 // The momentum must have a rapidity, and some transverse momentum.
 pub inline fn Position.new(momentum: Momentum) -> Position {
-  Position { rapidity: rapidity_of(momentum), azimuth: azimuth_of(momentum) }
+  // Both divisions come first, so that the processor overlaps them.
+  (x, y) = (F64(momentum.px).abs(), F64(momentum.py).abs())
+  share = y / (x + y)
+  ratio = ratio_of(momentum)
+  azimuth = azimuth_of(momentum, share)
+  Position { rapidity: rapidity_of(ratio), azimuth }
 }
 
 // The same, within its rounding, by arithmetic alone. That suits a loop that's vectorized.
@@ -57,26 +62,27 @@ inline fn nearest_grain(value: F64) -> i32 {
   i32.wrap(value.mul_add(1.0 / grain, F64(3 << 51)).bits())
 }
 
-inline fn rapidity_of(momentum: Momentum) -> i32 {
-  ratio = if momentum.energy < 1 << 62 {
+// (E + pz) / (E - pz)
+inline fn ratio_of(momentum: Momentum) -> F64 {
+  if momentum.energy < 1 << 62 {
     F64(momentum.energy + momentum.pz) / F64(momentum.energy - momentum.pz)
   } else {
     // Both are positive, so they fit in a u64 even if they don't fit in an Int.
     hint.cold_path()
     F64(u64.wrap(momentum.energy +% momentum.pz)) / F64(u64.wrap(momentum.energy -% momentum.pz))
   }
+}
 
+inline fn rapidity_of(ratio: F64) -> i32 {
   bits = ratio.bits()
   octaves = i8.wrap(Int(bits >> 52) - 1023)
   within = octave_pieces[Int((bits >> 45) & 127)].at(Int((bits >> 21) & last_offset))
   i32((Int(octaves) * octave + within) >> 32)
 }
 
-inline fn azimuth_of(momentum: Momentum) -> i32 {
-  (x, y) = (F64(momentum.px).abs(), F64(momentum.py).abs())
-
-  // Adding 2 leaves y's share in the low bits, in fixed point.
-  bits = (y / (x + y) + 2.0).bits()
+// `share` is |py| / (|px| + |py|).
+inline fn azimuth_of(momentum: Momentum, share: F64) -> i32 {
+  bits = (share + 2.0).bits()  // This leaves it in the low bits, in fixed point.
   angle = quadrant_pieces[Int((bits >> 43) & 511)].at(Int((bits >> 19) & last_offset))
   in_quadrant = i32.wrap(angle >> 32) <<% azimuth_shift
 
@@ -97,7 +103,7 @@ const last_offset = (1 << 24) - 1
 inline fn Piece.at(self, offset: Int) -> Int {
   require 0 <= offset <= last_offset
 
-  @start + (@slope + ((@bend * offset) >> 24)) * offset
+  @start + @slope * offset + @bend * ((offset * offset) >> 24)
 }
 
 // `curve` takes a position from 0 to 1 along the piece.

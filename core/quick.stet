@@ -26,21 +26,36 @@ table all_pairs_limit(measure: Measure) -> Size {
   :kt      => 400
 }
 
-const sprint_after = 3
+// A cluster gets a shortlist after this many merges in a row.
+const sprint_after = 4
+
+// How many clusters a shortlist should have. A longer one is filled less often, but is slower to
+// search.
+const wanted = F32(70)
+
+// A sprint ends if this many shortlists in a row were no use.
+const most_setbacks = 8
 
 // Times count the steps that have been taken.
-type Cluster { name: u32, changed_at: u32, planned_at: u32, partner: Slot, others: Key }
+type Cluster {
+  momentum: Momentum,
+  name: u32,
+  changed_at: u32,
+  planned_at: u32,
+  partner: Slot,
+  others: Key,
+}
 
 type Search {
   measure: Measure,
   radius: Radius,
   min_pt: F64,
-  momenta: List<Momentum>,  // By name.
   clusters: List<Cluster>,  // By slot.
   belts: Belts,
   agenda: Agenda,
   outcome: Outcome,
   now: u32 = 0,
+  merge_count: Size = 0,
 }
 
 // Every particle must have a direction, and no sum of them may overflow.
@@ -67,8 +82,15 @@ simd fn Search.new(
   min_pt: F64,
 ) -> Search {
   (sorted, names) = Belts.of(distance.points_of(momenta, measure), momenta.size, radius)
-  var clusters =
-    names.map(name => Cluster { name, changed_at: 0, planned_at: 0, partner: 0, others: 0 })
+  var clusters = names.map(name => Cluster {
+    momentum: momenta[name],
+    name,
+    changed_at: 0,
+    planned_at: 0,
+    partner: 0,
+    others: 0,
+  })
+
   var keys = List.filled(names.size.ceil_div(lanes), [no_key; lanes])
   for at in 0..keys.size {
     plans = sorted.first_plans(at)
@@ -79,116 +101,99 @@ simd fn Search.new(
     }
   }
 
-  var found = Outcome {}
-  found.merges.reserve_exact(momenta.size - 1)
-  Search {
-    measure,
-    radius,
-    min_pt,
-    momenta,
-    clusters,
-    belts: sorted,
-    agenda: Agenda(keys),
-    outcome: found,
-  }
+  found = Outcome { merges: List.filled(clusters.size, Merge { kept: 0, absorbed: 0 }) }
+  Search { measure, radius, min_pt, clusters, belts: sorted, agenda: Agenda(keys), outcome: found }
 }
 
 // Returns false if it gave up.
 simd fn Search.run(edit self) -> Bool {
   var list = Shortlist()
   while @agenda.least() != no_key {
-    // This cluster is taken in hand, and stays out of the agenda and the belts while it has the
-    // best step.
-    var slot = @agenda.first()
-    var point = @belts.point_at(slot)
-    var plan = Plan {
-      key: @agenda.least() & -lanes,
-      partner: @clusters[slot].partner,
-      others: @clusters[slot].others,
-    }
-
-    var is_fresh = @is_fresh(slot), streak = 0
-    @belts.vacate(slot)
-    @agenda.remove(slot)
-    loop {
-      if not is_fresh {
-        if streak >= sprint_after and @measure is :anti_kt {
-          (point, plan) = @sprint(edit list, slot, point)
-        } else {
-          plan.partner = unknown
-        }
-
-        if plan.partner == unknown { plan = @belts.plan(slot, point) }
-        if plan.key > @agenda.least() {
-          @put_back(slot, point, plan)
-          break
-        }
-      }
-
-      is_fresh = false
-      var partner = plan.partner
-      var other = point
-      var rivals = plan.others
-      if partner != slot {
-        other = @belts.point_at(partner)
-        theirs = @clusters[partner]
-        rivals =
-          min(rivals, if theirs.partner == slot { theirs.others } else { @agenda.key_of(partner) })
-      }
-
-      limit = ceiling(plan.key, lesser(point.weight, other.weight))
-      their_key = @agenda.key_of(partner)
-      @belts.vacate(partner)
-      if partner != slot { @agenda.remove(partner) }
-      if min(rivals, @agenda.least()) <= limit {
-        hint.cold_path()
-        @put_back(slot, point, plan)
-        if partner != slot {
-          @belts.store(partner, other)
-          @agenda.insert(partner, their_key)
-        }
-
-        (slot, partner) = @settle(limit) else return false
-        (point, other) = (@belts.point_at(slot), @belts.point_at(partner))
-        @withdraw(slot)
-        @withdraw(partner)
-      }
-
-      @now += 1
-      @clusters[slot].changed_at = @now
-      @clusters[partner].changed_at = @now
-      (name, their_name) = (@clusters[slot].name, @clusters[partner].name)
-      if partner == slot {
-        @outcome.finish(name, @momenta[name], @min_pt)
-        break
-      }
-
-      sum = @momenta[name].plus(@momenta[their_name])
-      merge = Merge { kept: min(name, their_name), absorbed: max(name, their_name) }
-
-      // The sum is nearest to the harder of the two, so it stays in that one's belt.
-      slot ^= (slot ^ partner) * u32((other.weight > point.weight) == (@measure is :kt))
-      point = point_of(sum, @measure)
-      @momenta[merge.kept] = sum
-      @clusters[slot].name = merge.kept
-      @outcome.merges.push(merge)
-      streak += 1
-    }
+    slot = @agenda.first()
+    if @pursue(edit list, slot) is some(limit) and not @settle(limit) { return false }
   }
 
-  if @now != @momenta.size { panic("each step leaves one cluster fewer") }
+  if @now != @clusters.size { panic("each step leaves one cluster fewer") }
+  @outcome.merges.truncate(@merge_count)
   true
+}
+
+// Takes the agenda's first cluster in hand, and follows it for as long as it has the best step.
+// Meanwhile it stays out of the agenda and the belts. If it stops at a step that's too close to
+// call, this returns that step's ceiling.
+inline fn Search.pursue(edit self, edit list: Shortlist, first: Slot) -> Key? {
+  var slot = first, point = @belts.point_at(first), streak = 0, is_listed = true
+  var plan = Plan {
+    key: @agenda.least() & -lanes,
+    partner: @clusters[slot].partner,
+    others: @clusters[slot].others,
+  }
+
+  if not @is_fresh(slot) {
+    @withdraw(slot)
+    (plan.partner, is_listed) = (unknown, false)
+  }
+
+  loop {
+    if not is_listed {
+      if plan.partner == unknown { plan = @belts.plan(slot, point) }
+      if plan.key > @agenda.least() {
+        @put_back(slot, point, plan)
+        return none
+      }
+    }
+
+    partner = plan.partner
+    if partner == slot {
+      if is_listed { @withdraw(slot) }
+      limit = ceiling(plan.key, point.weight)
+      if min(plan.others, @agenda.least()) <= limit {
+        hint.cold_path()
+        @put_back(slot, point, plan)
+        return limit
+      }
+
+      @finish(slot)
+      return none
+    }
+
+    // The next search has to wait for this, so it's begun before the bookkeeping.
+    sum = @clusters[slot].momentum.plus(@clusters[partner].momentum)
+    merged = point_of(sum, @measure)
+
+    if is_listed { @withdraw(slot) }
+    (other, their_key) = (@belts.point_at(partner), @agenda.key_of(partner))
+    @withdraw(partner)
+    limit = ceiling(plan.key, lesser(point.weight, other.weight))
+    theirs = @clusters[partner]
+    has_rival = their_key <= limit and (theirs.partner != slot or theirs.others <= limit)
+    if has_rival or min(plan.others, @agenda.least()) <= limit {
+      hint.cold_path()
+      @put_back(slot, point, plan)
+      @belts.store(partner, other)
+      @agenda.insert(partner, their_key)
+      return limit
+    }
+
+    // The sum is nearest to the harder of the two, so it stays in that one's belt.
+    exchange = (slot ^ partner) * u32((other.weight > point.weight) == (@measure is :kt))
+    slot ^= exchange
+    @merge(slot, partner ^ exchange, sum)
+    (point, plan.partner, is_listed) = (merged, unknown, false)
+    streak += 1
+    if streak >= sprint_after and @measure is :anti_kt {
+      (point, plan) = @sprint(edit list, slot, point)
+    }
+  }
 }
 
 // Lets the cluster in hand gather its neighbors for as long as that's clearly the best step.
 // Returns where that leaves it, and its next plan if that's known.
 simd fn Search.sprint(edit self, edit list: Shortlist, slot: Slot, start: Point) -> (Point, Plan) {
   hint.no_inline()
-  var name = @clusters[slot].name, point = start
-  var sum = @momenta[name], plan = Plan { key: 0, partner: unknown, others: 0 }
-  wanted = F32(48)
+  var point = start
   var cleared = F32(0), shell = wanted * @belts.spacing_squared, setbacks = 0
-  while plan.partner == unknown and setbacks < 8 {
+  while setbacks < most_setbacks {
     count = list.fill(@belts, point, (cleared + shell).sqrt())
     shell *= (wanted + 16.0) / F32(count + 16)
     setbacks += 1
@@ -202,41 +207,50 @@ simd fn Search.sprint(edit self, edit list: Shortlist, slot: Slot, start: Point)
       (key, place, second) = list.best(point)
       partner = list.slot_at(place)
       finish = @belts.finish(slot, point)
-      horizon = list.horizon(point)
-      if ceiling(key, point.weight) >= min(second, min(min(finish.key, @agenda.least()), horizon)) {
-        if ceiling(min(key, finish.key), point.weight) < horizon {
-          plan = Plan { key, partner, others: min(second, horizon) }.or_else(finish)
+      if key < finish.key {
+        sum = @clusters[slot].momentum.plus(@clusters[partner].momentum)
+        merged = point_of(sum, :anti_kt)
+        list.remove(place)
+        if ceiling(key, point.weight)
+            < min(second, min(min(finish.key, @agenda.least()), list.horizon(point))) {
+          @merge(slot, partner, sum)
+          @withdraw(partner)
+          (point, setbacks) = (merged, 0)
+          continue
         }
-
-        cleared = distance.distance_of(min(key, horizon)) / point.weight
-        break
       }
 
-      edit absorbed = @clusters[partner]
-      sum = sum.plus(@momenta[absorbed.name])
-      point = point_of(sum, :anti_kt)
-      list.remove(place)
-      @now += 1
-      absorbed.changed_at = @now
-      @outcome.merges.push(Merge {
-        kept: min(name, absorbed.name),
-        absorbed: max(name, absorbed.name),
-      })
+      horizon = list.horizon(point)
+      if ceiling(min(key, finish.key), point.weight) < horizon {
+        return (point, Plan { key, partner, others: min(second, horizon) }.or_else(finish))
+      }
 
-      name = min(name, absorbed.name)
-      @belts.vacate(partner)
-      @agenda.remove(partner)
-      setbacks = 0
+      cleared = distance.distance_of(min(key, horizon)) / point.weight
+      break
     }
   }
 
-  @momenta[name] = sum
-  @clusters[slot].name = name
-  (point, plan)
+  (point, Plan { key: 0, partner: unknown, others: 0 })
 }
 
-simd fn Search.withdraw(edit self, slot: Slot) {
-  hint.no_inline()
+inline fn Search.merge(edit self, slot: Slot, absorbed: Slot, sum: Momentum) {
+  @now += 1
+  their_name = @clusters[absorbed].name
+  @clusters[absorbed].changed_at = @now
+  edit own = @clusters[slot]
+  merge = Merge { kept: min(own.name, their_name), absorbed: max(own.name, their_name) }
+  (own.momentum, own.name, own.changed_at) = (sum, merge.kept, @now)
+  @outcome.merges[@merge_count] = merge
+  @merge_count += 1
+}
+
+inline fn Search.finish(edit self, slot: Slot) {
+  @now += 1
+  @clusters[slot].changed_at = @now
+  @outcome.finish(@clusters[slot].name, @clusters[slot].momentum, @min_pt)
+}
+
+inline fn Search.withdraw(edit self, slot: Slot) {
   @belts.vacate(slot)
   @agenda.remove(slot)
 }
@@ -253,8 +267,8 @@ inline fn Search.put_back(edit self, slot: Slot, point: Point, plan: Plan) {
   (cluster.planned_at, cluster.partner, cluster.others) = (@now, plan.partner, plan.others)
 }
 
-// Returns the best of the steps whose keys are within the limit, unless there's a near tie.
-simd fn Search.settle(edit self, limit: Key) -> (Slot, Slot)? {
+// Takes the best of the steps whose keys are within the limit. Returns false at a near tie.
+simd fn Search.settle(edit self, limit: Key) -> Bool {
   hint.no_inline()
   var owners = List<(Slot, Key)>(), steps = List<(Slot, Slot)>()
   while @agenda.least() <= limit {
@@ -264,13 +278,23 @@ simd fn Search.settle(edit self, limit: Key) -> (Slot, Slot)? {
     if @clusters[slot].others <= limit {
       for partner in @belts.partners_within(slot, limit) { steps.push((slot, partner)) }
     } else if @is_fresh(slot) {
-      partner = @clusters[slot].partner
-      steps.push((slot, partner))
+      steps.push((slot, @clusters[slot].partner))
     }
 
-    if steps.size > 64 + @clusters.size / 1024 { return none }
+    if steps.size > 64 + @clusters.size / 1024 { return false }
   }
 
   for (slot, key) in owners { @agenda.insert(slot, key) }
-  clustering.clear_best(steps, slot => @momenta[@clusters[slot].name], @measure, @radius)
+  (a, b) = clustering.clear_best(steps, slot => @clusters[slot].momentum, @measure, @radius)
+    else return false
+  for slot in [a, b] { @withdraw(slot) }
+  if a == b {
+    @finish(a)
+  } else {
+    sum = @clusters[a].momentum.plus(@clusters[b].momentum)
+    @merge(a, b, sum)
+    @put_back(a, point_of(sum, @measure), Plan { key: 0, partner: unknown, others: 0 })
+  }
+
+  true
 }

@@ -14,6 +14,7 @@ pub type Shortlist {
   points: [Points; places / lanes] = [Points {}; places / lanes],
   slots: [Slot; places] = [0; places],
   row_count: RowCount = 0,
+  scratch: [u64; places + 1] = [0; places + 1],
 
   // It has every cluster within `span` of the center, and every lighter one that's within reach
   // of any position within `leeway` of it.
@@ -36,6 +37,7 @@ pub simd fn Shortlist.fill(edit self, belts: Belts, from: Point, span: F32) -> I
     from,
     @span,
     belts.reach.grains + belts.reach.grains / 4,
+    edit @scratch,
     (at, slot, point) => {
       @points[at / lanes].store(at % lanes, point)
       @slots[at] = slot
