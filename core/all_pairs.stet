@@ -6,6 +6,7 @@
 
 import hint
 import masks
+import ./belts { Belts }
 import ./clustering { Measure, Radius }
 import ./distance { Point, Points, Reach, ceiling, lesser, point_of, squared_separation }
 import ./momentum { Momentum }
@@ -24,6 +25,9 @@ type Row {
 // The least key, whose low bits are its cluster's slot, and the least of any other cluster.
 type Front { key: Key, next: Key }
 
+// With more particles than this, it pays to sort them before making their first plans.
+const unsorted_limit = 128
+
 // Stands for no slot.
 const nobody = u32.max_value()
 
@@ -34,15 +38,13 @@ pub simd fn outcome_of(
   min_pt: F64,
 ) -> Outcome? {
   points = distance.points_of(momenta, measure)
-  var clusters = List.filled_by(points.size, at => {
-    var names = [u32(0); lanes]
-    for k in 0..lanes { names[k] = u32.wrap(at * lanes) +% u32(k) }
-    Row { points: points[at], names }
-  })
+  mask = mask_for(points.size)
+  var clusters = if momenta.size <= unsorted_limit {
+    planned_from_all(points, momenta.size, Reach(radius))
+  } else {
+    planned_from_nearby(points, edit momenta, radius)
+  }
 
-  reach = Reach(radius)
-  mask = i32((1 << (clusters.size * lanes - 1).bit_width()) - 1)
-  plan_all(edit clusters, momenta.size, reach, mask)
   var found = Outcome {}
   found.merges.reserve_exact(momenta.size - 1)
   if run(edit clusters, edit momenta, edit found, measure, radius, min_pt, mask) {
@@ -52,12 +54,17 @@ pub simd fn outcome_of(
   }
 }
 
+// The bits of a key that hold a slot.
+inline fn mask_for(row_count: Size) -> Key { i32((1 << (row_count * lanes - 1).bit_width()) - 1) }
+
 inline fn marked(distance: F32, slot: i32, mask: Key) -> Key {
   (i32.wrap(distance.bits()) & ~mask) | slot
 }
 
 // Each pair is left to its lighter particle, which is likely to be the first of the two to change.
-inline fn plan_all(edit clusters: [Row], count: Size, reach: Reach, mask: Key) {
+inline fn planned_from_all(points: [Points], count: Size, reach: Reach) -> List<Row> {
+  mask = mask_for(points.size)
+  var clusters = points.map(row => Row { points: row })
   var slots = [i32(0); lanes]
   for k in 0..lanes { slots[k] = i32(k) }
   for at in 0..clusters.size {
@@ -85,8 +92,36 @@ inline fn plan_all(edit clusters: [Row], count: Size, reach: Reach, mask: Key) {
     }
 
     (clusters[at].best, clusters[at].second) = (best, second)
+    for k in 0..lanes { clusters[at].names[k] = u32.wrap(slots[k]) }
     for k in 0..lanes { slots[k] = slots[k] +% lanes }
   }
+
+  clusters
+}
+
+// This sorts the momenta into the same order as the clusters.
+inline fn planned_from_nearby(
+  points: [Points],
+  edit momenta: List<Momentum>,
+  radius: Radius,
+) -> List<Row> {
+  mask = mask_for(points.size)
+  (sorted, names) = Belts.of(points, momenta.size, radius)
+  momenta = names.map(name => momenta[name])
+  var clusters = List.filled(points.size, Row {})
+  for at, edit row in clusters {
+    plans = sorted.first_plans(at)
+    row.points = sorted.belt(at)
+    for k in 0..lanes {
+      // If the partner is unknown, the two keys are equal, so it's never used.
+      is_vacant = plans.keys[k] == no_key
+      row.best[k] = (plans.keys[k] & ~mask) | (i32.wrap(plans.partners[k]) & mask)
+      row.second[k] = if is_vacant { no_key } else { plans.others[k] }
+    }
+  }
+
+  for slot, name in names { clusters[slot / lanes].names[slot % lanes] = name }
+  clusters
 }
 
 simd fn run(
@@ -222,7 +257,7 @@ simd fn settle(
 ) -> (Slot, Slot)? {
   hint.no_inline()
   reach = Reach(radius)
-  mask = i32((1 << (clusters.size * lanes - 1).bit_width()) - 1)
+  mask = mask_for(clusters.size)
   var order = List.filled_by(
     momenta.size,
     slot => (clusters[slot / lanes].best[slot % lanes] & ~mask) | i32(slot),

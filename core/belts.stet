@@ -108,6 +108,8 @@ inline fn lightest_of(belt: Points) -> F32 {
   F32.from_bits(least)
 }
 
+pub inline fn Belts.belt(self, at: Size) -> Points { @belts[at] }
+
 pub inline fn Belts.point_at(self, slot: Slot) -> Point { @belts[slot / lanes].point(slot % lanes) }
 
 pub inline fn Belts.vacate(edit self, slot: Slot) {

@@ -22,8 +22,8 @@ const widest_radius = 3.0
 
 // Up to this many particles, it's quickest to compare all pairs.
 table all_pairs_limit(measure: Measure) -> Size {
-  :anti_kt => 100
-  :kt      => 400
+  :anti_kt => 200
+  :kt      => 800
 }
 
 // A cluster gets a shortlist after this many merges in a row.
