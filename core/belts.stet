@@ -245,15 +245,12 @@ inline fn Belts.distances_at_least(
   first_done: Int,
   end_done: Int,
 ) -> [F32; lanes] {
-  lowest = @lowest[start..start + lanes]
-  highest = @highest[start..start + lanes]
+  separations = @separations_at_least(start, from.position.rapidity)
   lightest = @lightest[start..start + lanes]
-  rapidity = from.position.rapidity
   (offset, done) = (u32.wrap(start - first_done), u32.wrap(end_done - first_done))
   var bounds = [F32(0); lanes]
   for k in 0..lanes {
-    gap = F32(max(max(lowest[k] -% rapidity, rapidity -% highest[k]), 0))
-    separation = squared(gap)
+    separation = separations[k]
     bound = separation * lesser(from.weight, lightest[k])
     is_open = (separation <= @reach.squared) & (offset +% u32(k) >= done)
     bounds[k] = if is_open { bound } else { F32.infinity() }
@@ -298,17 +295,31 @@ pub inline fn Belts.each_around(
   // Neither loop has a branch that depends on where the clusters are.
   var at: Size = 0, count = 0
   (first, end) = @range_around(from.position.rapidity, range)
-  for offset, belt in @belts[first..end] {
-    mask = masks.bitmask_x16(k => {
-      to = belt.point(k)
-      separation = squared_separation(to.position, from.position)
-      limit = if to.weight < from.weight { range_squared } else { span_squared }
-      (separation <= limit) & (to.weight > 0.0)
-    })
+  for start in first..end by lanes {
+    separations = @separations_at_least(start, from.position.rapidity)
+    lightest = @lightest[start..start + lanes]
+    each_lane(
+      masks.bitmask_x16(
+        k => is_around(separations[k], lightest[k], from.weight, span_squared, range_squared)
+      ),
+      offset => {
+        belt = @belts[start + offset]
+        mask = masks.bitmask_x16(k => {
+          to = belt.point(k)
+          is_around(
+            squared_separation(to.position, from.position),
+            to.weight,
+            from.weight,
+            span_squared,
+            range_squared,
+          )
+        })
 
-    found[min(at, places)] = (u64.wrap(first + offset) <<% lanes) | mask
-    at += Int(mask != 0)
-    count += mask.count_ones()
+        found[min(at, places)] = (u64.wrap(start + offset) <<% lanes) | mask
+        at += Int(mask != 0)
+        count += mask.count_ones()
+      },
+    )
   }
 
   if count > places { return count }
@@ -324,6 +335,28 @@ pub inline fn Belts.each_around(
   }
 
   count
+}
+
+inline fn is_around(
+  separation: F32,
+  weight: F32,
+  own: F32,
+  span_squared: F32,
+  range_squared: F32,
+) -> Bool {
+  (separation <= if weight < own { range_squared } else { span_squared }) & (weight > 0.0)
+}
+
+// A lower bound on the squared separation from each of a row of belts.
+inline fn Belts.separations_at_least(self, start: Int, rapidity: i32) -> [F32; lanes] {
+  lowest = @lowest[start..start + lanes]
+  highest = @highest[start..start + lanes]
+  var separations = [F32(0); lanes]
+  for k in 0..lanes {
+    separations[k] = squared(F32(max(max(lowest[k] -% rapidity, rapidity -% highest[k]), 0)))
+  }
+
+  separations
 }
 
 // The two least distances that each lane has seen, and whose the least was.
