@@ -49,20 +49,22 @@ pub fn cluster(particles: [Momentum], radius: Radius = 0.4, min_pt: Threshold = 
     }
   }
 
-  is_ordinary = are_ordinary(particles)
-  (accepted, flawed) = if is_ordinary {
-    (List.filled_by(particles.size, at => Size(at)), List<Rejected>())
-  } else {
-    screen(particles)
+  if are_ordinary(particles) {
+    return trees.gather(
+      List.filled_by(particles.size, at => Size(at)),
+      particles,
+      :anti_kt,
+      radius,
+      min_pt,
+    )
   }
 
-  if not is_ordinary { check_sums_fit(particles, accepted) }
-  var event = trees.gather(accepted, at => particles[accepted[at]], :anti_kt, radius, min_pt)
-  if not flawed.is_empty() {
-    event.rejected.append(flawed)
-    event.rejected.sort_by_int(entry => entry.particle)
-  }
-
+  (accepted, flawed) = screen(particles)
+  check_sums_fit(particles, accepted)
+  var event =
+    trees.gather(accepted, accepted.map(index => particles[index]), :anti_kt, radius, min_pt)
+  event.rejected.append(flawed)
+  event.rejected.sort_by_int(entry => entry.particle)
   event
 }
 
@@ -89,7 +91,6 @@ fn screen(particles: [Momentum]) -> (List<Size>, List<Rejected>) {
   }
 
   var accepted = List<Size>(), rejected = List<Rejected>()
-  accepted.reserve_exact(particles.size)
   for index, particle in particles {
     match flaw(particle) {
       some(reason) => rejected.push(Rejected { particle: index, reason })

@@ -32,17 +32,18 @@ const unsorted_limit = 128
 const nobody = u32.max_value()
 
 pub simd fn outcome_of(
-  take momenta: List<Momentum>,
+  particles: [Momentum],
   measure: Measure,
   radius: Radius,
   min_pt: F64,
 ) -> Outcome? {
-  points = distance.points_of(momenta, measure)
+  points = distance.points_of(particles, measure)
   mask = mask_for(points.size)
-  var clusters = if momenta.size <= unsorted_limit {
-    planned_from_all(points, momenta.size, Reach(radius))
+  var (clusters, momenta) = if particles.size <= unsorted_limit {
+    (planned_from_all(points, particles.size, Reach(radius)), copy particles)
   } else {
-    planned_from_nearby(points, edit momenta, radius)
+    (sorted, names) = Belts.of(points, particles.size, radius)
+    (planned_from_nearby(sorted, names), names.map(name => particles[name]))
   }
 
   var found = Outcome {}
@@ -99,16 +100,9 @@ inline fn planned_from_all(points: [Points], count: Size, reach: Reach) -> List<
   clusters
 }
 
-// This sorts the momenta into the same order as the clusters.
-inline fn planned_from_nearby(
-  points: [Points],
-  edit momenta: List<Momentum>,
-  radius: Radius,
-) -> List<Row> {
-  mask = mask_for(points.size)
-  (sorted, names) = Belts.of(points, momenta.size, radius)
-  momenta = names.map(name => momenta[name])
-  var clusters = List.filled(points.size, Row {})
+inline fn planned_from_nearby(sorted: Belts, names: [u32]) -> List<Row> {
+  var clusters = List.filled(names.size.ceil_div(lanes), Row {})
+  mask = mask_for(clusters.size)
   for at, edit row in clusters {
     plans = sorted.first_plans(at)
     row.points = sorted.belt(at)

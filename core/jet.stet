@@ -1,5 +1,6 @@
 // Jets and their merge trees, built from the steps that clustering took.
 
+import hint
 import ./clustering { Measure, NearTie, Radius, Step }
 import ./momentum { Momentum }
 import ./outcome { Outcome }
@@ -46,9 +47,21 @@ inline fn Jet.add_particle(edit self, index: Size, momentum: Momentum) -> Size {
 
 inline fn Jet.add_merge(edit self, a: Size, b: Size) -> Size {
   (first, second) = (@tree[a].momentum, @tree[b].momentum)
-  origin: Origin = if first.pt() >= second.pt() { :merge(a, b) } else { :merge(b, a) }
+  origin: Origin = if is_as_hard(first, second) { :merge(a, b) } else { :merge(b, a) }
   @tree.push(Node { momentum: first.plus(second), origin })
   @tree.size - 1
+}
+
+// The same as `a.pt() >= b.pt()`, but it only takes the square roots if their rounding could
+// matter.
+inline fn is_as_hard(a: Momentum, b: Momentum) -> Bool {
+  (own, other) = (momentum.pt_squared(a), momentum.pt_squared(b))
+  if (own - other).abs() <= 1e-15 * own {
+    hint.cold_path()
+    return a.pt() >= b.pt()
+  }
+
+  own > other
 }
 
 // How many times a particle is listed in these jets.
@@ -71,22 +84,22 @@ pub spec fn rejections(rejected: [Rejected], index: Int) -> Int {
 // in the order that they came up.
 pub data Event { jets: List<Jet>, rejected: List<Rejected>, near_ties: List<NearTie> }
 
-// Clusters the caller's particles that have these indexes. `momentum_at` takes a position in
-// `indexes`.
+// Clusters some of the caller's particles, which have these indexes and momenta.
 pub fn gather(
   indexes: [Size],
-  momentum_at: pure fn(Int) -> Momentum,
+  momenta: [Momentum],
   measure: Measure,
   radius: Radius,
   min_pt: F64,
 ) -> Event {
+  require indexes.size == momenta.size
   tested claim every index: Int {
     appearances(result.jets, index) + rejections(result.rejected, index)
       == indexes.count(each => each == index)
   }
 
-  (found, ties) = search(indexes.size, momentum_at, measure, radius, min_pt)
-  (jets, rejected) = assemble(indexes, momentum_at, found)
+  (found, ties) = search(momenta, measure, radius, min_pt)
+  (jets, rejected) = assemble(indexes, momenta, found)
   near_ties = ties.map(tie => NearTie {
     chosen: renamed(tie.chosen, indexes),
     rival: renamed(tie.rival, indexes),
@@ -96,17 +109,13 @@ pub fn gather(
 }
 
 fn search(
-  count: Size,
-  momentum_at: pure fn(Int) -> Momentum,
+  momenta: [Momentum],
   measure: Measure,
   radius: Radius,
   min_pt: F64,
 ) -> (Outcome, List<NearTie>) {
-  if quick.outcome_of(List.filled_by(count, momentum_at), measure, radius, min_pt) is some(found) {
-    return (found, [])
-  }
+  if quick.outcome_of(momenta, measure, radius, min_pt) is some(found) { return (found, []) }
 
-  momenta = List.filled_by(count, momentum_at)
   history = clustering.history(momenta, measure, radius)
   (Outcome.of(history, momenta, min_pt), history.near_ties)
 }
@@ -141,9 +150,10 @@ fn places_of(count: Size, outcome: Outcome) -> (List<Place>, List<Size>) {
 
 fn assemble(
   indexes: [Size],
-  momentum_at: pure fn(Int) -> Momentum,
+  momenta: [Momentum],
   take outcome: Outcome,
 ) -> (List<Jet>, List<Rejected>) {
+  require indexes.size == momenta.size
   tested claim every index: Int {
     appearances(result.0, index) + rejections(result.1, index)
       == indexes.count(each => each == index)
@@ -157,7 +167,7 @@ fn assemble(
   for at, particle in indexes {
     edit place = places[at]
     if place.jet < jets.size {
-      place.node = jets[place.jet].add_particle(particle, momentum_at(at))
+      place.node = jets[place.jet].add_particle(particle, momenta[at])
     } else {
       rejected.push(Rejected { particle, reason: :soft_jet })
     }

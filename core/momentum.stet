@@ -26,7 +26,9 @@ pub fn Momentum.total(momenta: [Momentum]) -> Momentum {
 }
 
 // The transverse momentum, which is the part across the beam.
-pub fn Momentum.pt(self) -> F64 { (F64(@px) * F64(@px) + F64(@py) * F64(@py)).sqrt() }
+pub fn Momentum.pt(self) -> F64 { pt_squared(self).sqrt() }
+
+pub fn pt_squared(of: Momentum) -> F64 { F64(of.px) * F64(of.px) + F64(of.py) * F64(of.py) }
 
 // The angle around the beam, from -π to π. It's 0 if there's no transverse momentum.
 pub fn Momentum.azimuth(self) -> F64 { F64(@py).atan2(F64(@px)) }

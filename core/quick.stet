@@ -59,12 +59,7 @@ type Search {
 }
 
 // Every particle must have a direction, and no sum of them may overflow.
-pub fn outcome_of(
-  take momenta: List<Momentum>,
-  measure: Measure,
-  radius: Radius,
-  min_pt: F64,
-) -> Outcome? {
+pub fn outcome_of(momenta: [Momentum], measure: Measure, radius: Radius, min_pt: F64) -> Outcome? {
   if momenta.is_empty() { return Outcome {} }
   if radius > widest_radius { return none }
   if momenta.size <= all_pairs_limit(measure) {
@@ -75,12 +70,7 @@ pub fn outcome_of(
   if search.run() { take search.outcome } else { none }
 }
 
-simd fn Search.new(
-  take momenta: List<Momentum>,
-  measure: Measure,
-  radius: Radius,
-  min_pt: F64,
-) -> Search {
+simd fn Search.new(momenta: [Momentum], measure: Measure, radius: Radius, min_pt: F64) -> Search {
   (sorted, names) = Belts.of(distance.points_of(momenta, measure), momenta.size, radius)
   var clusters = names.map(name => Cluster {
     momentum: momenta[name],

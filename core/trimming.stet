@@ -27,8 +27,8 @@ pub fn trim(whole: Jet, radius: Radius, min_fraction: Fraction) -> Trimmed {
     return Trimmed { momentum: whole.momentum(), kept: [whole], removed: [], near_ties: [] }
   }
 
-  Event { jets: branches, near_ties, .. } =
-    gather(whole.particles, at => whole.tree[at].momentum, :kt, radius, 0.0)
+  momenta = whole.tree[..whole.particles.size].map(node => node.momentum)
+  Event { jets: branches, near_ties, .. } = gather(whole.particles, momenta, :kt, radius, 0.0)
   (kept, removed) = split_off_weak(branches, whole.momentum().pt(), min_fraction)
   Trimmed {
     momentum: Momentum.total(kept.map(branch => branch.momentum())),
