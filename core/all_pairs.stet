@@ -107,10 +107,10 @@ inline fn planned_from_nearby(sorted: Belts, names: [u32]) -> List<Row> {
     plans = sorted.first_plans(at)
     row.points = sorted.belt(at)
     for k in 0..lanes {
-      // If the partner is unknown, the two keys are equal, so it's never used.
-      is_vacant = plans.keys[k] == no_key
-      row.best[k] = (plans.keys[k] & ~mask) | (i32.wrap(plans.partners[k]) & mask)
-      row.second[k] = if is_vacant { no_key } else { plans.others[k] }
+      // If the partner is unknown the two keys are equal, so any slot will do.
+      partner = if plans.partners[k] == distance.unknown { 0 } else { plans.partners[k] }
+      row.best[k] = (plans.keys[k] & ~mask) | i32.wrap(partner)
+      row.second[k] = max(plans.keys[k], plans.others[k]) & ~mask
     }
   }
 

@@ -17,8 +17,9 @@ pub const places = 128
 
 pub type Place = Int where 0 <= it < places
 
-// Twice that 4e-6, twice 12 roundings to F32, and the bits that a key gives up for its place.
-const ceiling_margin = F32(1.0 + 2.6e-5)
+// Twice that 4e-6, twice 12 roundings to F32, the bits that a key gives up for its place, and a
+// rival's mark for its lane.
+const ceiling_margin = F32(1.0 + 2.8e-5)
 
 pub data Point { position: Position, weight: F32 }
 

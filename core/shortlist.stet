@@ -72,11 +72,8 @@ pub inline fn Shortlist.best(self, from: Point) -> (Key, Place, Key) {
 // than when it was filled.
 pub inline fn Shortlist.horizon(self, from: Point) -> Key {
   drift = distance.separation_at_most(@center, from.position)
-  if drift < lesser(@span, @leeway) {
-    key_of(squared(0.9999 * @span - drift) * from.weight)
-  } else {
-    0
-  }
+  span = 0.9999 * @span  // This allows for the rounding in `fill`.
+  if drift < lesser(span, @leeway) { key_of(squared(span - drift) * from.weight) } else { 0 }
 }
 
 pub inline fn Shortlist.slot_at(self, place: Place) -> Slot { @slots[place] }
