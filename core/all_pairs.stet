@@ -118,6 +118,7 @@ inline fn planned_from_nearby(sorted: Belts, names: [u32]) -> List<Row> {
   clusters
 }
 
+// Returns false if it gave up.
 simd fn run(
   edit clusters: [Row],
   edit momenta: [Momentum],
@@ -146,6 +147,8 @@ simd fn run(
     var partner = u32.wrap(clusters[slot / lanes].best[slot % lanes] & mask)
     point = clusters[slot / lanes].points.point(slot % lanes)
     second = clusters[slot / lanes].second[slot % lanes]
+
+    // Clusters that really are in a close call could pass it among themselves forever.
     if second <= front.key | mask and looks < count {
       looks += 1
       vacate(edit clusters[slot / lanes], slot % lanes)
@@ -159,8 +162,9 @@ simd fn run(
       (slot, partner) = settle(clusters, momenta[..count], measure, radius) else return false
     }
 
-    (name, their_name) =
-      (clusters[slot / lanes].names[slot % lanes], clusters[partner / lanes].names[partner % lanes])
+    // The last cluster fills the slot that this step frees, so there are ever fewer rows.
+    name = clusters[slot / lanes].names[slot % lanes]
+    their_name = clusters[partner / lanes].names[partner % lanes]
     gone = max(slot, partner)
     (count, looks) = (count - 1, 0)
     if slot == partner {
@@ -201,6 +205,7 @@ inline fn move(edit clusters: [Row], edit momenta: [Momentum], from: Slot, to: S
 }
 
 // Tells every cluster that `changed` is now at this point, and that `moved` has replaced `gone`.
+// Those whose squared separation from the point is within `range` take on that pair.
 inline fn update(
   edit clusters: [Row],
   point: Point,

@@ -108,6 +108,13 @@ inline fn lightest_of(belt: Points) -> F32 {
   F32.from_bits(least)
 }
 
+// Whether most of the particles have almost the same rapidity, as in a toy model with two
+// dimensions. Sorting by it then does little for a search.
+pub fn Belts.are_flat(self) -> Bool {
+  quarter = @belts.size / 4
+  quarter > 0 and F64(@highest[@belts.size - 1 - quarter] - @lowest[quarter]) * grain < 0.02
+}
+
 pub inline fn Belts.belt(self, at: Size) -> Points { @belts[at] }
 
 pub inline fn Belts.point_at(self, slot: Slot) -> Point { @belts[slot / lanes].point(slot % lanes) }
@@ -217,21 +224,19 @@ pub inline fn Belts.plan(edit self, slot: Slot, from: Point) -> Plan {
   var plan =
     Plan { key, partner: u32.wrap(near_first * lanes + place), others }.or_else(@finish(slot, from))
 
-  // Looking a little further keeps the belts that are skipped out of a close call.
+  // Looking about 1% further keeps the belts that are skipped out of a close call.
   limit = distance.ceiling(plan.key, 2.0 * from.weight) +% (1 << 16)
   plan.others = min(plan.others, limit)
   (first, end) = @range_around(from.position.rapidity, @reach.grains)
   var nearest = Nearest { least: [F32.infinity(); lanes], owners: [0; lanes] }, has_looked = false
   for start in first..end by lanes {
     bounds = @distances_at_least(start, from, near_first, near_end)
-    var found = u64(masks.bitmask_x16(k => bounds[k] <= distance_of(limit)))
-    while found != 0 {
-      at = start + masks.first_set_bit(found)
-      found = masks.clear_first_set_bit(found)
+    each_lane(masks.bitmask_x16(k => bounds[k] <= distance_of(limit)), offset => {
+      at = start + offset
       nearest.add(u32.wrap(at), @belts[at].distances(from, @reach.squared))
       @lightest[at] = lightest_of(@belts[at])
       has_looked = true
-    }
+    })
   }
 
   if has_looked { nearest.plan().or_else(plan) } else { plan }
@@ -262,7 +267,7 @@ inline fn Belts.distances_at_least(
 // Every partner of the cluster in this slot whose key is within the limit.
 pub simd fn Belts.partners_within(self, slot: Slot, limit: Key) -> List<Slot> {
   from = @point_at(slot)
-  most = F32.from_bits(u32.wrap(limit))
+  most = distance_of(limit)
   var partners = List<Slot>()
   if @reach.radius_squared * from.weight <= most { partners.push(slot) }
   (first, end) = @range_around(from.position.rapidity, @reach.grains)
@@ -281,7 +286,8 @@ pub simd fn Belts.partners_within(self, slot: Slot, limit: Key) -> List<Slot> {
 }
 
 // Counts the clusters that are within `span` of a point, or lighter than it and within `range`. If
-// there are at most `places` of them, it numbers them and calls `visit` with each.
+// there are at most `places` of them, it numbers them and calls `visit` with each. `found` is
+// scratch space.
 pub inline fn Belts.each_around(
   self,
   from: Point,
@@ -290,39 +296,34 @@ pub inline fn Belts.each_around(
   edit found: [u64; places + 1],
   visit: fn(Place, Slot, Point),
 ) -> Int {
-  (span_squared, range_squared) = (span * span, F32(range) * F32(range))
+  area = Area {
+    weight: from.weight,
+    span_squared: span * span,
+    range_squared: F32(range) * F32(range),
+  }
 
-  // Neither loop has a branch that depends on where the clusters are.
+  // Each entry that's found has a belt's number, above a mask of its lanes.
   var at: Size = 0, count = 0
   (first, end) = @range_around(from.position.rapidity, range)
   for start in first..end by lanes {
     separations = @separations_at_least(start, from.position.rapidity)
     lightest = @lightest[start..start + lanes]
-    each_lane(
-      masks.bitmask_x16(
-        k => is_around(separations[k], lightest[k], from.weight, span_squared, range_squared)
-      ),
-      offset => {
-        belt = @belts[start + offset]
-        mask = masks.bitmask_x16(k => {
-          to = belt.point(k)
-          is_around(
-            squared_separation(to.position, from.position),
-            to.weight,
-            from.weight,
-            span_squared,
-            range_squared,
-          )
-        })
+    each_lane(masks.bitmask_x16(k => area.has(separations[k], lightest[k])), offset => {
+      belt = @belts[start + offset]
+      mask = masks.bitmask_x16(k => {
+        to = belt.point(k)
+        area.has(squared_separation(to.position, from.position), to.weight)
+      })
 
-        found[min(at, places)] = (u64.wrap(start + offset) <<% lanes) | mask
-        at += Int(mask != 0)
-        count += mask.count_ones()
-      },
-    )
+      found[min(at, places)] = (u64.wrap(start + offset) <<% lanes) | mask
+      at += Int(mask != 0)
+      count += mask.count_ones()
+    })
   }
 
   if count > places { return count }
+
+  // This is one loop over all the masks, since the end of each would be an unpredictable branch.
   at = 0
   var entry = found[0]
   for place in 0..count {
@@ -337,14 +338,10 @@ pub inline fn Belts.each_around(
   count
 }
 
-inline fn is_around(
-  separation: F32,
-  weight: F32,
-  own: F32,
-  span_squared: F32,
-  range_squared: F32,
-) -> Bool {
-  (separation <= if weight < own { range_squared } else { span_squared }) & (weight > 0.0)
+type Area { weight: F32, span_squared: F32, range_squared: F32 }
+
+inline fn Area.has(self, separation: F32, weight: F32) -> Bool {
+  (separation <= if weight < @weight { @range_squared } else { @span_squared }) & (weight > 0.0)
 }
 
 // A lower bound on the squared separation from each of a row of belts.

@@ -3,25 +3,48 @@ import random { Rng }
 import ../demo/collisions { busy_collision, collision, particle, spray }
 import ../tests/generators { of_any_size }
 
-// Expects the careful version's very steps, unless the quick one gives up. Returns whether it did.
-fn gives_up(particles: [Momentum], measure: Measure, radius: Radius) -> Bool {
-  found = outcome_of(particles, measure, radius, 0.0) else return true
+// Expects each search to take the careful version's very steps, or to give up. Returns how many of
+// the two gave up.
+fn given_up(particles: [Momentum], measure: Measure, radius: Radius) -> Int {
   history = clustering.history(particles, measure, radius)
-  expect history.near_ties.is_empty()
-  expect found == Outcome.of(history, particles, 0.0)
-  false
+  outcomes = [
+    all_pairs.outcome_of(particles, measure, radius, 0.0),
+    by_belts.outcome_of(particles, measure, radius, 0.0),
+  ]
+
+  for attempt in outcomes {
+    if attempt is some(found) {
+      expect history.near_ties.is_empty()
+      expect found == Outcome.of(history, particles, 0.0)
+    }
+  }
+
+  outcomes.count(attempt => attempt is none)
+}
+
+expect outcome_of([], :anti_kt, 0.4, 0.0) == Outcome {}
+expect outcome_of([particle(1.0, 0.0, 0.0)], :anti_kt, 3.01, 0.0) is none
+
+test "an event with one rapidity isn't searched by belts" {
+  var rng = random.new(1), particles = List<Momentum>()
+  for _ in 0..50 {
+    particles.push(particle(1.0 + rng.float(), 1.0, 2.0 * pi * rng.float()))
+  }
+
+  expect by_belts.outcome_of(particles, :anti_kt, 0.4, 0.0) is none
+  expect given_up(particles, :anti_kt, 0.4) == 1
 }
 
 test "collisions take the careful version's steps" (seed: u32, measure: Measure) {
   var rng = random.new(seed)
-  particles = collision(edit rng, rng.below(200))
-  expect not gives_up(particles, measure, 0.01 + 2.99 * rng.float().powi(2))
+  particles = collision(edit rng, rng.between(1, 200))
+  expect given_up(particles, measure, 0.01 + 2.99 * rng.float().powi(2)) == 0
 }
 
 test "a large collision takes the careful version's steps" {
   set_time_limit(120s)
   var rng = random.new(5)
-  expect not gives_up(busy_collision(edit rng, 3000), each(Measure.all), each(0.4, 1.0))
+  expect given_up(busy_collision(edit rng, 3000), each(Measure.all), each(0.4, 1.0)) == 0
 }
 
 // A lattice across ±π, in which each particle is moved by up to `jitter`.
@@ -41,14 +64,14 @@ fn lattice(edit rng: Rng, count: Size, jitter: F64) -> List<Momentum> {
 test "calls that are too close for F32 are settled, and ties are given up" {
   var rng = random.new(1)
   (measure, count) = (each(Measure.all), each(9, 30))
-  expect not gives_up(lattice(edit rng, count, 1e-6), measure, 0.4)
-  expect gives_up(lattice(edit rng, count, 0.0), measure, 0.4)
+  expect given_up(lattice(edit rng, count, 1e-6), measure, 0.4) == 0
+  expect given_up(lattice(edit rng, count, 0.0), measure, 0.4) == 2
 }
 
 test "no close call on a lattice goes the wrong way" (seed: u32, measure: Measure) {
   var rng = random.new(seed)
-  particles = lattice(edit rng, rng.below(1 << rng.between(2, 7)), 0.1.powi(rng.between(3, 13)))
-  _ = gives_up(particles, measure, 0.1 * F64(rng.between(2, 5)))
+  particles = lattice(edit rng, 1 + rng.below(1 << rng.between(2, 7)), 0.1.powi(rng.between(3, 13)))
+  _ = given_up(particles, measure, 0.1 * F64(rng.between(2, 5)))
 }
 
 test "a tie between steps that are far apart isn't missed" (seed: u32, measure: Measure) {
@@ -56,19 +79,19 @@ test "a tie between steps that are far apart isn't missed" (seed: u32, measure: 
   pair = spray(edit rng, 2, particle(1e3, 6.0, 0.0), width: 0.01)
   mirrored = pair.map(p => Momentum { ..p, pz: -p.pz })
   particles = (collision(edit rng, rng.below(100)) + pair + mirrored).filter(p => p.has_rapidity())
-  expect gives_up(particles, measure, 0.4)
+  expect given_up(particles, measure, 0.4) == 2
 }
 
 test "sprays of every width take the careful version's steps" (seed: u32, measure: Measure) {
   var rng = random.new(seed)
   width = 1e-8.pow(rng.float())
-  particles = spray(edit rng, rng.below(1 << rng.between(2, 7)), particle(1e9, 0.5, pi), width)
-  _ = gives_up(particles, measure, if rng.chance(0.5) { 0.4 } else { width })
+  particles = spray(edit rng, 1 + rng.below(1 << rng.between(2, 7)), particle(1e9, 0.5, pi), width)
+  _ = given_up(particles, measure, if rng.chance(0.5) { 0.4 } else { width })
 }
 
 test "momenta of every size take the careful version's steps" (seed: u32, measure: Measure) {
   var rng = random.new(seed), particles = List<Momentum>()
-  for _ in 0..rng.below(1 << rng.between(2, 7)) { particles.push(of_any_size(edit rng, 55)) }
+  for _ in 0..1 + rng.below(1 << rng.between(2, 7)) { particles.push(of_any_size(edit rng, 55)) }
 
-  _ = gives_up(particles, measure, 0.01 + 3.0 * rng.float())
+  _ = given_up(particles, measure, 0.01 + 2.99 * rng.float())
 }
