@@ -70,8 +70,13 @@ pub fn cluster(particles: [Momentum], radius: Radius = 0.4, min_pt: Threshold = 
 
 // A quick test, which is only true if no particle has a flaw and no sum of them could be too large.
 simd fn are_ordinary(particles: [Momentum]) -> Bool {
+  claim if result { particles.all(particle => flaw(particle) is none) }
+  claim if result { particles.sum(largest_part) <= Int.max_value() }
+
   var largest = u64(0), flaws = 0
-  for particle in particles {
+  for at, particle in particles {
+    invariant particles[..at].sum(largest_part) <= at * largest
+
     across = max(magnitude(particle.px), magnitude(particle.py))
     energy = u64(max(particle.energy, 0))
     flaws |= Int((across == 0) | (energy <= magnitude(particle.pz)))
@@ -80,6 +85,8 @@ simd fn are_ordinary(particles: [Momentum]) -> Bool {
 
   flaws == 0 and i128(largest) * particles.size <= Int.max_value()
 }
+
+spec fn largest_part(p: Momentum) -> Int { max(p.energy, max(max(p.px, -p.px), max(p.py, -p.py))) }
 
 inline fn magnitude(part: Int) -> u64 { u64.wrap(max(part, 0 -% part)) }
 

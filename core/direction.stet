@@ -34,7 +34,7 @@ pub fn Direction.ticks(self) -> Ticks {
 }
 
 // The turn from one azimuth to another, by the shorter way around the beam.
-inline fn shortest_turn(from: i32, to: i32) -> i32 {
+pub inline fn shortest_turn(from: i32, to: i32) -> i32 {
   claim (Int(from) + result - to) % full_turn == 0
   claim Int(result).abs() == min((Int(to) - from).abs(), full_turn - (Int(to) - from).abs())
 

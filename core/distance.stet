@@ -4,6 +4,7 @@
 // low, so that `ceiling` can allow for every rounding at once.
 
 import ./clustering { Measure }
+import ./direction { shortest_turn }
 import ./momentum { Momentum }
 import ./position { Position, azimuth_shift, grain }
 import ./rows { Key, Slot, lanes, least_of, no_key }
@@ -64,7 +65,7 @@ pub const unknown = u32.max_value()
 pub inline fn squared(separation: F32) -> F32 { separation.mul_add(separation, -slack) }
 
 pub inline fn squared_separation(a: Position, b: Position) -> F32 {
-  around = F32((a.azimuth -% b.azimuth) >> azimuth_shift)
+  around = F32(shortest_turn(b.azimuth, a.azimuth) >> azimuth_shift)
   around.mul_add(around, squared(F32(a.rapidity -% b.rapidity)))
 }
 

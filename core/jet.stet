@@ -93,7 +93,7 @@ pub fn gather(
   min_pt: F64,
 ) -> Event {
   require indexes.size == momenta.size
-  tested claim every index: Int {
+  claim every index: Int {
     appearances(result.jets, index) + rejections(result.rejected, index)
       == indexes.count(each => each == index)
   }
@@ -154,7 +154,7 @@ fn assemble(
   take outcome: Outcome,
 ) -> (List<Jet>, List<Rejected>) {
   require indexes.size == momenta.size
-  tested claim every index: Int {
+  claim every index: Int {
     appearances(result.0, index) + rejections(result.1, index)
       == indexes.count(each => each == index)
   }

@@ -28,7 +28,9 @@ pub fn trim(whole: Jet, radius: Radius, min_fraction: Fraction) -> Trimmed {
   }
 
   momenta = whole.tree[..whole.particles.size].map(node => node.momentum)
-  Event { jets: branches, near_ties, .. } = gather(whole.particles, momenta, :kt, radius, 0.0)
+  Event { jets: branches, rejected, near_ties } = gather(whole.particles, momenta, :kt, radius, 0.0)
+  if not rejected.is_empty() { panic("no branch is below a threshold of 0") }
+
   (kept, removed) = split_off_weak(branches, whole.momentum().pt(), min_fraction)
   Trimmed {
     momentum: Momentum.total(kept.map(branch => branch.momentum())),
