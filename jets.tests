@@ -1,6 +1,6 @@
 import math { pi }
 import random
-import ./demo/collisions { collision, gev, particle }
+import ./demo/collisions { collision, gev, particle, spray }
 import ./tests/plain
 
 fn memberships(event: Event) -> List<List<Int>> {
@@ -199,4 +199,12 @@ test "the widest radius makes one jet, and the narrowest makes a jet of each par
   [everything] = cluster(particles, F64.max_value()).jets else panic("there should be one jet")
   expect trim(everything, F64.max_value()).kept[0].particles.size == 100
   expect cluster(particles, F64.smallest_normal()).jets.size == 100
+}
+
+test "a particle that's so soft that rounding leaves it no rapidity is rejected" {
+  var rng = random.new(3_285_122_830)
+  particles = spray(edit rng, rng.between(65, 100), particle(100.0, 2.0, pi), width: 0.7)
+  event = cluster(particles)
+  expect_sound(particles, event)
+  expect event.rejected.map(entry => particles[entry.particle].has_rapidity()) == [false]
 }

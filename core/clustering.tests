@@ -92,7 +92,7 @@ test "a spray across ±π, in many tiles, takes the plain version's steps" (
 ) {
   var rng = random.new(seed)
   particles = spray(edit rng, rng.between(65, 100), particle(100.0, 2.0, pi), width: 0.7)
-  expect_plain_steps(particles, measure, 0.1 + rng.float())
+  expect_plain_steps(particles.filter(p => p.has_rapidity()), measure, 0.1 + rng.float())
 }
 
 test "particles that are closer than a tick take the plain version's steps" (
