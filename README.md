@@ -59,31 +59,38 @@ A step either merges two clusters or finishes one as a jet. Two steps are a near
 With no near ties, the jets have the same members as the textbook algorithm gives in 64-bit floats. Ordinary collisions almost never have one, but particles on a regular lattice have many, and a reported tie needn't change any jet. Two jets that only tie for which finishes first aren't reported.
 
 ## Speed
-Vector code measures eight pairs at a time and proposes each cluster's nearest neighbor, and the decision is made in 64-bit floats. Up to 64 particles, it compares all pairs. Beyond that it skips the pairs that are too far apart to merge. Calls share no state, so you can give each core its own events.
+Vector code measures sixteen pairs at a time in 32-bit floats, and takes a step when it's clearly the best. A close call is settled in 64-bit floats. Up to a few hundred particles, it compares all pairs. Beyond that it skips the pairs that are too far apart to matter. Calls share no state, so you can give each core its own events.
 
-These are rough times for toy collisions, on one Xeon core with AVX2:
+These are rough times for toy collisions, on one Xeon core with AVX-512. With AVX2 they're about 40% longer. They keep every jet, and a `min_pt` saves the time of building the soft jets' trees.
 
 | Particles | `cluster` | `trim`, on every jet |
 |-:|-:|-:|
-| 100 | 0.04 ms | 0.03 ms |
-| 2,000 | 1 ms | 0.9 ms |
-| 10,000 | 8 ms | 7 ms |
-| 100,000 | 0.5 s | 0.2 s |
-| 1,000,000 (in 270 MB) | 49 s | 12 s |
+| 100 | 0.02 ms | 0.015 ms |
+| 2,000 | 0.5 ms | 0.3 ms |
+| 10,000 | 3 ms | 2 ms |
+| 100,000 | 0.12 s | 0.03 s |
+| 1,000,000 (with near ties, in 210 MB) | 41 s | 1.4 s |
 
-Time grows with the square of the number of particles that are within a radius of each other. The slowest event of 10,000 that we tried had them all identical, and took about 1 s. To time it yourself:
+**Some calls start again with a slower, careful search,** which gives the same jets and takes about five times as long. That happens at a near tie, with a radius above 3, when dozens of steps are in one close call, and when a large event's particles mostly have the same rapidity. An event of a million particles usually has a near tie.
+
+Time grows with the square of the number of particles that are within a radius of each other. The slowest event of 10,000 that we tried had them all identical, and took about 1.3 s. To time it yourself:
 
     stet build bench/main.stet -o tmp/bench && tmp/bench
+
+A theorist's sample of 4,700 collisions has 4.2 million particles. Clustering it at two radii and trimming the hard jets takes about 2.2 s, in 2.4 MB:
+
+    stet build bench/sample.stet -o tmp/sample && tmp/sample
 
 ## What's proved, and what's tested
 **Proved,** for every call that returns:
 - Every particle ends in exactly one jet or in the rejected list.
-- Trimming puts each of a jet's particles in exactly one kept or removed branch.
+- Trimming puts each of a jet's particles in exactly one kept or removed branch. That it leaves none out is checked on every call.
 - Each merge in a tree has exactly the sum of its two branches' momenta.
 - The vector code's difference of two azimuths goes the shorter way around the beam.
 
 **Only tested:**
 - Which particles go together, which are rejected, and which branches are removed. Jets, merge order and trimming are compared with a plain version (tests/plain.tests) on generated events, and on one of 600 particles.
+- That the quick search takes the same steps as the careful one, and leaves every near tie to it. They're compared on generated events, and on one of 3,000 particles. The bounds on its rounding were worked out by hand.
 - That near ties are reported, and that each report is a real one.
 - That a tree uses each of its particles once, and so that a whole jet, branch or trimmed jet is the sum of its particles.
 - That jets form across ±π, and don't change when a collision is turned around the beam.
