@@ -4,7 +4,6 @@
 // measured against all the rest, and each of them takes on that pair. So a step is one pass over
 // the rows, which also finds the next step.
 
-import hint
 import masks
 import ./belts { Belts }
 import ./clustering { Measure, Radius }
@@ -128,7 +127,6 @@ simd fn run(
   min_pt: F64,
   mask: Key,
 ) -> Bool {
-  hint.no_inline()
   reach = Reach(radius)
   var count = u32(momenta.size), looks = 0
   var changed = nobody, gone = nobody, point = clusters[0].points.point(0), range = -F32.infinity()
@@ -158,7 +156,6 @@ simd fn run(
 
     weight = lesser(clusters[partner / lanes].points.weights[partner % lanes], point.weight)
     if min(front.next, second) & ~mask <= ceiling(max(front.key, 0) | mask, weight) {
-      hint.cold_path()
       (slot, partner) = settle(clusters, momenta[..count], measure, radius) else return false
     }
 
@@ -254,7 +251,6 @@ simd fn settle(
   measure: Measure,
   radius: Radius,
 ) -> (Slot, Slot)? {
-  hint.no_inline()
   reach = Reach(radius)
   mask = mask_for(clusters.size)
   var order = List.filled_by(

@@ -3,7 +3,6 @@
 // Every pair of clusters is covered by the plan of one of them: at first the lighter, and later the
 // one that changed last. So no step is below the least key on the agenda.
 
-import hint
 import ./agenda { Agenda }
 import ./belts { Belts }
 import ./clustering { Measure, Radius }
@@ -118,7 +117,6 @@ inline fn Search.pursue(edit self, edit list: Shortlist, first: Slot) -> Key? {
       if is_listed { @withdraw(slot) }
       limit = ceiling(plan.key, point.weight)
       if min(plan.others, @agenda.least()) <= limit {
-        hint.cold_path()
         @put_back(slot, point, plan)
         return limit
       }
@@ -138,7 +136,6 @@ inline fn Search.pursue(edit self, edit list: Shortlist, first: Slot) -> Key? {
     theirs = @clusters[partner]
     has_rival = their_key <= limit and (theirs.partner != slot or theirs.others <= limit)
     if has_rival or min(plan.others, @agenda.least()) <= limit {
-      hint.cold_path()
       @put_back(slot, point, plan)
       @belts.store(partner, other)
       @agenda.insert(partner, their_key)
@@ -160,7 +157,6 @@ inline fn Search.pursue(edit self, edit list: Shortlist, first: Slot) -> Key? {
 // Lets the cluster in hand gather its neighbors for as long as that's clearly the best step.
 // Returns where that leaves it, and its next plan if that's known.
 simd fn Search.sprint(edit self, edit list: Shortlist, slot: Slot, start: Point) -> (Point, Plan) {
-  hint.no_inline()
   var point = start
   var cleared = F32(0), shell = wanted * @belts.spacing_squared, setbacks = 0
   while setbacks < most_setbacks {
@@ -239,7 +235,6 @@ inline fn Search.put_back(edit self, slot: Slot, point: Point, plan: Plan) {
 
 // Takes the best of the steps whose keys are within the limit. Returns false at a near tie.
 simd fn Search.settle(edit self, limit: Key) -> Bool {
-  hint.no_inline()
   var owners = List<(Slot, Key)>(), steps = List<(Slot, Slot)>()
   while @agenda.least() <= limit {
     slot = @agenda.first()

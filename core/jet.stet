@@ -1,6 +1,5 @@
 // Jets and their merge trees, built from the steps that clustering took.
 
-import hint
 import ./clustering { Measure, NearTie, Radius, Step }
 import ./momentum { Momentum }
 import ./outcome { Outcome }
@@ -56,10 +55,7 @@ inline fn Jet.add_merge(edit self, a: Size, b: Size) -> Size {
 // matter.
 inline fn is_as_hard(a: Momentum, b: Momentum) -> Bool {
   (own, other) = (momentum.pt_squared(a), momentum.pt_squared(b))
-  if (own - other).abs() <= 1e-15 * own {
-    hint.cold_path()
-    return a.pt() >= b.pt()
-  }
+  if (own - other).abs() <= 1e-15 * own { return a.pt() >= b.pt() }
 
   own > other
 }

@@ -1,7 +1,6 @@
 // A direction in fixed point, which is read from tables in a fraction of the time of `ln` and
 // `atan2`.
 
-import hint
 import math { tau }
 import ./momentum { Momentum }
 
@@ -68,7 +67,6 @@ inline fn ratio_of(momentum: Momentum) -> F64 {
     F64(momentum.energy + momentum.pz) / F64(momentum.energy - momentum.pz)
   } else {
     // Both are positive, so they fit in a u64 even if they don't fit in an Int.
-    hint.cold_path()
     F64(u64.wrap(momentum.energy +% momentum.pz)) / F64(u64.wrap(momentum.energy -% momentum.pz))
   }
 }
