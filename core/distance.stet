@@ -3,6 +3,8 @@
 // A distance is a squared separation in grains, times the lesser of two weights. It's a little too
 // low, so that `ceiling` can allow for every rounding at once.
 
+part proofs/distance
+
 import ./clustering { Measure }
 import ./direction { shortest_turn }
 import ./momentum { Momentum }

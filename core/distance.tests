@@ -83,3 +83,17 @@ test "the softest and hardest particles keep their bounds, from one end of the b
   other = each(forward, Momentum { px: -px, py: -py, pz: 1 - most, energy: most })
   expect_steps_bounded([forward, other], each(Measure.all), each(1e-100, 3.0))
 }
+
+// The proofs take these for granted, since they can't follow a float through its bits.
+test "a key is as close to its distance as the proofs suppose, in every octave" {
+  for octave in 1..255 {
+    // The low bits are worth the most at the start of an octave.
+    for low in [0, 1, places - 1, places, (1 << 23) - 1] {
+      distance = F32.from_bits(u32((octave << 23) | low))
+      key = key_of(distance)
+      expect F64(distance) * (1.0 - 1.2e-7 * F64(places)) <= F64(distance_of(key)) <= F64(distance)
+      expect F64(distance_of(rows.marked(key, lanes - 1))) <= F64(distance) * (1.0 + 2e-6)
+      expect key_of(-distance) == 0
+    }
+  }
+}
