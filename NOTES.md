@@ -1,7 +1,7 @@
 # Notes
 
 ## Open questions about the spec
-- **What is a "weak outer branch"?** An anti-kT tree mostly grows one particle at a time, so its own branches say little about a jet's shape. We use the usual trimming of Krohn, Thaler and Wang: regroup the jet into narrow kT subjets, and remove those with too small a share of its transverse momentum. We take "outer" to mean any subjet but the hardest, which always stays. The usual recipe can remove that one too.
+- **What is a "weak outer branch"?** An anti-kT tree mostly grows one particle at a time, so its own branches say little about a jet's shape. We use the usual trimming of Krohn, Thaler and Wang: regroup the jet into narrow kT subjets, and remove those with too small a share of its transverse momentum. We take "outer" to mean any subjet but the hardest, which always stays. If several tie for the hardest, they all stay. The usual recipe can remove those too.
 - **What goes in the rejected list?** We put there the particles that have no direction to cluster by, and those whose jet is below the caller's threshold. A particle that trimming removes still belongs to its jet.
 - **How near is a near tie?** We report two steps whose order could change if each one's separation were off by 10⁻¹². That covers the rounding of 64-bit floats, but not the caller's rounding of momenta to integers.
 - **Does a near tie matter in a jet that's rejected?** We report those too, so every soft jet is clustered to its end, even when nothing that's left could reach `min_pt`.

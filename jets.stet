@@ -109,7 +109,8 @@ fn screen(particles: [Momentum]) -> (List<Size>, List<Rejected>) {
 }
 
 // Regroups a jet into branches of a smaller radius, and removes those that have less than
-// `min_fraction` of its transverse momentum. The hardest branch always stays.
+// `min_fraction` of its transverse momentum. The hardest branch always stays, with any that tie
+// with it.
 pub fn trim(jet: Jet, radius: Radius = 0.2, min_fraction: Fraction = 0.05) -> Trimmed {
   claim every index: Int {
     appearances(result.kept, index) + appearances(result.removed, index)

@@ -1,10 +1,15 @@
 import math { pi }
 import random
+import ./core/clustering { Measure }
 import ./demo/collisions { collision, gev, particle, spray }
-import ./tests/plain
+import ./tests/generators { lattice }
+import ./tests/plain { Group, Plain, plain_flaw }
+import ./tests/replay { plain_power, replayed }
 
-fn memberships(event: Event) -> List<List<Int>> {
-  event.jets.map(jet => jet.particles.map(index => Int(index))).sorted()
+fn memberships(event: Event) -> List<List<Int>> { members_of(event.jets) }
+
+fn members_of(jets: [Jet]) -> List<List<Int>> {
+  jets.map(jet => jet.particles.map(index => Int(index))).sorted()
 }
 
 // Expects the rules that hold of every event, whatever its ties.
@@ -35,6 +40,73 @@ fn expect_sound_tree(particles: [Momentum], jet: Jet) {
 
   // Every node but the root is a branch of exactly one merge.
   expect branches.sorted() == List.filled_by(jet.tree.size - 1, at => at)
+}
+
+// The plain version's jets of the particles with these indexes. If near ties were reported, it goes
+// the way that each report says, once it has seen that the tie is a real one.
+fn plain_groups(
+  particles: [Momentum],
+  indexes: [Size],
+  measure: Measure,
+  radius: Radius,
+  reported: [NearTie],
+) -> List<Group> {
+  momenta = indexes.map(index => particles[index])
+  groups = if reported.is_empty() {
+    plain.plain_jets(momenta, plain_power(measure), radius)
+  } else {
+    taken = clustering.history(momenta, measure, radius)
+    expect reported.map(tie => names_in(tie))
+      == taken.near_ties.map(tie => names_in(tie).map(at => indexes[at]))
+    replayed(Plain(momenta, plain_power(measure), radius), taken)
+  }
+
+  groups.map(group => Group { ..group, members: group.members.map(at => Int(indexes[at])) })
+}
+
+fn names_in(tie: NearTie) -> List<Size> { names_of(tie.chosen) + names_of(tie.rival) }
+
+fn names_of(step: Step) -> List<Size> {
+  match step {
+    :merge(a, b) => [a, b]
+    :finish(a) => [a, a]
+  }
+}
+
+fn expect_plain_event(particles: [Momentum], radius: Radius, min_pt: Threshold) {
+  event = cluster(particles, radius, min_pt)
+  expect_sound(particles, event)
+
+  reasons = particles.map(plain_flaw)
+  accepted = List.filled_by(particles.size, at => Size(at)).filter(at => reasons[at] is none)
+  groups = plain_groups(particles, accepted, :anti_kt, radius, event.near_ties)
+  hard = groups.filter(group => plain.pt_of(group) >= min_pt)
+  expect memberships(event) == plain.memberships(hard)
+  expect event.rejected.all(entry => entry.reason == (reasons[entry.particle] else :soft_jet))
+}
+
+fn expect_plain_trim(particles: [Momentum], jet: Jet, radius: Radius, min_fraction: Fraction) {
+  trimmed = trim(jet, radius, min_fraction)
+  lost = Momentum.total(trimmed.removed.map(branch => branch.momentum()))
+  expect trimmed.momentum.plus(lost) == jet.momentum()
+  expect trimmed.momentum == Momentum.total(trimmed.particles().map(index => particles[index]))
+  branches = trimmed.kept + trimmed.removed
+  for branch in branches { expect_sound_tree(particles, branch) }
+
+  groups = plain_groups(particles, jet.particles, :kt, radius, trimmed.near_ties)
+  expect members_of(branches) == plain.memberships(groups)
+  expect trimmed.particles().map(index => Int(index)) == plain.plain_trim(groups, min_fraction)
+}
+
+// A few of these have no direction, and many are in ties.
+fn small_whole_momenta(edit rng: random.Rng, count: Size) -> List<Momentum> {
+  var particles = List<Momentum>()
+  for _ in 0..count {
+    (px, py, pz) = (rng.between(-2, 2), rng.between(-2, 2), rng.between(-2, 2))
+    particles.push(Momentum { px, py, pz, energy: rng.between(1, 5) })
+  }
+
+  particles
 }
 
 expect cluster([]) == Event { jets: [], rejected: [], near_ties: [] }
@@ -68,14 +140,22 @@ test "turning a collision around the beam, or mirroring it, changes no jet" (see
   }
 }
 
-test "jets match the plain version's unless a near tie is reported" (seed: u32) {
+test "jets and rejections match the plain version's" (seed: u32) {
   var rng = random.new(seed)
   particles = collision(edit rng, rng.below(120))
-  radius = 0.1 + rng.float()
+  expect_plain_event(particles, 0.1 + rng.float(), F64(gev * rng.below(3)))
+}
+
+test "jets and branches match the plain version's past every near tie of a lattice" (seed: u32) {
+  var rng = random.new(seed)
+  at_rest = Momentum { px: 0, py: 0, pz: 0, energy: 1 }
+  nodes = lattice(edit rng, rng.between(1, 40), jitter: 0.0)
+  particles = [at_rest, nodes[0], nodes[0]] + nodes
+  radius = 0.1 * F64(rng.between(2, 8))
   event = cluster(particles, radius)
-  expect_sound(particles, event)
-  expected = plain.memberships(plain.plain_jets(particles, plain.anti_kt, radius))
-  expect memberships(event) == expected or event.near_ties.size > 0
+  expect not event.near_ties.is_empty()
+  expect_plain_event(particles, radius, 2e15 * F64(rng.below(4)))
+  for jet in event.jets { expect_plain_trim(particles, jet, 0.2, 0.1 * rng.float()) }
 }
 
 test "an ordinary collision has no near ties, and matches the plain version" {
@@ -132,13 +212,19 @@ test "any momenta, with any radius, are accounted for or too large" (
 }
 
 test "small whole momenta, which are full of ties, are accounted for" (seed: u32) {
-  var rng = random.new(seed), particles = List<Momentum>()
-  for _ in 0..rng.below(200) {
-    (px, py, pz) = (rng.between(-2, 2), rng.between(-2, 2), rng.between(-2, 2))
-    particles.push(Momentum { px, py, pz, energy: rng.between(1, 5) })
-  }
-
+  var rng = random.new(seed)
+  particles = small_whole_momenta(edit rng, rng.below(200))
   expect_sound(particles, cluster(particles, 0.01 + 4.0 * rng.float(), min_pt: 3.0))
+}
+
+test "small whole momenta match the plain version past every near tie" (seed: u32) {
+  var rng = random.new(seed)
+  particles = small_whole_momenta(edit rng, rng.below(40))
+  radius = 0.01 + 4.0 * rng.float()
+  expect_plain_event(particles, radius, F64(rng.below(4)))
+  for jet in cluster(particles, radius).jets {
+    expect_plain_trim(particles, jet, 0.01 + rng.float(), rng.float())
+  }
 }
 
 test "trimming keeps both prongs of a jet across ±π, and removes the stray particle" {
@@ -164,6 +250,13 @@ test "a branch with exactly the least fraction stays, and so does the hardest" {
   expect trim(jet, min_fraction: 1.0).momentum == core
 }
 
+test "branches that tie for the hardest all stay" {
+  left = Momentum { px: 100, py: 15, pz: 0, energy: 102 }
+  soft = Momentum { px: 10, py: 0, pz: 3, energy: 11 }
+  trimmed = trim(cluster([left, Momentum { ..left, py: -15 }, soft]).jets[0], min_fraction: 0.6)
+  expect trimmed.near_ties.is_empty() and trimmed.particles() == [0, 1]
+}
+
 test "a jet with no transverse momentum has no weak branches" {
   east = Momentum { px: 5, py: 0, pz: 0, energy: 5 }
   jet = cluster([east, Momentum { ..east, px: -5 }], radius: 4.0).jets[0]
@@ -182,14 +275,7 @@ test "trimming matches the plain version, and accounts for all that it removes" 
   particles = collision(edit rng, rng.below(150))
   (radius, min_fraction) = (0.05 + 0.3 * rng.float(), 0.3 * rng.float())
   for jet in cluster(particles, radius: 1.0).jets {
-    trimmed = trim(jet, radius, min_fraction)
-    lost = Momentum.total(trimmed.removed.map(branch => branch.momentum()))
-    expect trimmed.momentum.plus(lost) == jet.momentum()
-    expect trimmed.momentum == Momentum.total(trimmed.particles().map(index => particles[index]))
-    for branch in trimmed.kept + trimmed.removed { expect_sound_tree(particles, branch) }
-
-    kept = plain.plain_trim(jet.particles.map(index => particles[index]), radius, min_fraction)
-    expect trimmed.particles() == kept.map(at => jet.particles[at]) or trimmed.near_ties.size > 0
+    expect_plain_trim(particles, jet, radius, min_fraction)
   }
 }
 

@@ -3,6 +3,7 @@ import random { Rng }
 import ../demo/collisions { particle }
 import ../tests/generators { of_any_size }
 import ../tests/plain { Plain }
+import ../tests/replay { plain_power }
 
 // No key is above the true distance times this, and no ceiling is below that. So a key that's above
 // another step's ceiling belongs to a step that really comes later.
@@ -28,7 +29,7 @@ fn expect_bounds(distance: F32, weight: F32, range: (F64, F64)) {
 
 // Checks the merge of two particles and the finish of the first, by both ways of finding a point.
 fn expect_steps_bounded(pair: [Momentum], measure: Measure, radius: F64) {
-  model = Plain(pair, if measure is :kt { plain.kt } else { plain.anti_kt }, radius)
+  model = Plain(pair, plain_power(measure), radius)
   row = points_of(pair, measure)[0]
   reach = Reach(radius)
   (merge, finish) = (true_range(model, 0, 1), true_range(model, 0, 0))

@@ -1,7 +1,7 @@
 import math { pi }
 import random { Rng }
 import ../demo/collisions { busy_collision, collision, particle, spray }
-import ../tests/generators { of_any_size }
+import ../tests/generators { lattice, of_any_size }
 
 // Expects each search to take the careful version's very steps, or to give up. Returns how many of
 // the two gave up.
@@ -45,20 +45,6 @@ test "a large collision takes the careful version's steps" {
   set_time_limit(120s)
   var rng = random.new(5)
   expect given_up(busy_collision(edit rng, 3000), each(Measure.all), each(0.4, 1.0)) == 0
-}
-
-// A lattice across ±π, in which each particle is moved by up to `jitter`.
-fn lattice(edit rng: Rng, count: Size, jitter: F64) -> List<Momentum> {
-  var particles = List<Momentum>()
-  side = count.isqrt() + 1
-  for at in 0..count {
-    pt = 1e9 * (F64(rng.between(1, 3)) + jitter * rng.float())
-    (rapidity, azimuth) = (0.2 * F64(at / side), 2.8 + 0.2 * F64(at % side))
-    particles.push(particle(pt, rapidity + jitter * rng.float(), azimuth + jitter * rng.float()))
-  }
-
-  rng.shuffle(edit particles)
-  particles
 }
 
 test "calls that are too close for F32 are settled, and ties are given up" {

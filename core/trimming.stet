@@ -41,7 +41,7 @@ pub fn trim(whole: Jet, radius: Radius, min_fraction: Fraction) -> Trimmed {
 }
 
 // The branches come with the hardest first. That one is the jet's core, and stays even if it's
-// weak.
+// weak. So does any that's just as hard, since their order is arbitrary.
 fn split_off_weak(
   take branches: List<Jet>,
   whole_pt: F64,
@@ -51,10 +51,10 @@ fn split_off_weak(
   claim result.0 + result.1 == old branches
   claim not result.0.is_empty()
 
-  var strong = 1
-  while strong < branches.size and not is_weak(branches[strong], whole_pt, min_fraction) {
-    strong += 1
-  }
+  hardest_pt = branches[0].momentum().pt()
+  strong = branches.find_where(
+    branch => branch.momentum().pt() < hardest_pt and is_weak(branch, whole_pt, min_fraction)
+  ) else branches.size
 
   weak = branches.split_off(strong)
   (branches, weak)

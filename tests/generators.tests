@@ -5,6 +5,7 @@ import ../core/distance { Point, Points }
 import ../core/momentum { Momentum }
 import ../core/position { Position, azimuth_shift }
 import ../core/rows { lanes }
+import ../demo/collisions { particle }
 
 // A particle with a direction, whose parts each have up to this many bits.
 pub fn of_any_size(edit rng: Rng, bits: Int) -> Momentum {
@@ -15,6 +16,20 @@ pub fn of_any_size(edit rng: Rng, bits: Int) -> Momentum {
 fn part_of(edit rng: Rng, bits: Int) -> Int {
   magnitude = 1 + rng.below(1 << rng.below(bits))
   if rng.chance(0.5) { magnitude } else { -magnitude }
+}
+
+// A lattice across ±π, in which each particle is moved by up to `jitter`.
+pub fn lattice(edit rng: Rng, count: Size, jitter: F64) -> List<Momentum> {
+  var particles = List<Momentum>()
+  side = count.isqrt() + 1
+  for at in 0..count {
+    pt = 1e9 * (F64(rng.between(1, 3)) + jitter * rng.float())
+    (rapidity, azimuth) = (0.2 * F64(at / side), 2.8 + 0.2 * F64(at % side))
+    particles.push(particle(pt, rapidity + jitter * rng.float(), azimuth + jitter * rng.float()))
+  }
+
+  rng.shuffle(edit particles)
+  particles
 }
 
 // Its rapidity is within `spread` grains of 0.

@@ -1,7 +1,7 @@
 // The plain version: the textbook algorithm, which compares all pairs at every step. The package is
 // tested against it, so it must call none of the package's code.
 
-import jets { Momentum }
+import jets { Momentum, Reason }
 import math { pi, tau }
 import ../demo/collisions { particle }
 
@@ -81,16 +81,24 @@ pub fn plain_jets(particles: [Momentum], power: Int, radius: F64) -> List<Group>
   plain.finished
 }
 
-// The positions of the particles of one jet that trimming keeps.
-pub fn plain_trim(particles: [Momentum], radius: F64, min_fraction: F64) -> List<Int> {
-  jet_pt = F64(particles.sum(p => p.px)).hypot(F64(particles.sum(p => p.py)))
-  branches = plain_jets(particles, kt, radius)
+// The members of the branches of one jet that trimming keeps.
+pub fn plain_trim(branches: [Group], min_fraction: F64) -> List<Int> {
+  px = branches.sum(branch => branch.momentum.px)
+  py = branches.sum(branch => branch.momentum.py)
+  jet_pt = F64(px).hypot(F64(py))
   hardest_pt = branches.map(pt_of).max() else panic("a jet has a particle")
   kept = branches.filter(branch => pt_of(branch) >= min(min_fraction * jet_pt, hardest_pt))
   kept.flat_map(branch => branch.members).sorted()
 }
 
-fn pt_of(group: Group) -> F64 { F64(group.momentum.px).hypot(F64(group.momentum.py)) }
+pub fn pt_of(group: Group) -> F64 {
+  (F64(group.momentum.px).powi(2) + F64(group.momentum.py).powi(2)).sqrt()
+}
+
+pub fn plain_flaw(p: Momentum) -> Reason? {
+  if (p.px, p.py) == (0, 0) { return :along_beam }
+  if p.energy <= i128(p.pz).abs() { :no_rapidity } else { none }
+}
 
 pub fn memberships(groups: [Group]) -> List<List<Int>> {
   groups.map(group => group.members).sorted()
