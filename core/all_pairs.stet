@@ -30,12 +30,7 @@ const unsorted_limit = 128
 // Stands for no slot.
 const nobody = u32.max_value()
 
-pub simd fn outcome_of(
-  particles: [Momentum],
-  measure: Measure,
-  radius: Radius,
-  min_pt: F64,
-) -> Outcome? {
+pub simd fn outcome_of(particles: [Momentum], measure: Measure, radius: Radius) -> Outcome? {
   points = distance.points_of(particles, measure)
   mask = mask_for(points.size)
   var (clusters, momenta) = if particles.size <= unsorted_limit {
@@ -47,11 +42,7 @@ pub simd fn outcome_of(
 
   var found = Outcome {}
   found.merges.reserve_exact(momenta.size - 1)
-  if run(edit clusters, edit momenta, edit found, measure, radius, min_pt, mask) {
-    found
-  } else {
-    none
-  }
+  if run(edit clusters, edit momenta, edit found, measure, radius, mask) { found } else { none }
 }
 
 // The bits of a key that hold a slot.
@@ -124,7 +115,6 @@ simd fn run(
   edit found: Outcome,
   measure: Measure,
   radius: Radius,
-  min_pt: F64,
   mask: Key,
 ) -> Bool {
   reach = Reach(radius)
@@ -165,7 +155,7 @@ simd fn run(
     gone = max(slot, partner)
     (count, looks) = (count - 1, 0)
     if slot == partner {
-      found.finish(name, momenta[slot], min_pt)
+      found.finishes.push(name)
       move(edit clusters, edit momenta, count, gone)
       (changed, range) = (nobody, -F32.infinity())
     } else {

@@ -35,7 +35,6 @@ type Cluster {
 type Search {
   measure: Measure,
   radius: Radius,
-  min_pt: F64,
   clusters: List<Cluster>,  // By slot.
   belts: Belts,
   agenda: Agenda,
@@ -44,12 +43,12 @@ type Search {
   merge_count: Size = 0,
 }
 
-pub fn outcome_of(momenta: [Momentum], measure: Measure, radius: Radius, min_pt: F64) -> Outcome? {
-  var search = Search(momenta, measure, radius, min_pt)
+pub fn outcome_of(momenta: [Momentum], measure: Measure, radius: Radius) -> Outcome? {
+  var search = Search(momenta, measure, radius)
   if not search.belts.are_flat() and search.run() { take search.outcome } else { none }
 }
 
-simd fn Search.new(momenta: [Momentum], measure: Measure, radius: Radius, min_pt: F64) -> Search {
+simd fn Search.new(momenta: [Momentum], measure: Measure, radius: Radius) -> Search {
   (sorted, names) = Belts.of(distance.points_of(momenta, measure), momenta.size, radius)
   var clusters = names.map(name => Cluster {
     momentum: momenta[name],
@@ -71,7 +70,7 @@ simd fn Search.new(momenta: [Momentum], measure: Measure, radius: Radius, min_pt
   }
 
   found = Outcome { merges: List.filled(clusters.size, Merge { kept: 0, absorbed: 0 }) }
-  Search { measure, radius, min_pt, clusters, belts: sorted, agenda: Agenda(keys), outcome: found }
+  Search { measure, radius, clusters, belts: sorted, agenda: Agenda(keys), outcome: found }
 }
 
 // Returns false if it gave up.
@@ -213,7 +212,7 @@ inline fn Search.merge(edit self, slot: Slot, absorbed: Slot, sum: Momentum) {
 inline fn Search.finish(edit self, slot: Slot) {
   @now += 1
   @clusters[slot].changed_at = @now
-  @outcome.finish(@clusters[slot].name, @clusters[slot].momentum, @min_pt)
+  @outcome.finishes.push(@clusters[slot].name)
 }
 
 inline fn Search.withdraw(edit self, slot: Slot) {

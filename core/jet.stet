@@ -94,8 +94,8 @@ pub fn gather(
       == indexes.count(each => each == index)
   }
 
-  (found, ties) = search(momenta, measure, radius, min_pt)
-  (jets, rejected) = assemble(indexes, momenta, found)
+  (found, ties) = search(momenta, measure, radius)
+  (jets, rejected) = assemble(indexes, momenta, found, min_pt)
   near_ties = ties.map(tie => NearTie {
     chosen: renamed(tie.chosen, indexes),
     rival: renamed(tie.rival, indexes),
@@ -104,16 +104,11 @@ pub fn gather(
   Event { jets, rejected, near_ties }
 }
 
-fn search(
-  momenta: [Momentum],
-  measure: Measure,
-  radius: Radius,
-  min_pt: F64,
-) -> (Outcome, List<NearTie>) {
-  if quick.outcome_of(momenta, measure, radius, min_pt) is some(found) { return (found, []) }
+fn search(momenta: [Momentum], measure: Measure, radius: Radius) -> (Outcome, List<NearTie>) {
+  if quick.outcome_of(momenta, measure, radius) is some(found) { return (found, []) }
 
   history = clustering.history(momenta, measure, radius)
-  (Outcome.of(history, momenta, min_pt), history.near_ties)
+  (Outcome.of(history), history.near_ties)
 }
 
 fn renamed(step: Step, indexes: [Size]) -> Step {
@@ -123,31 +118,27 @@ fn renamed(step: Step, indexes: [Size]) -> Step {
   }
 }
 
-// A cluster's jet, and its latest node in that jet's tree. Every jet that's too soft to keep has
-// the number after the last one that's kept.
-type Place { jet: u32, node: Size = 0 }
+// The sum of a jet's particles, and how many it has.
+type Tally { total: Momentum = Momentum { px: 0, py: 0, pz: 0, energy: 0 }, size: Size = 0 }
 
-// Returns each particle's place, and how many particles each jet has.
-fn places_of(count: Size, outcome: Outcome) -> (List<Place>, List<Size>) {
-  var places = List.filled(count, Place { jet: u32(outcome.jets.size) })
-  var sizes: List<Size> = List.filled(outcome.jets.size + 1, 1)
-  for at, jet in outcome.jets { places[jet.name].jet = u32(at) }
+fn Tally.is_soft(self, min_pt: F64) -> Bool { @total.pt() < min_pt }
 
-  // Going backward, a cluster's jet is known before those of the clusters that it absorbed.
-  for merge in reverse outcome.merges {
-    jet = places[merge.kept].jet
-    places[merge.absorbed].jet = jet
-    sizes[jet] += 1
+fn tallies_of(momenta: [Momentum], numbers: [u32], jet_count: Size) -> List<Tally> {
+  var tallies = List.filled(jet_count, Tally {})
+  for at, number in numbers {
+    edit tally = tallies[number]
+    tally.total = tally.total.plus(momenta[at])
+    tally.size += 1
   }
 
-  sizes.pop()
-  (places, sizes)
+  tallies
 }
 
 fn assemble(
   indexes: [Size],
   momenta: [Momentum],
-  take outcome: Outcome,
+  outcome: Outcome,
+  min_pt: F64,
 ) -> (List<Jet>, List<Rejected>) {
   require indexes.size == momenta.size
   claim every index: Int {
@@ -155,25 +146,37 @@ fn assemble(
       == indexes.count(each => each == index)
   }
 
-  outcome.jets.reverse()
-  outcome.jets.sort_with((a, b) => a.pt > b.pt)
-  var (places, sizes) = places_of(indexes.size, outcome)
-  var jets = sizes.map(Jet.with_room), rejected = List<Rejected>()
-  rejected.reserve_exact(indexes.size - sizes.sum())
+  numbers = outcome.jet_numbers(momenta.size)
+  tallies = tallies_of(momenta, numbers, outcome.finishes.size)
+
+  // A jet that's too soft to keep gets no tree.
+  var drafts: List<Jet?> =
+    tallies.map(tally => if tally.is_soft(min_pt) { none } else { some(Jet.with_room(tally.size)) })
+  var rejected = List<Rejected>()
+  rejected.reserve_exact(tallies.sum(tally => if tally.is_soft(min_pt) { tally.size } else { 0 }))
+
+  // Each cluster's latest node, in its jet's tree.
+  var nodes: List<Size> = List.filled(momenta.size, 0)
   for at, particle in indexes {
-    edit place = places[at]
-    if place.jet < jets.size {
-      place.node = jets[place.jet].add_particle(particle, momenta[at])
+    if edit drafts[numbers[at]] is some(draft) {
+      nodes[at] = draft.add_particle(particle, momenta[at])
     } else {
       rejected.push(Rejected { particle, reason: :soft_jet })
     }
   }
 
   for merge in outcome.merges {
-    absorbed = places[merge.absorbed].node
-    edit place = places[merge.kept]
-    if place.jet < jets.size { place.node = jets[place.jet].add_merge(place.node, absorbed) }
+    if edit drafts[numbers[merge.kept]] is some(draft) {
+      nodes[merge.kept] = draft.add_merge(nodes[merge.kept], nodes[merge.absorbed])
+    }
   }
 
+  var jets = List<Jet>()
+  for draft in take drafts {
+    if take draft is some(jet) { jets.push(jet) }
+  }
+
+  jets.reverse()
+  jets.sort_by(jet => -jet.momentum().pt())
   (jets, rejected)
 }

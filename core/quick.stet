@@ -19,12 +19,12 @@ table all_pairs_limit(measure: Measure) -> Size {
 }
 
 // Every particle must have a direction, and no sum of them may overflow.
-pub fn outcome_of(momenta: [Momentum], measure: Measure, radius: Radius, min_pt: F64) -> Outcome? {
+pub fn outcome_of(momenta: [Momentum], measure: Measure, radius: Radius) -> Outcome? {
   if momenta.is_empty() { return Outcome {} }
   if radius > widest_radius { return none }
   if momenta.size <= all_pairs_limit(measure) {
-    return all_pairs.outcome_of(momenta, measure, radius, min_pt)
+    return all_pairs.outcome_of(momenta, measure, radius)
   }
 
-  by_belts.outcome_of(momenta, measure, radius, min_pt)
+  by_belts.outcome_of(momenta, measure, radius)
 }

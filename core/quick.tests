@@ -8,22 +8,22 @@ import ../tests/generators { lattice, of_any_size }
 fn given_up(particles: [Momentum], measure: Measure, radius: Radius) -> Int {
   history = clustering.history(particles, measure, radius)
   outcomes = [
-    all_pairs.outcome_of(particles, measure, radius, 0.0),
-    by_belts.outcome_of(particles, measure, radius, 0.0),
+    all_pairs.outcome_of(particles, measure, radius),
+    by_belts.outcome_of(particles, measure, radius),
   ]
 
   for attempt in outcomes {
     if attempt is some(found) {
       expect history.near_ties.is_empty()
-      expect found == Outcome.of(history, particles, 0.0)
+      expect found == Outcome.of(history)
     }
   }
 
   outcomes.count(attempt => attempt is none)
 }
 
-expect outcome_of([], :anti_kt, 0.4, 0.0) == Outcome {}
-expect outcome_of([particle(1.0, 0.0, 0.0)], :anti_kt, 3.01, 0.0) is none
+expect outcome_of([], :anti_kt, 0.4) == Outcome {}
+expect outcome_of([particle(1.0, 0.0, 0.0)], :anti_kt, 3.01) is none
 
 test "an event with one rapidity isn't searched by belts" {
   var rng = random.new(1), particles = List<Momentum>()
@@ -31,7 +31,7 @@ test "an event with one rapidity isn't searched by belts" {
     particles.push(particle(1.0 + rng.float(), 1.0, 2.0 * pi * rng.float()))
   }
 
-  expect by_belts.outcome_of(particles, :anti_kt, 0.4, 0.0) is none
+  expect by_belts.outcome_of(particles, :anti_kt, 0.4) is none
   expect given_up(particles, :anti_kt, 0.4) == 1
 }
 

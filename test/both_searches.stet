@@ -40,11 +40,11 @@ fn compare(shape: Shape, seed: Size) -> Int {
   radius = if rng.chance(0.5) { 0.4 } else { 0.01 + 2.99 * rng.float() }
   history = clustering.history(particles, measure, radius)
   finished = [
-    all_pairs.outcome_of(particles, measure, radius, 0.0),
-    by_belts.outcome_of(particles, measure, radius, 0.0),
+    all_pairs.outcome_of(particles, measure, radius),
+    by_belts.outcome_of(particles, measure, radius),
   ].filter_map(attempt => attempt)
 
-  expected = Outcome.of(history, particles, 0.0)
+  expected = Outcome.of(history)
   for found in finished {
     if not history.near_ties.is_empty() or found != expected {
       Log.line("{shape} with seed {seed}")
