@@ -3,7 +3,8 @@
 pub module
 
 import ./core/clustering
-import ./core/jet as trees { appearances, rejections }
+import ./core/event as events { rejections }
+import ./core/jet as trees { appearances }
 import ./core/momentum
 import ./core/trimming
 
@@ -14,9 +15,9 @@ pub type NearTie = clustering.NearTie
 pub type Jet = trees.Jet
 pub type Node = trees.Node
 pub type Origin = trees.Origin
-pub type Event = trees.Event
-pub type Rejected = trees.Rejected
-pub type Reason = trees.Reason
+pub type Event = events.Event
+pub type Rejected = events.Rejected
+pub type Reason = events.Reason
 pub type Fraction = trimming.Fraction
 pub type Trimmed = trimming.Trimmed
 
@@ -50,7 +51,7 @@ pub fn cluster(particles: [Momentum], radius: Radius = 0.4, min_pt: Threshold = 
   }
 
   if are_ordinary(particles) {
-    return trees.gather(
+    return events.gather(
       List.filled_by(particles.size, at => Size(at)),
       particles,
       :anti_kt,
@@ -62,7 +63,7 @@ pub fn cluster(particles: [Momentum], radius: Radius = 0.4, min_pt: Threshold = 
   (accepted, flawed) = screen(particles)
   check_sums_fit(particles, accepted)
   var event =
-    trees.gather(accepted, accepted.map(index => particles[index]), :anti_kt, radius, min_pt)
+    events.gather(accepted, accepted.map(index => particles[index]), :anti_kt, radius, min_pt)
   event.rejected.append(flawed)
   event.rejected.sort_by_int(entry => entry.particle)
   event

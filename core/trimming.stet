@@ -4,7 +4,8 @@
 // The kT measure does, since it merges the soft particles first.
 
 import ./clustering { NearTie, Radius }
-import ./jet { Event, Jet, gather }
+import ./event { Event, gather }
+import ./jet { Jet }
 import ./momentum { Momentum }
 
 pub type Fraction = F64 where 0.0 <= it <= 1.0
