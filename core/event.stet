@@ -36,6 +36,8 @@ pub fn gather(
   }
 
   (found, ties) = search(momenta, measure, radius)
+  if not found.accounts_for(momenta.size) { panic("a search merges or finishes each cluster once") }
+
   (jets, rejected) = assemble(indexes, momenta, found, min_pt)
   near_ties = ties.map(tie => NearTie {
     chosen: renamed(tie.chosen, indexes),

@@ -21,12 +21,98 @@ pub fn Outcome.of(history: History) -> Outcome {
   outcome
 }
 
+// Whether the cluster with this name is still there after these merges.
+pub spec fn survives(merges: [Merge], name: Int) -> Bool {
+  every merge in merges { merge.absorbed != name }
+}
+
+// Each merge joins two clusters that are still there.
+pub spec fn are_in_turn(merges: [Merge], count: Int) -> Bool {
+  every at, merge in merges {
+    merge.kept < merge.absorbed < count
+      and survives(merges[..at], merge.kept)
+      and survives(merges[..at], merge.absorbed)
+  }
+}
+
+// The merges are in turn, and each cluster that they leave is finished once.
+pub spec fn Outcome.is_complete(self, count: Int) -> Bool {
+  are_in_turn(@merges, count)
+    and (every name in @finishes { name < count and survives(@merges, name) })
+    and (every at, name in @finishes {
+      every earlier in 0..at { @finishes[earlier] != name }
+    })
+    and (every name in 0..count {
+      if survives(@merges, name) {
+        any each in @finishes { each == name }
+      }
+    })
+}
+
+// Nothing is proved about the searches, so the proofs about jets start from this check.
+pub fn Outcome.accounts_for(self, count: Size) -> Bool {
+  claim never panics
+  claim result == @is_complete(count)
+
+  var is_there = List.filled(count, true)
+  for at, merge in @merges {
+    invariant are_in_turn(@merges[..at], count)
+    invariant every name in 0..count { is_there[name] == survives(@merges[..at], name) }
+
+    if not (merge.kept < merge.absorbed < count) { return false }
+    if not (is_there[merge.kept] and is_there[merge.absorbed]) { return false }
+    is_there[merge.absorbed] = false
+  }
+
+  for at, name in @finishes {
+    invariant every each in @finishes[..at] { each < count and survives(@merges, each) }
+    invariant every later in 0..at {
+      every earlier in 0..later { @finishes[earlier] != @finishes[later] }
+    }
+
+    invariant every other in 0..count {
+      is_there[other]
+        == (survives(@merges, other) and every each in @finishes[..at] { each != other })
+    }
+
+    if name >= count or not is_there[name] { return false }
+    is_there[name] = false
+  }
+
+  not is_there.has(true)
+}
+
 // Returns each particle's jet, as a position in `finishes`.
 pub fn Outcome.jet_numbers(self, count: Size) -> List<u32> {
+  claim result.size == count
+  claim if @is_complete(count) {
+    (every at, name in @finishes { result[name] == at })
+      and every merge in @merges { result[merge.kept] == result[merge.absorbed] }
+  }
+
   var numbers = List.filled(count, u32(0))
-  for at, name in @finishes { numbers[name] = u32(at) }
+  for at, name in @finishes {
+    invariant if @is_complete(count) {
+      every done in 0..at { numbers[@finishes[done]] == done }
+    }
+
+    numbers[name] = u32(at)
+  }
 
   // Going backward, a cluster's jet is known before those of the clusters that it absorbed.
-  for merge in reverse @merges { numbers[merge.absorbed] = numbers[merge.kept] }
+  for at, merge in reverse @merges {
+    invariant if @is_complete(count) {
+      every number, name in @finishes { numbers[name] == number }
+    }
+
+    invariant if @is_complete(count) {
+      every done in at..@merges.size {
+        numbers[@merges[done].kept] == numbers[@merges[done].absorbed]
+      }
+    }
+
+    numbers[merge.absorbed] = numbers[merge.kept]
+  }
+
   numbers
 }
