@@ -1,9 +1,9 @@
 // Runs a search, and builds the jets and rejections from the steps that it took.
 
 import ./clustering { Measure, NearTie, Radius, Step }
-import ./jet { Jet, appearances }
+import ./jet { Draft, Jet, Node, appearances, has_one_root, times_merged }
 import ./momentum { Momentum }
-import ./outcome { Outcome }
+import ./outcome { Merge, Outcome, survives }
 import ./quick
 
 pub type Reason =
@@ -64,8 +64,6 @@ fn renamed(step: Step, indexes: [Size]) -> Step {
 // The sum of a jet's particles, and how many it has.
 type Tally { total: Momentum = Momentum { px: 0, py: 0, pz: 0, energy: 0 }, size: Size = 0 }
 
-fn Tally.is_soft(self, min_pt: F64) -> Bool { @total.pt() < min_pt }
-
 fn tallies_of(momenta: [Momentum], numbers: [u32], jet_count: Size) -> List<Tally> {
   var tallies = List.filled(jet_count, Tally {})
   for at, number in numbers {
@@ -84,6 +82,7 @@ fn assemble(
   min_pt: F64,
 ) -> (List<Jet>, List<Rejected>) {
   require indexes.size == momenta.size
+  proved require outcome.is_complete(momenta.size)
   claim every index: Int {
     appearances(result.0, index) + rejections(result.1, index)
       == indexes.count(each => each == index)
@@ -91,35 +90,172 @@ fn assemble(
 
   numbers = outcome.jet_numbers(momenta.size)
   tallies = tallies_of(momenta, numbers, outcome.finishes.size)
+  are_soft = tallies.map(tally => tally.total.pt() < min_pt)
+  var (assembly, rejected) = deal(indexes, momenta, numbers, tallies, are_soft)
+  assembly.grow(outcome, numbers)
+  (finished(take assembly.drafts), rejected)
+}
 
-  // A jet that's too soft to keep gets no tree.
-  var drafts: List<Jet?> =
-    tallies.map(tally => if tally.is_soft(min_pt) { none } else { some(Jet.with_room(tally.size)) })
-  var rejected = List<Rejected>()
-  rejected.reserve_exact(tallies.sum(tally => if tally.is_soft(min_pt) { tally.size } else { 0 }))
+// A draft for each jet, which is empty if the jet is too soft to keep, and each cluster's latest
+// node in its draft.
+type Assembly { drafts: List<Draft>, nodes: List<Size> }
 
-  // Each cluster's latest node, in its jet's tree.
-  var nodes: List<Size> = List.filled(momenta.size, 0)
-  for at, particle in indexes {
-    if edit drafts[numbers[at]] is some(draft) {
-      nodes[at] = draft.add_particle(particle, momenta[at])
-    } else {
-      rejected.push(Rejected { particle, reason: :soft_jet })
+// After these merges, the nodes that haven't been merged are just those of the remaining clusters.
+spec fn Assembly.follows(self, merges: [Merge], numbers: [u32]) -> Bool {
+  @nodes.size == numbers.size and every number, draft in @drafts {
+    draft.tree.is_empty() or has_open_nodes(draft.tree, number, @nodes, merges, numbers)
+  }
+}
+
+spec fn is_open(name: Int, number: Int, merges: [Merge], numbers: [u32]) -> Bool {
+  0 <= name < numbers.size and numbers[name] == number and survives(merges, name)
+}
+
+spec fn has_open_nodes(
+  tree: [Node],
+  number: Int,
+  nodes: [Size],
+  merges: [Merge],
+  numbers: [u32],
+) -> Bool {
+  are_unmerged = every name, node in nodes {
+    if is_open(name, number, merges, numbers) { node < tree.size and times_merged(tree, node) == 0 }
+  }
+
+  are_distinct = every name, node in nodes {
+    every other in 0..name {
+      if is_open(name, number, merges, numbers) and is_open(other, number, merges, numbers) {
+        nodes[other] != node
+      }
     }
   }
 
-  for merge in outcome.merges {
-    if edit drafts[numbers[merge.kept]] is some(draft) {
-      nodes[merge.kept] = draft.add_merge(nodes[merge.kept], nodes[merge.absorbed])
+  are_all = every at in 0..tree.size {
+    times_merged(tree, at) == 1
+      or any name, node in nodes { node == at and is_open(name, number, merges, numbers) }
+  }
+
+  are_unmerged and are_distinct and are_all
+}
+
+spec fn draft_appearances(drafts: [Draft], index: Int) -> Int {
+  drafts.sum(draft => draft.particles.count(each => each == index))
+}
+
+// Puts each particle in its jet's draft, or rejects it.
+fn deal(
+  indexes: [Size],
+  momenta: [Momentum],
+  numbers: [u32],
+  tallies: [Tally],
+  are_soft: [Bool],
+) -> (Assembly, List<Rejected>) {
+  require indexes.size == momenta.size, numbers.size == momenta.size, are_soft.size == tallies.size
+  claim result.0.drafts.size == tallies.size and result.0.follows([], numbers)
+  claim every index: Int {
+    draft_appearances(result.0.drafts, index) + rejections(result.1, index)
+      == indexes.count(each => each == index)
+  }
+
+  sizes = List.filled_by(tallies.size, at => if are_soft[at] { 0 } else { tallies[at].size })
+  var drafts = sizes.map(size => Draft.with_room(size)), rejected = List<Rejected>()
+  var nodes: List<Size> = List.filled(indexes.size, 0)
+  rejected.reserve_exact(indexes.size - sizes.sum())
+  for at, particle in indexes {
+    invariant drafts.size == tallies.size
+    invariant every draft in drafts { draft.tree.size == draft.particles.size }
+    invariant every name in 0..at {
+      numbers[name] < drafts.size
+        and (are_soft[numbers[name]] or nodes[name] < drafts[numbers[name]].tree.size)
     }
+
+    invariant every number, draft in drafts {
+      if are_soft[number] { draft.tree.is_empty() }
+    }
+
+    invariant every name in 0..at {
+      every other in 0..name {
+        if numbers[name] == numbers[other] and not are_soft[numbers[name]] {
+          nodes[other] != nodes[name]
+        }
+      }
+    }
+
+    invariant every number, draft in drafts {
+      every node in 0..draft.tree.size {
+        any name in 0..at { numbers[name] == number and nodes[name] == node }
+      }
+    }
+
+    invariant every index: Int {
+      draft_appearances(drafts, index) + rejections(rejected, index)
+        == indexes[..at].count(each => each == index)
+    }
+
+    number = numbers[at]
+    if are_soft[number] {
+      rejected.push(Rejected { particle, reason: :soft_jet })
+    } else {
+      nodes[at] = drafts[number].add_particle(particle, momenta[at])
+    }
+  }
+
+  prove every draft in drafts {
+    every at in 0..draft.tree.size { times_merged(draft.tree, at) == 0 }
+  } by {
+    jet.new_node_is_unmerged(draft.particles, draft.tree, at)
+  }
+
+  (Assembly { drafts, nodes }, rejected)
+}
+
+fn Assembly.grow(edit self, outcome: Outcome, numbers: [u32]) {
+  proved require outcome.is_complete(numbers.size), outcome.is_numbered_by(numbers)
+  proved require @follows([], numbers), @drafts.size == outcome.finishes.size
+  claim every draft in @drafts { draft.tree.is_empty() or has_one_root(draft.tree) }
+  claim have_same_leaves(@drafts, old @drafts)
+
+  for at, merge in outcome.merges {
+    invariant @follows(outcome.merges[..at], numbers)
+    invariant have_same_leaves(@drafts, old @drafts)
+
+    edit draft = @drafts[numbers[merge.kept]]
+    if not draft.tree.is_empty() {
+      @nodes[merge.kept] = draft.add_merge(@nodes[merge.kept], @nodes[merge.absorbed])
+    }
+  }
+
+  prove every name in 0..numbers.size {
+    if survives(outcome.merges, name) {
+      outcome.finishes.get(numbers[name]) is some(own) and own == name
+    }
+  }
+
+  prove every draft in @drafts { times_merged(draft.tree, draft.tree.size - 1) == 0 } by {
+    jet.new_node_is_unmerged(draft.particles, draft.tree, draft.tree.size - 1)
+  }
+}
+
+spec fn have_same_leaves(drafts: [Draft], before: [Draft]) -> Bool {
+  drafts.size == before.size and every number, draft in drafts {
+    draft.particles == before[number].particles
+      and every at in 0..draft.particles.size { draft.tree[at] == before[number].tree[at] }
+  }
+}
+
+// The jets that were kept, with the hardest first.
+fn finished(take drafts: List<Draft>) -> List<Jet> {
+  proved require every draft in drafts { draft.tree.is_empty() or has_one_root(draft.tree) }
+  claim every index: Int {
+    appearances(result, index) == draft_appearances(old drafts, index)
   }
 
   var jets = List<Jet>()
   for draft in take drafts {
-    if take draft is some(jet) { jets.push(jet) }
+    if not draft.tree.is_empty() { jets.push(draft.finish()) }
   }
 
   jets.reverse()
   jets.sort_by(jet => -jet.momentum().pt())
-  (jets, rejected)
+  jets
 }

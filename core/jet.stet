@@ -1,6 +1,8 @@
 // Jets and their merge trees.
 
-import ./momentum { Momentum }
+part proofs/jet
+
+import ./momentum { Momentum, Part, part_of }
 
 // A particle has its index in the caller's list. A merge has the positions of its two branches in
 // the same tree, with the harder one first.
@@ -11,11 +13,28 @@ pub data Node { momentum: Momentum, origin: Origin }
 // `particles` has indexes into the caller's list, in rising order. The tree starts with a node for
 // each of them, in that order, and goes on with the merges as they happened. Its root is last.
 pub type Jet { pub readonly particles: List<Size>, pub readonly tree: List<Node> }
-  claim every at, node in @tree {
-    if node.origin is :merge(a, b) {
-      a < at and b < at and is_sum(node.momentum, @tree[a].momentum, @tree[b].momentum)
+  claim is_forest(@particles, @tree) and has_one_root(@tree)
+
+// The particles' nodes come first. Each later one is the sum of two before it.
+pub spec fn is_forest(particles: [Size], tree: [Node]) -> Bool {
+  particles.size <= tree.size
+    and (every at, index in particles { tree[at].origin == :particle(index) })
+    and every at in particles.size..tree.size {
+      tree[at].origin is :merge(a, b)
+        and a < at
+        and b < at
+        and is_sum(tree[at].momentum, tree[a].momentum, tree[b].momentum)
     }
-  }
+}
+
+// Every node but the last is a branch of exactly one merge.
+pub spec fn has_one_root(tree: [Node]) -> Bool {
+  tree.size > 0 and every at in 0..tree.size - 1 { times_merged(tree, at) == 1 }
+}
+
+pub spec fn times_merged(tree: [Node], at: Int) -> Int {
+  tree.sum(node => if node.origin is :merge(a, b) { Int(a == at) + Int(b == at) } else { 0 })
+}
 
 spec fn is_sum(whole: Momentum, a: Momentum, b: Momentum) -> Bool {
   whole.px == a.px + b.px
@@ -24,28 +43,67 @@ spec fn is_sum(whole: Momentum, a: Momentum, b: Momentum) -> Bool {
     and whole.energy == a.energy + b.energy
 }
 
-pub fn Jet.root(self) -> Node { @tree[@tree.size - 1] }
-pub fn Jet.momentum(self) -> Momentum { @root().momentum }
-
-internal fn Jet.with_room(size: Size) -> Jet {
-  var jet = Jet { particles: [], tree: [] }
-  jet.particles.reserve_exact(size)
-  jet.tree.reserve_exact(2 * size - 1)
-  jet
+pub spec fn leaf_total(particles: [Size], tree: [Node], part: Part) -> Int {
+  tree[..min(particles.size, tree.size)].sum(node => part_of(node.momentum, part))
 }
 
-// Each of these returns the position of the node that it adds.
-internal inline fn Jet.add_particle(edit self, index: Size, momentum: Momentum) -> Size {
+pub fn Jet.root(self) -> Node {
+  claim never panics
+
+  @tree[@tree.size - 1]
+}
+
+pub fn Jet.momentum(self) -> Momentum {
+  claim never panics
+  claim every part: Part { part_of(result, part) == leaf_total(@particles, @tree, part) } by {
+    root_is_the_total(@particles, @tree, part)
+  }
+
+  @root().momentum
+}
+
+// A jet whose clusters haven't all been merged yet.
+pub type Draft { pub readonly particles: List<Size>, pub readonly tree: List<Node> }
+  claim is_forest(@particles, @tree)
+
+pub fn Draft.with_room(size: Size) -> Draft {
+  claim result.tree.is_empty()
+
+  var draft = Draft { particles: [], tree: [] }
+  draft.particles.reserve_exact(size)
+  draft.tree.reserve_exact(max(2 * size - 1, 0))
+  draft
+}
+
+// Each of these two returns the position of the node that it adds.
+pub inline fn Draft.add_particle(edit self, index: Size, momentum: Momentum) -> Size {
+  proved require @tree.size == @particles.size
+
   @particles.push(index)
   @tree.push(Node { momentum, origin: :particle(index) })
   @tree.size - 1
 }
 
-internal inline fn Jet.add_merge(edit self, a: Size, b: Size) -> Size {
+pub inline fn Draft.add_merge(edit self, a: Size, b: Size) -> Size {
+  claim result == old @tree.size and @tree.size == result + 1
+  claim @particles == old @particles and @tree[..result] == old @tree
+  claim times_merged(@tree, result) == 0
+  claim every at in 0..result {
+    times_merged(@tree, at) == times_merged(old @tree, at) + Int(at == a) + Int(at == b)
+  }
+
+  proof new_node_is_unmerged(@particles, @tree, @tree.size)
   (first, second) = (@tree[a].momentum, @tree[b].momentum)
   origin: Origin = if is_as_hard(first, second) { :merge(a, b) } else { :merge(b, a) }
   @tree.push(Node { momentum: first.plus(second), origin })
   @tree.size - 1
+}
+
+pub fn Draft.finish(take self) -> Jet {
+  proved require has_one_root(@tree)
+
+  Draft { particles, tree } = take self
+  Jet { particles, tree }
 }
 
 // The same as `a.pt() >= b.pt()`, but it only takes the square roots if their rounding could

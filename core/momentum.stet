@@ -3,6 +3,18 @@
 // The beam runs along z. All four parts are in one unit of the caller's choice, such as keV.
 pub data Momentum { px: Int, py: Int, pz: Int, energy: Int }
 
+// A claim about every part covers a whole momentum, and its sums can't overflow.
+pub type Part = px | py | pz | energy
+
+pub spec fn part_of(momentum: Momentum, part: Part) -> Int {
+  match part {
+    :px => momentum.px
+    :py => momentum.py
+    :pz => momentum.pz
+    :energy => momentum.energy
+  }
+}
+
 pub fn Momentum.plus(self, other: Momentum) -> Momentum {
   claim result.px == @px + other.px and result.py == @py + other.py
   claim result.pz == @pz + other.pz and result.energy == @energy + other.energy

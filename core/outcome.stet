@@ -82,13 +82,18 @@ pub fn Outcome.accounts_for(self, count: Size) -> Bool {
   not is_there.has(true)
 }
 
+// Each jet has its position in `finishes` as its number, and so does all that was merged into it.
+pub spec fn Outcome.is_numbered_by(self, numbers: [u32]) -> Bool {
+  (every at, name in @finishes { name < numbers.size and numbers[name] == at })
+    and every merge in @merges {
+      merge.kept < merge.absorbed < numbers.size and numbers[merge.kept] == numbers[merge.absorbed]
+    }
+}
+
 // Returns each particle's jet, as a position in `finishes`.
 pub fn Outcome.jet_numbers(self, count: Size) -> List<u32> {
   claim result.size == count
-  claim if @is_complete(count) {
-    (every at, name in @finishes { result[name] == at })
-      and every merge in @merges { result[merge.kept] == result[merge.absorbed] }
-  }
+  claim if @is_complete(count) { @is_numbered_by(result) }
 
   var numbers = List.filled(count, u32(0))
   for at, name in @finishes {
