@@ -4,8 +4,8 @@ pub module
 
 import ./core/clustering
 import ./core/event as events { rejections }
-import ./core/jet as trees { appearances }
-import ./core/momentum
+import ./core/jet as trees { appearances, total_of }
+import ./core/momentum { Part, part_of }
 import ./core/trimming
 
 pub type Momentum = momentum.Momentum
@@ -44,10 +44,19 @@ pub fn cluster(particles: [Momentum], radius: Radius = 0.4, min_pt: Threshold = 
     }
   }
 
-  tested claim if succeeds {
+  // A jet's leaves are the caller's particles, and its momentum is exactly their sum.
+  claim if succeeds {
+    every jet in result.jets { jet.is_made_of(particles) }
+  }
+
+  claim if succeeds {
     every jet in result.jets {
-      jet.momentum() == Momentum.total(jet.particles.map(index => particles[index]))
+      every part: Part {
+        part_of(jet.momentum(), part) == total_of(particles, jet.particles, part)
+      }
     }
+  } by {
+    trees.is_the_sum_of_its_particles(jet, particles, part)
   }
 
   if are_ordinary(particles) {

@@ -1,7 +1,7 @@
 // Runs a search, and builds the jets and rejections from the steps that it took.
 
 import ./clustering { Measure, NearTie, Radius, Step }
-import ./jet { Draft, Jet, Node, appearances, has_one_root, times_merged }
+import ./jet { Draft, Jet, Node, appearances, are_among, has_one_root, times_merged }
 import ./momentum { Momentum }
 import ./outcome { Merge, Outcome, survives }
 import ./quick
@@ -34,6 +34,8 @@ pub fn gather(
     appearances(result.jets, index) + rejections(result.rejected, index)
       == indexes.count(each => each == index)
   }
+
+  claim every jet in result.jets { are_among(jet.particles, jet.tree, indexes, momenta) }
 
   (found, ties) = search(momenta, measure, radius)
   if not found.accounts_for(momenta.size) { panic("a search merges or finishes each cluster once") }
@@ -87,6 +89,8 @@ fn assemble(
     appearances(result.0, index) + rejections(result.1, index)
       == indexes.count(each => each == index)
   }
+
+  claim every jet in result.0 { are_among(jet.particles, jet.tree, indexes, momenta) }
 
   numbers = outcome.jet_numbers(momenta.size)
   tallies = tallies_of(momenta, numbers, outcome.finishes.size)
@@ -157,12 +161,15 @@ fn deal(
       == indexes.count(each => each == index)
   }
 
+  claim every draft in result.0.drafts { are_among(draft.particles, draft.tree, indexes, momenta) }
+
   sizes = List.filled_by(tallies.size, at => if are_soft[at] { 0 } else { tallies[at].size })
   var drafts = sizes.map(size => Draft.with_room(size)), rejected = List<Rejected>()
   var nodes: List<Size> = List.filled(indexes.size, 0)
   rejected.reserve_exact(indexes.size - sizes.sum())
   for at, particle in indexes {
     invariant drafts.size == tallies.size
+    invariant every draft in drafts { are_among(draft.particles, draft.tree, indexes, momenta) }
     invariant every draft in drafts { draft.tree.size == draft.particles.size }
     invariant every name in 0..at {
       numbers[name] < drafts.size
@@ -248,6 +255,10 @@ fn finished(take drafts: List<Draft>) -> List<Jet> {
   proved require every draft in drafts { draft.tree.is_empty() or has_one_root(draft.tree) }
   claim every index: Int {
     appearances(result, index) == draft_appearances(old drafts, index)
+  }
+
+  claim every jet in result {
+    any draft in old drafts { jet.particles == draft.particles and jet.tree == draft.tree }
   }
 
   var jets = List<Jet>()

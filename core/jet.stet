@@ -47,6 +47,36 @@ pub spec fn leaf_total(particles: [Size], tree: [Node], part: Part) -> Int {
   tree[..min(particles.size, tree.size)].sum(node => part_of(node.momentum, part))
 }
 
+// Each leaf is one of the particles that have these indexes and momenta.
+pub spec fn are_among(
+  particles: [Size],
+  tree: [Node],
+  indexes: [Size],
+  momenta: [Momentum],
+) -> Bool {
+  particles.size <= tree.size
+    and indexes.size == momenta.size
+    and every leaf, particle in particles {
+      any at, index in indexes { index == particle and momenta[at] == tree[leaf].momentum }
+    }
+}
+
+// Each leaf has the momentum of the caller's particle that it names.
+pub spec fn Jet.is_made_of(self, source: [Momentum]) -> Bool {
+  every leaf, index in @particles {
+    index < source.size and @tree[leaf].momentum == source[index]
+  }
+}
+
+pub spec fn total_of(source: [Momentum], indexes: [Size], part: Part) -> Int {
+  indexes.sum(index => if index < source.size { part_of(source[index], part) } else { 0 })
+}
+
+pub proof fn is_the_sum_of_its_particles(jet: Jet, source: [Momentum], part: Part) {
+  require jet.is_made_of(source)
+  claim part_of(jet.momentum(), part) == total_of(source, jet.particles, part)
+}
+
 pub fn Jet.root(self) -> Node {
   claim never panics
 
