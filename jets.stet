@@ -3,8 +3,8 @@
 pub module
 
 import ./core/clustering
-import ./core/event as events { rejections }
-import ./core/jet as trees { appearances, total_of }
+import ./core/event as events { are_in_soft_jets, grouping, rejections }
+import ./core/jet as trees { appearances, are_hardest_first, total_of }
 import ./core/momentum { Part, part_of }
 import ./core/trimming
 
@@ -20,9 +20,7 @@ pub type Rejected = events.Rejected
 pub type Reason = events.Reason
 pub type Fraction = trimming.Fraction
 pub type Trimmed = trimming.Trimmed
-
-// A transverse momentum, in the same unit as the particles'.
-pub type Threshold = F64 where it >= 0.0
+pub type Threshold = events.Threshold
 
 // With this particle, a sum of momenta might not fit in an Int.
 pub data TooLarge { particle: Size }
@@ -36,6 +34,9 @@ TooLarge is Shown {
 // Jets with less transverse momentum than `min_pt` are left out, and their particles are rejected.
 pub fn cluster(particles: [Momentum], radius: Radius = 0.4, min_pt: Threshold = 0.0) -> Event
     fails TooLarge {
+  spec usable = screen(particles).0
+  spec momenta = usable.map(index => particles[index])
+
   require particles.size <= u32.max_value()
   claim if succeeds {
     every index: Int {
@@ -59,7 +60,42 @@ pub fn cluster(particles: [Momentum], radius: Radius = 0.4, min_pt: Threshold = 
     trees.is_the_sum_of_its_particles(jet, particles, part)
   }
 
+  // Each jet that's kept is hard enough, and each of its particles has a direction.
+  claim if succeeds {
+    are_hardest_first(result.jets) and every jet in result.jets {
+      jet.momentum().pt() >= min_pt
+        and every index in jet.particles { has_direction(particles[index]) }
+    }
+  }
+
+  // Each rejection has the right reason.
+  claim if succeeds {
+    every entry in result.rejected {
+      entry.particle < particles.size
+        and entry.reason == reason_to_reject(particles[entry.particle])
+    }
+  }
+
+  // A particle that has a direction is only rejected if its jet is soft, and so never by default.
+  claim if succeeds {
+    are_in_soft_jets(
+      result.rejected.filter(entry => entry.reason is :soft_jet),
+      usable,
+      momenta,
+      grouping(momenta, :anti_kt, radius),
+      min_pt,
+    )
+  }
+
+  claim if succeeds and min_pt == 0.0 {
+    every entry in result.rejected { entry.reason is not :soft_jet }
+  }
+
+  claim fails == (momenta.sum(largest_part) > Int.max_value())
+
   if are_ordinary(particles) {
+    prove usable == List.filled_by(particles.size, at => Size(at))
+    prove momenta == particles
     return events.gather(
       List.filled_by(particles.size, at => Size(at)),
       particles,
@@ -76,6 +112,15 @@ pub fn cluster(particles: [Momentum], radius: Radius = 0.4, min_pt: Threshold = 
   event.rejected.append(flawed)
   event.rejected.sort_by_int(entry => entry.particle)
   event
+}
+
+spec fn has_direction(p: Momentum) -> Bool {
+  (p.px != 0 or p.py != 0) and p.energy > max(p.pz, -p.pz)
+}
+
+spec fn reason_to_reject(p: Momentum) -> Reason {
+  if has_direction(p) { return :soft_jet }
+  if p.px == 0 and p.py == 0 { :along_beam } else { :no_rapidity }
 }
 
 // A quick test, which is only true if no particle has a flaw and no sum of them could be too large.
@@ -107,6 +152,15 @@ fn screen(particles: [Momentum]) -> (List<Size>, List<Rejected>) {
       == Int(0 <= index < particles.size)
   }
 
+  claim every index in result.0 { index < particles.size and has_direction(particles[index]) }
+  claim every entry in result.1 {
+    entry.particle < particles.size and flaw(particles[entry.particle]) == entry.reason
+  }
+
+  claim if result.1.is_empty() {
+    result.0.size == particles.size and every at, index in result.0 { index == at }
+  }
+
   var accepted = List<Size>(), rejected = List<Rejected>()
   for index, particle in particles {
     match flaw(particle) {
@@ -133,8 +187,8 @@ pub fn trim(jet: Jet, radius: Radius = 0.2, min_fraction: Fraction = 0.05) -> Tr
 // Says why a particle has no direction to cluster by. Its mass isn't checked, since rounding leaves
 // many massless particles with a little less energy than momentum.
 fn flaw(particle: Momentum) -> Reason? {
-  claim (result is none)
-    == ((particle.px != 0 or particle.py != 0) and particle.energy > max(particle.pz, -particle.pz))
+  claim (result is none) == has_direction(particle)
+  claim if result is some(reason) { reason == reason_to_reject(particle) }
 
   if particle.px == 0 and particle.py == 0 { return :along_beam }
   if particle.has_rapidity() { none } else { :no_rapidity }
@@ -142,8 +196,14 @@ fn flaw(particle: Momentum) -> Reason? {
 
 // Bounds every sum of these particles, since trimming adds them up in other groups than clustering.
 fn check_sums_fit(particles: [Momentum], accepted: [Size]) {
+  proved require every index in accepted { index < particles.size }
+  claim fails == (accepted.sum(index => largest_part(particles[index])) > Int.max_value())
+
   var total: i128 = 0
-  for index in accepted {
+  for at, index in accepted {
+    invariant total <= Int.max_value()
+      and total == accepted[..at].sum(each => largest_part(particles[each]))
+
     particle = particles[index]
     total += max(i128(particle.energy), max(i128(particle.px).abs(), i128(particle.py).abs()))
     if total > Int.max_value() { fail TooLarge { particle: index } }

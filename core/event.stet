@@ -1,10 +1,16 @@
 // Runs a search, and builds the jets and rejections from the steps that it took.
 
 import ./clustering { Measure, NearTie, Radius, Step }
-import ./jet { Draft, Jet, Node, appearances, are_among, has_one_root, times_merged }
-import ./momentum { Momentum }
+import ./jet {
+  Draft, Jet, Node, appearances, are_among, are_hardest_first, has_one_root, leaf_total,
+  times_merged,
+}
+import ./momentum { Momentum, Part, part_of, pt_of }
 import ./outcome { Merge, Outcome, survives }
 import ./quick
+
+// A transverse momentum, in the same unit as the particles'.
+pub type Threshold = F64 where it >= 0.0
 
 pub type Reason =
   | along_beam   // It has no transverse momentum, and so no angle around the beam.
@@ -27,7 +33,7 @@ pub fn gather(
   momenta: [Momentum],
   measure: Measure,
   radius: Radius,
-  min_pt: F64,
+  min_pt: Threshold,
 ) -> Event {
   require indexes.size == momenta.size
   claim every index: Int {
@@ -36,6 +42,16 @@ pub fn gather(
   }
 
   claim every jet in result.jets { are_among(jet.particles, jet.tree, indexes, momenta) }
+  claim are_hardest_first(result.jets)
+    and every jet in result.jets { jet.momentum().pt() >= min_pt }
+  claim min_pt > 0.0 or result.rejected.is_empty()
+  claim are_in_soft_jets(
+    result.rejected,
+    indexes,
+    momenta,
+    grouping(momenta, measure, radius),
+    min_pt,
+  )
 
   (found, ties) = search(momenta, measure, radius)
   if not found.accounts_for(momenta.size) { panic("a search merges or finishes each cluster once") }
@@ -56,6 +72,39 @@ fn search(momenta: [Momentum], measure: Measure, radius: Radius) -> (Outcome, Li
   (Outcome.of(history), history.near_ties)
 }
 
+// The number of the jet that the search puts each particle in, whether or not it's kept. Claims use
+// this to speak of the jets that weren't.
+pub fn grouping(momenta: [Momentum], measure: Measure, radius: Radius) -> List<u32> {
+  search(momenta, measure, radius).0.jet_numbers(momenta.size)
+}
+
+// Each entry is for a particle whose jet, by these numbers, adds up to less than `min_pt`.
+pub spec fn are_in_soft_jets(
+  rejected: [Rejected],
+  indexes: [Size],
+  momenta: [Momentum],
+  numbers: [u32],
+  min_pt: F64,
+) -> Bool {
+  numbers.size == indexes.size and every entry in rejected {
+    entry.reason is :soft_jet and any at, index in indexes {
+      index == entry.particle and jet_pt(momenta, numbers, numbers[at]) < min_pt
+    }
+  }
+}
+
+spec fn jet_pt(momenta: [Momentum], numbers: [u32], number: Int) -> F64 {
+  pt_of(jet_total(momenta, numbers, number, :px), jet_total(momenta, numbers, number, :py))
+}
+
+spec fn jet_total(momenta: [Momentum], numbers: [u32], number: Int, part: Part) -> Int {
+  last = numbers.size - 1
+  if not (0 <= last < momenta.size) { return 0 }
+
+  jet_total(momenta, numbers[..last], number, part)
+    + if numbers[last] == number { part_of(momenta[last], part) } else { 0 }
+}
+
 fn renamed(step: Step, indexes: [Size]) -> Step {
   match step {
     :merge(a, b) => :merge(indexes[a], indexes[b])
@@ -67,8 +116,21 @@ fn renamed(step: Step, indexes: [Size]) -> Step {
 type Tally { total: Momentum = Momentum { px: 0, py: 0, pz: 0, energy: 0 }, size: Size = 0 }
 
 fn tallies_of(momenta: [Momentum], numbers: [u32], jet_count: Size) -> List<Tally> {
+  claim result.size == jet_count
+  claim every number, tally in result {
+    every part: Part {
+      part_of(tally.total, part) == jet_total(momenta, numbers, number, part)
+    }
+  }
+
   var tallies = List.filled(jet_count, Tally {})
   for at, number in numbers {
+    invariant every each, tally in tallies {
+      every part: Part {
+        part_of(tally.total, part) == jet_total(momenta, numbers[..at], each, part)
+      }
+    }
+
     edit tally = tallies[number]
     tally.total = tally.total.plus(momenta[at])
     tally.size += 1
@@ -81,7 +143,7 @@ fn assemble(
   indexes: [Size],
   momenta: [Momentum],
   outcome: Outcome,
-  min_pt: F64,
+  min_pt: Threshold,
 ) -> (List<Jet>, List<Rejected>) {
   require indexes.size == momenta.size
   proved require outcome.is_complete(momenta.size)
@@ -91,13 +153,32 @@ fn assemble(
   }
 
   claim every jet in result.0 { are_among(jet.particles, jet.tree, indexes, momenta) }
+  claim are_hardest_first(result.0) and every jet in result.0 { jet.momentum().pt() >= min_pt }
+  claim min_pt > 0.0 or result.1.is_empty()
+  claim are_in_soft_jets(result.1, indexes, momenta, outcome.jet_numbers(momenta.size), min_pt)
 
   numbers = outcome.jet_numbers(momenta.size)
   tallies = tallies_of(momenta, numbers, outcome.finishes.size)
   are_soft = tallies.map(tally => tally.total.pt() < min_pt)
+  prove every number, tally in tallies {
+    part_of(tally.total, :px) == jet_total(momenta, numbers, number, :px)
+      and part_of(tally.total, :py) == jet_total(momenta, numbers, number, :py)
+  }
+
+  prove every number, tally in tallies {
+    identical(tally.total.pt(), jet_pt(momenta, numbers, number))
+  }
+
   var (assembly, rejected) = deal(indexes, momenta, numbers, tallies, are_soft)
   assembly.grow(outcome, numbers)
-  (finished(take assembly.drafts), rejected)
+  spec grown = assembly.drafts
+  prove have_totals(grown, momenta, numbers, are_soft)
+  jets = finished(take assembly.drafts)
+  prove every jet in jets { jet.momentum().pt() >= min_pt } by {
+    is_hard_enough(jet, grown, momenta, numbers, are_soft, min_pt)
+  }
+
+  (jets, rejected)
 }
 
 // A draft for each jet, which is empty if the jet is too soft to keep, and each cluster's latest
@@ -146,6 +227,48 @@ spec fn draft_appearances(drafts: [Draft], index: Int) -> Int {
   drafts.sum(draft => draft.particles.count(each => each == index))
 }
 
+spec fn have_totals(
+  drafts: [Draft],
+  momenta: [Momentum],
+  numbers: [u32],
+  are_soft: [Bool],
+) -> Bool {
+  drafts.size == are_soft.size and every number, draft in drafts {
+    if are_soft[number] {
+      draft.particles.is_empty()
+    } else {
+      every part: Part {
+        leaf_total(draft.particles, draft.tree, part) == jet_total(momenta, numbers, number, part)
+      }
+    }
+  }
+}
+
+proof fn is_hard_enough(
+  jet: Jet,
+  drafts: [Draft],
+  momenta: [Momentum],
+  numbers: [u32],
+  are_soft: [Bool],
+  min_pt: F64,
+) {
+  require have_totals(drafts, momenta, numbers, are_soft)
+  require every number, is_soft in are_soft {
+    is_soft or jet_pt(momenta, numbers, number) >= min_pt
+  }
+
+  require any draft in drafts { jet.particles == draft.particles and jet.tree == draft.tree }
+  claim jet.momentum().pt() >= min_pt
+
+  if drafts.find_where(draft => jet.particles == draft.particles and jet.tree == draft.tree)
+      is some(number) {
+    prove jet.tree[0].origin is :particle(_)
+    prove not are_soft[number]
+    prove part_of(jet.momentum(), :px) == jet_total(momenta, numbers, number, :px)
+    prove part_of(jet.momentum(), :py) == jet_total(momenta, numbers, number, :py)
+  }
+}
+
 // Puts each particle in its jet's draft, or rejects it.
 fn deal(
   indexes: [Size],
@@ -162,13 +285,19 @@ fn deal(
   }
 
   claim every draft in result.0.drafts { are_among(draft.particles, draft.tree, indexes, momenta) }
+  claim have_totals(result.0.drafts, momenta, numbers, are_soft)
+  claim every entry in result.1 {
+    entry.reason is :soft_jet and any at, index in indexes {
+      index == entry.particle and are_soft.get(numbers[at]) == true
+    }
+  }
 
   sizes = List.filled_by(tallies.size, at => if are_soft[at] { 0 } else { tallies[at].size })
   var drafts = sizes.map(size => Draft.with_room(size)), rejected = List<Rejected>()
   var nodes: List<Size> = List.filled(indexes.size, 0)
   rejected.reserve_exact(indexes.size - sizes.sum())
   for at, particle in indexes {
-    invariant drafts.size == tallies.size
+    invariant have_totals(drafts, momenta, numbers[..at], are_soft)
     invariant every draft in drafts { are_among(draft.particles, draft.tree, indexes, momenta) }
     invariant every draft in drafts { draft.tree.size == draft.particles.size }
     invariant every name in 0..at {
@@ -246,7 +375,7 @@ fn Assembly.grow(edit self, outcome: Outcome, numbers: [u32]) {
 spec fn have_same_leaves(drafts: [Draft], before: [Draft]) -> Bool {
   drafts.size == before.size and every number, draft in drafts {
     draft.particles == before[number].particles
-      and every at in 0..draft.particles.size { draft.tree[at] == before[number].tree[at] }
+      and draft.tree[..draft.particles.size] == before[number].tree[..draft.particles.size]
   }
 }
 
@@ -260,6 +389,8 @@ fn finished(take drafts: List<Draft>) -> List<Jet> {
   claim every jet in result {
     any draft in old drafts { jet.particles == draft.particles and jet.tree == draft.tree }
   }
+
+  claim are_hardest_first(result)
 
   var jets = List<Jet>()
   for draft in take drafts {

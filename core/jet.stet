@@ -149,3 +149,9 @@ inline fn is_as_hard(a: Momentum, b: Momentum) -> Bool {
 pub spec fn appearances(jets: [Jet], index: Int) -> Int {
   jets.sum(jet => jet.particles.count(each => each == index))
 }
+
+pub spec fn are_hardest_first(jets: [Jet]) -> Bool {
+  every at, jet in jets {
+    every earlier in 0..at { jets[earlier].momentum().pt() >= jet.momentum().pt() }
+  }
+}

@@ -38,7 +38,18 @@ pub fn Momentum.total(momenta: [Momentum]) -> Momentum {
 }
 
 // The transverse momentum, which is the part across the beam.
-pub fn Momentum.pt(self) -> F64 { pt_squared(self).sqrt() }
+pub fn Momentum.pt(self) -> F64 {
+  claim never panics
+  claim result >= 0.0 and identical(result, pt_of(@px, @py))
+
+  pt_squared(self).sqrt()
+}
+
+pub spec fn pt_of(px: Int, py: Int) -> F64 {
+  if min(px, py) < Int.min_value() or max(px, py) > Int.max_value() { return F64.infinity() }
+
+  (F64(px) * F64(px) + F64(py) * F64(py)).sqrt()
+}
 
 pub fn pt_squared(of: Momentum) -> F64 { F64(of.px) * F64(of.px) + F64(of.py) * F64(of.py) }
 
