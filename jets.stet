@@ -2,8 +2,9 @@
 
 pub module
 
+import ./core/assembly { are_in_soft_jets, rejections }
 import ./core/clustering
-import ./core/event as events { are_in_soft_jets, grouping, rejections }
+import ./core/event as events { grouping }
 import ./core/jet as trees { appearances, are_hardest_first, total_of }
 import ./core/momentum { Part, part_of }
 import ./core/trimming
@@ -16,11 +17,11 @@ pub type Jet = trees.Jet
 pub type Node = trees.Node
 pub type Origin = trees.Origin
 pub type Event = events.Event
-pub type Rejected = events.Rejected
-pub type Reason = events.Reason
+pub type Rejected = assembly.Rejected
+pub type Reason = assembly.Reason
 pub type Fraction = trimming.Fraction
 pub type Trimmed = trimming.Trimmed
-pub type Threshold = events.Threshold
+pub type Threshold = assembly.Threshold
 
 // With this particle, a sum of momenta might not fit in an Int.
 pub data TooLarge { particle: Size }
