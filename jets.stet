@@ -5,7 +5,7 @@ pub module
 import ./core/assembly { are_in_soft_jets, rejections }
 import ./core/clustering
 import ./core/event as events { grouping }
-import ./core/jet as trees { appearances, are_hardest_first, total_of }
+import ./core/jet as trees { appearances, are_hardest_first, jets_total, total_of }
 import ./core/momentum { Part, part_of }
 import ./core/trimming
 
@@ -180,6 +180,40 @@ pub fn trim(jet: Jet, radius: Radius = 0.2, min_fraction: Fraction = 0.05) -> Tr
   claim every index: Int {
     appearances(result.kept, index) + appearances(result.removed, index)
       == jet.particles.count(each => each == index)
+  }
+
+  // The hardest branch stays, and the removed ones are just those that are both softer and weak.
+  claim not result.kept.is_empty() and are_hardest_first(result.kept + result.removed)
+  claim every at, branch in result.kept + result.removed {
+    (at >= result.kept.size)
+      == (branch.momentum().pt() < result.kept[0].momentum().pt()
+        and jet.momentum().pt() > 0.0
+        and branch.momentum().pt() / jet.momentum().pt() < min_fraction)
+  }
+
+  claim if min_fraction == 0.0 { result.removed.is_empty() }
+
+  // No momentum is lost but that of the removed branches.
+  claim every part: Part {
+    part_of(result.momentum, part) + jets_total(result.removed, part)
+      == part_of(jet.momentum(), part)
+  }
+
+  // The branches are made of the jet's own particles, and the momentum is the sum of those kept.
+  claim every source: List<Momentum> {
+    if jet.is_made_of(source) {
+      every branch in result.kept + result.removed { branch.is_made_of(source) }
+    }
+  }
+
+  claim every source: List<Momentum> {
+    every part: Part {
+      if jet.is_made_of(source) {
+        part_of(result.momentum, part) == total_of(source, result.particles(), part)
+      }
+    }
+  } by {
+    trimming.kept_particles_add_up(result, source, part)
   }
 
   trimming.trim(jet, radius, min_fraction)

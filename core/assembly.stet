@@ -3,7 +3,7 @@
 part proofs/assembly
 
 import ./jet {
-  Draft, Jet, Node, appearances, are_among, are_hardest_first, has_one_root, leaf_total,
+  Draft, Jet, Node, appearances, are_among, are_hardest_first, has_one_root, jets_total, leaf_total,
   times_merged,
 }
 import ./momentum { Momentum, Part, part_of, pt_of }
@@ -65,6 +65,12 @@ pub fn assemble(
 
   claim every jet in result.0 { are_among(jet.particles, jet.tree, indexes, momenta) }
   claim are_hardest_first(result.0) and every jet in result.0 { jet.momentum().pt() >= min_pt }
+  claim if result.1.is_empty() {
+    every part: Part {
+      jets_total(result.0, part) == momenta.sum(each => part_of(each, part))
+    }
+  }
+
   claim min_pt > 0.0 or result.1.is_empty()
   claim are_in_soft_jets(result.1, indexes, momenta, outcome.jet_numbers(momenta.size), min_pt)
 
@@ -139,6 +145,12 @@ fn deal(
   }
 
   claim every draft in result.0.drafts { are_among(draft.particles, draft.tree, indexes, momenta) }
+  claim if result.1.is_empty() {
+    every part: Part {
+      drafts_total(result.0.drafts, part) == momenta.sum(each => part_of(each, part))
+    }
+  }
+
   claim have_totals(result.0.drafts, momenta, numbers, are_soft)
   claim every entry in result.1 {
     entry.reason is :soft_jet and any at, index in indexes {
@@ -151,6 +163,12 @@ fn deal(
   var nodes: List<Size> = List.filled(indexes.size, 0)
   rejected.reserve_exact(indexes.size - sizes.sum())
   for at, particle in indexes {
+    invariant if rejected.is_empty() {
+      every part: Part {
+        drafts_total(drafts, part) == momenta[..at].sum(each => part_of(each, part))
+      }
+    }
+
     invariant have_totals(drafts, momenta, numbers[..at], are_soft)
     invariant every draft in drafts { are_among(draft.particles, draft.tree, indexes, momenta) }
     invariant every draft in drafts { draft.tree.size == draft.particles.size }
@@ -237,6 +255,7 @@ fn finished(take drafts: List<Draft>) -> List<Jet> {
     any draft in old drafts { jet.particles == draft.particles and jet.tree == draft.tree }
   }
 
+  claim every part: Part { jets_total(result, part) == drafts_total(old drafts, part) }
   claim are_hardest_first(result)
 
   var jets = List<Jet>()

@@ -2,8 +2,8 @@
 
 import ./assembly { Rejected, Threshold, are_in_soft_jets, assemble, rejections }
 import ./clustering { Measure, NearTie, Radius, Step }
-import ./jet { Jet, appearances, are_among, are_hardest_first }
-import ./momentum { Momentum }
+import ./jet { Jet, appearances, are_among, are_hardest_first, jets_total }
+import ./momentum { Momentum, Part, part_of }
 import ./outcome { Outcome }
 import ./quick
 
@@ -28,6 +28,12 @@ pub fn gather(
   claim every jet in result.jets { are_among(jet.particles, jet.tree, indexes, momenta) }
   claim are_hardest_first(result.jets)
     and every jet in result.jets { jet.momentum().pt() >= min_pt }
+  claim if result.rejected.is_empty() {
+    every part: Part {
+      jets_total(result.jets, part) == momenta.sum(each => part_of(each, part))
+    }
+  }
+
   claim min_pt > 0.0 or result.rejected.is_empty()
   claim are_in_soft_jets(
     result.rejected,

@@ -150,6 +150,10 @@ pub spec fn appearances(jets: [Jet], index: Int) -> Int {
   jets.sum(jet => jet.particles.count(each => each == index))
 }
 
+pub spec fn jets_total(jets: [Jet], part: Part) -> Int {
+  jets.sum(jet => leaf_total(jet.particles, jet.tree, part))
+}
+
 pub spec fn are_hardest_first(jets: [Jet]) -> Bool {
   every at, jet in jets {
     every earlier in 0..at { jets[earlier].momentum().pt() >= jet.momentum().pt() }

@@ -40,9 +40,24 @@ pub fn Momentum.total(momenta: [Momentum]) -> Momentum {
 // The transverse momentum, which is the part across the beam.
 pub fn Momentum.pt(self) -> F64 {
   claim never panics
-  claim result >= 0.0 and identical(result, pt_of(@px, @py))
+  claim identical(result, pt_of(@px, @py))
+  claim is_pt(result)
 
+  proof square_is_in_range(@px)
+  proof square_is_in_range(@py)
+  prove pt_squared(self) == 0.0 or 0.9 <= pt_squared(self) <= 2e38
   pt_squared(self).sqrt()
+}
+
+pub spec fn is_pt(value: F64) -> Bool { value == 0.0 or 0.5 <= value <= 2e19 }
+
+proof fn square_is_in_range(part: Int) {
+  require Int.min_value() <= part <= Int.max_value()
+  claim if part == 0 {
+    F64(part) * F64(part) == 0.0
+  } else {
+    0.99 <= F64(part) * F64(part) <= 8.6e37
+  }
 }
 
 pub spec fn pt_of(px: Int, py: Int) -> F64 {

@@ -5,8 +5,8 @@
 
 import ./clustering { NearTie, Radius }
 import ./event { Event, gather }
-import ./jet { Jet }
-import ./momentum { Momentum }
+import ./jet { Jet, appearances, are_hardest_first, jets_total, leaf_total, total_of }
+import ./momentum { Momentum, Part, is_pt, part_of }
 
 pub type Fraction = F64 where 0.0 <= it <= 1.0
 
@@ -20,25 +20,64 @@ pub data Trimmed {
 }
 
 // The indexes of the particles that were kept, in rising order.
-pub fn Trimmed.particles(self) -> List<Size> { @kept.flat_map(branch => branch.particles).sorted() }
+pub fn Trimmed.particles(self) -> List<Size> {
+  claim is_permutation(result, @kept.flat_map(branch => branch.particles))
+
+  @kept.flat_map(branch => branch.particles).sorted()
+}
+
+pub proof fn kept_particles_add_up(trimmed: Trimmed, source: [Momentum], part: Part) {
+  require every branch in trimmed.kept { branch.is_made_of(source) }
+  claim jets_total(trimmed.kept, part) == total_of(source, trimmed.particles(), part)
+
+  branches_add_up(trimmed.kept, source, part)
+  unsorted = trimmed.kept.flat_map(branch => branch.particles)
+  prove is_permutation(trimmed.particles(), unsorted)
+  permutation_sum(trimmed.particles(), unsorted, index => if index < source.size {
+    part_of(source[index], part)
+  } else {
+    0
+  })
+}
+
+proof fn branches_add_up(branches: [Jet], source: [Momentum], part: Part) {
+  require every branch in branches { branch.is_made_of(source) }
+  claim jets_total(branches, part)
+    == total_of(source, branches.flat_map(branch => branch.particles), part)
+
+  if branches.last() is some(last) {
+    branches_add_up(branches[..branches.size - 1], source, part)
+    jet.is_the_sum_of_its_particles(last, source, part)
+  }
+}
 
 pub fn trim(whole: Jet, radius: Radius, min_fraction: Fraction) -> Trimmed {
+  claim every part: Part {
+    part_of(result.momentum, part) == jets_total(result.kept, part)
+  }
+
   // Most jets of a sparse event are single particles, and aren't worth setting up a search for.
   if whole.particles.size == 1 {
     return Trimmed { momentum: whole.momentum(), kept: [whole], removed: [], near_ties: [] }
   }
 
   momenta = whole.tree[..whole.particles.size].map(node => node.momentum)
-  Event { jets: branches, rejected, near_ties } = gather(whole.particles, momenta, :kt, radius, 0.0)
-  if not rejected.is_empty() { panic("no branch is below a threshold of 0") }
-
+  Event { jets: branches, near_ties, .. } = gather(whole.particles, momenta, :kt, radius, 0.0)
   (kept, removed) = split_off_weak(branches, whole.momentum().pt(), min_fraction)
-  Trimmed {
-    momentum: Momentum.total(kept.map(branch => branch.momentum())),
-    kept,
-    removed,
-    near_ties,
+  Trimmed { momentum: momentum_of(kept), kept, removed, near_ties }
+}
+
+fn momentum_of(branches: [Jet]) -> Momentum {
+  claim every part: Part { part_of(result, part) == jets_total(branches, part) }
+
+  var total = Momentum { px: 0, py: 0, pz: 0, energy: 0 }
+  for at, branch in branches {
+    invariant every part: Part { part_of(total, part) == jets_total(branches[..at], part) }
+
+    total = total.plus(branch.momentum())
   }
+
+  total
 }
 
 // The branches come with the hardest first. That one is the jet's core, and stays even if it's
@@ -49,13 +88,33 @@ fn split_off_weak(
   min_fraction: Fraction,
 ) -> (List<Jet>, List<Jet>) {
   require not branches.is_empty()
+  proved require are_hardest_first(branches), is_pt(whole_pt)
   claim result.0 + result.1 == old branches
   claim not result.0.is_empty()
+  claim every at, branch in old branches {
+    (at >= result.0.size)
+      == (branch.momentum().pt() < result.0[0].momentum().pt()
+        and whole_pt > 0.0
+        and branch.momentum().pt() / whole_pt < min_fraction)
+  }
+
+  claim if min_fraction == 0.0 { result.1.is_empty() }
 
   hardest_pt = branches[0].momentum().pt()
   strong = branches.find_where(
     branch => branch.momentum().pt() < hardest_pt and is_weak(branch, whole_pt, min_fraction)
   ) else branches.size
+
+  prove every at in strong..branches.size {
+    branches[at].momentum().pt() / whole_pt < min_fraction and min_fraction > 0.0
+  } by {
+    softer_is_weak_too(
+      branches[at].momentum().pt(),
+      branches[strong].momentum().pt(),
+      whole_pt,
+      min_fraction,
+    )
+  }
 
   weak = branches.split_off(strong)
   (branches, weak)
@@ -63,5 +122,14 @@ fn split_off_weak(
 
 // Dividing, and not multiplying, makes 7 out of 100 exactly 0.07.
 fn is_weak(branch: Jet, whole_pt: F64, min_fraction: Fraction) -> Bool {
-  branch.momentum().pt() / whole_pt < min_fraction
+  whole_pt > 0.0 and branch.momentum().pt() / whole_pt < min_fraction
+}
+
+proof fn softer_is_weak_too(softer: F64, weak: F64, whole: F64, min_fraction: Fraction) {
+  require is_pt(softer), is_pt(weak), is_pt(whole)
+  require softer <= weak, whole > 0.0, weak / whole < min_fraction
+  claim softer / whole < min_fraction and min_fraction > 0.0
+
+  prove whole >= 0.5
+  prove 0.0 <= softer / whole <= weak / whole
 }

@@ -44,6 +44,10 @@ spec fn draft_appearances(drafts: [Draft], index: Int) -> Int {
   drafts.sum(draft => draft.particles.count(each => each == index))
 }
 
+spec fn drafts_total(drafts: [Draft], part: Part) -> Int {
+  drafts.sum(draft => leaf_total(draft.particles, draft.tree, part))
+}
+
 spec fn have_totals(
   drafts: [Draft],
   momenta: [Momentum],
