@@ -11,11 +11,34 @@ pub fn Direction.new(momentum: Momentum) -> Direction {
 
 // The distance on the cylinder, which physicists call ΔR.
 pub fn Direction.separation(self, other: Direction) -> F64 {
+  spec apart = @rapidity - other.rapidity
+  spec turn = shortest_way(@azimuth - other.azimuth)
+
+  claim if @is_in_range() and other.is_in_range() {
+    (result * result - (apart * apart + turn * turn)).abs()
+      <= 1e-14 * (apart * apart + turn) + 1e-28
+  }
+
   along = @rapidity - other.rapidity
-  one_way = (@azimuth - other.azimuth).abs()
-  around = if one_way > pi { tau - one_way } else { one_way }
+  around = angle_between(@azimuth, other.azimuth)
   (along * along + around * around).sqrt()
 }
+
+inline fn angle_between(a: F64, b: F64) -> F64 {
+  claim if a.abs() <= pi and b.abs() <= pi {
+    -1e-14 <= result <= 3.15 and (result - shortest_way(a - b)).abs() <= 3e-15
+  }
+
+  one_way = (a - b).abs()
+  if one_way > pi { tau - one_way } else { one_way }
+}
+
+// The least size of an angle, give or take a full turn.
+spec fn shortest_way(angle: F64) -> F64 {
+  min(angle.abs(), min((angle - tau).abs(), (angle + tau).abs()))
+}
+
+spec fn Direction.is_in_range(self) -> Bool { @rapidity.abs() <= 23.0 and @azimuth.abs() <= pi }
 
 // A direction in fixed point, for vector code. A full turn is 2^32 ticks, so an azimuth wraps
 // around the beam just where an i32 wraps.

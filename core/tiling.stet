@@ -19,6 +19,8 @@ pub type Tiling {
 
 // A tiling for `count` clusters, whose rapidities in ticks run from `lowest` to `highest`.
 pub fn Tiling.new(count: Size, lowest: i32, highest: i32, reach: F64) -> Tiling {
+  claim if lowest <= highest and 0.0 < reach <= 100.0 { result.is_as_wide_as(reach) }
+
   if count <= all_pairs_limit {
     return Tiling { columns: 1, rows: 1, lowest_rapidity: lowest, row_height: 1 }
   }
@@ -28,6 +30,11 @@ pub fn Tiling.new(count: Size, lowest: i32, highest: i32, reach: F64) -> Tiling 
   side = max(reach, max(share, (share * F64(span) * rapidity_tick).sqrt()))
   columns = full_turn / Int(whole_ticks(side / azimuth_tick))
   row_height = whole_ticks(side / rapidity_tick)
+  prove 1e-20 <= share <= 1.0
+  prove if span >= 0 { 0.0 <= share * F64(span) * rapidity_tick <= 200.0 }
+  prove if span >= 0 and 0.0 < reach <= 100.0 { reach <= side <= 100.0 }
+  proof rounding_up_keeps_the_reach(reach, side)
+  prove columns <= 3 or full_turn / columns >= whole_ticks(side / azimuth_tick)
   Tiling {
     columns: if columns > 3 { columns } else { 1 },  // Any three columns all touch each other.
     rows: span / row_height + 1,
@@ -36,8 +43,34 @@ pub fn Tiling.new(count: Size, lowest: i32, highest: i32, reach: F64) -> Tiling 
   }
 }
 
+// Each tile is at least this long and this wide, unless it has no edge that way.
+spec fn Tiling.is_as_wide_as(self, reach: F64) -> Bool {
+  (@rows == 1 or covers(@row_height, reach / rapidity_tick))
+    and (@columns == 1 or covers(full_turn / @columns, reach / azimuth_tick))
+}
+
+spec fn covers(side: Int, ticks: F64) -> Bool {
+  side >= u32.max_value() or (side >= 0 and F64(side) >= ticks)
+}
+
+proof fn rounding_up_keeps_the_reach(reach: F64, side: F64) {
+  claim if 0.0 < reach <= side <= 100.0 {
+    covers(whole_ticks(side / rapidity_tick), reach / rapidity_tick)
+      and covers(whole_ticks(side / azimuth_tick), reach / azimuth_tick)
+  }
+
+  if 0.0 < reach <= side <= 100.0 {
+    prove reach / rapidity_tick <= side / rapidity_tick
+    prove reach / azimuth_tick <= side / azimuth_tick
+  }
+}
+
 // Rounds a tile's side up. No two directions are further apart than the largest u32.
-fn whole_ticks(side: F64) -> u32 { u32(side.ceil().to_int_clamped(1, u32.max_value())) }
+fn whole_ticks(side: F64) -> u32 {
+  claim result >= 1 and (result == u32.max_value() or not (F64(result) < side))
+
+  u32(side.ceil().to_int_clamped(1, u32.max_value()))
+}
 
 pub fn Tiling.size(self) -> Int { @columns * @rows }
 
@@ -90,4 +123,29 @@ pub proof fn close_azimuths_have_touching_columns(tiling: Tiling, a: i32, b: i32
   require min(one_way, full_turn - one_way) * tiling.columns <= full_turn
 
   claim other == own or other == tiling.column_before(own) or other == tiling.column_after(own)
+}
+
+// Counts the runs around one direction that have the tile of another. It's here for its claim: a
+// search meets a direction that's within a tile's side once, also across ±π.
+pub fn Tiling.times_met(self, from: Ticks, to: Ticks) -> Int {
+  spec one_way = (Int(from.azimuth) - to.azimuth).abs()
+  spec is_close_around = @columns == 1 or min(one_way, full_turn - one_way) <= full_turn / @columns
+  spec is_close_along = @rows == 1 or (Int(from.rapidity) - to.rapidity).abs() <= @row_height
+
+  claim if is_close_around and is_close_along { result == 1 }
+
+  spec own = @column_of(from.azimuth)
+  spec other = @column_of(to.azimuth)
+  prove if is_close_around {
+    other == own or other == @column_before(own) or other == @column_after(own)
+  } by {
+    close_azimuths_have_touching_columns(self, from.azimuth, to.azimuth)
+  }
+
+  prove if is_close_along { (@row_of(from.rapidity) - @row_of(to.rapidity)).abs() <= 1 }
+
+  tile = @tile_of(to)
+  var count = 0
+  @each_run_around(from, (first, last) => { count += Int(first <= tile <= last) })
+  count
 }
