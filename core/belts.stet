@@ -3,6 +3,8 @@
 // The clusters are sorted by rapidity, so each row of them is a belt around the beam. A search
 // reads the belts nearby, and then any others that could hold something better.
 
+part proofs/belts
+
 import masks
 import ./distance {
   Leaders, Place, places, Plan, Point, Points, Reach, distance_of, key_of, lesser, squared,
@@ -41,54 +43,71 @@ pub type Belts {
   // The squared radius of a circle that started with one particle in it, on average.
   pub readonly spacing_squared: F32,
 }
+  claim every pub method except [store] {
+    if (old self).is_in_order() { @is_in_order() }
+  }
 
 // Returns the belts, and which point is in each slot. The radius must be less than π.
 pub simd fn Belts.of(points: [Points], size: Size, radius: F64) -> (Belts, List<u32>) {
-  require points.size == size.ceil_div(lanes)
+  spec are_in_range = every row in points { row.rapidities.all(is_in_range) }
+
+  require size > 0, points.size == size.ceil_div(lanes)
+  claim if are_in_range { result.0.is_in_order() }
 
   count = points.size
   var low = i32.max_value(), high = i32.min_value()
-  for row in points {
-    for k in 0..lanes { low = min(low, row.rapidities[k]) }
-    for k in 0..lanes { high = max(high, row.rapidities[k]) }
+  for at, row in points {
+    invariant every done in points[..at] {
+      every k in 0..lanes { low <= done.rapidities[k] <= high }
+    }
+
+    invariant if at == 0 { low == i32.max_value() and high == i32.min_value() }
+    invariant if at > 0 and are_in_range { is_in_range(low) and is_in_range(high) }
+
+    (least, most) = extent_of(row)
+    (low, high) = (min(low, least), max(high, most))
   }
 
-  shift: Shift = ((Int(high) - low) / (size / 2 + 1)).bit_width()
-  var starts = List.filled(((Int(high) - low) >> shift) + 2, u32(0))
-  for at in 0..size {
-    starts[(Int(points[at / lanes].rapidities[at % lanes]) - low) >> shift] += 1
-  }
+  var (bins, belts, names) = sorted_into_bins(points, size, low, high)
+  for lane in size - (count - 1) * lanes..lanes {
+    invariant belts.size == count
+    invariant every slot in 0..(count - 1) * lanes + lane {
+      bins.has(min(slot, size - 1), rapidity_at(belts, slot))
+        or rapidity_at(belts, slot) == high and slot >= size
+    }
 
-  var total = u32(0)
-  for edit start in starts {
-    total += start
-    start = total
-  }
+    invariant every slot in 0..(count - 1) * lanes + lane {
+      low <= rapidity_at(belts, slot) <= high
+    }
 
-  var belts = List.filled(count, Points {}), names = List.filled(size, u32(0))
-  for at in 0..size {
-    point = points[at / lanes].point(at % lanes)
-    edit slot = starts[(Int(point.position.rapidity) - low) >> shift]
-    slot -= 1
-    belts[slot / lanes].store(slot % lanes, point)
-    names[slot] = u32(at)
+    belts[count - 1].rapidities[lane] = high
   }
-
-  for lane in size - (count - 1) * lanes..lanes { belts[count - 1].rapidities[lane] = high }
 
   var lowest = List.filled(count + lanes, high), highest = List.filled(count + lanes, high)
   var lightest = List.filled(count + lanes, F32.nan()), homes = List.filled(count, (low, low))
   for at, belt in belts {
-    var least = high, most = low
-    for k in 0..lanes { least = min(least, belt.rapidities[k]) }
-    for k in 0..lanes { most = max(most, belt.rapidities[k]) }
+    invariant every done in 0..at {
+      homes[done] == (lowest[done], highest[done])
+        and low <= lowest[done]
+        and highest[done] <= high
+        and is_between(belts[done], lowest[done], highest[done])
+        and bins.reaches(done, lowest[done])
+        and bins.reaches(done, highest[done])
+    }
+
+    prove every k in 0..lanes { belt.rapidities[k] == rapidity_at(belts, at * lanes + k) }
+    prove every k in 0..lanes {
+      low <= belt.rapidities[k] <= high and bins.reaches(at, belt.rapidities[k])
+    }
+
+    (least, most) = extent_of(belt)
     (lowest[at], highest[at], lightest[at]) = (least, most, lightest_of(belt))
     homes[at] = (least, most)
   }
 
   made = Belts {
     belts,
-    bins: Bins { lowest: low, shift, starts },
+    bins,
     lowest,
     highest,
     lightest,
@@ -99,6 +118,104 @@ pub simd fn Belts.of(points: [Points], size: Size, radius: F64) -> (Belts, List<
   }
 
   (made, names)
+}
+
+// The least and the greatest rapidity in a row.
+inline fn extent_of(row: Points) -> (i32, i32) {
+  claim is_between(row, result.0, result.1)
+  claim (any k in 0..lanes { row.rapidities[k] == result.0 })
+    and any k in 0..lanes { row.rapidities[k] == result.1 }
+
+  var least = i32.max_value(), most = i32.min_value()
+  for k in 0..lanes { least = min(least, row.rapidities[k]) }
+  for k in 0..lanes { most = max(most, row.rapidities[k]) }
+  (least, most)
+}
+
+// A counting sort. It returns the bins, the belts and which point is in each slot.
+inline fn sorted_into_bins(
+  points: [Points],
+  size: Size,
+  low: i32,
+  high: i32,
+) -> (Bins, List<Points>, List<u32>) {
+  proved require 0 < size <= points.size * lanes,
+    every at in 0..size { low <= rapidity_at(points, at) <= high }
+  claim result.1.size == points.size
+  claim result.0.are_rising() and result.0.start_of(high, 1) == size
+  claim every slot in 0..size {
+    low <= rapidity_at(result.1, slot) <= high and result.0.has(slot, rapidity_at(result.1, slot))
+  }
+
+  shift: Shift = ((Int(high) - low) / (size / 2 + 1)).bit_width()
+  var starts = List.filled(((Int(high) - low) >> shift) + 2, u32(0))
+  spec keys = range_list(0, size).map(at => (rapidity_at(points, at) - low) >> shift)
+  prove every at in 0..size { 0 <= keys[at] < starts.size - 1 } by {
+    shifting_keeps_order(rapidity_at(points, at) - low, Int(high) - low, shift)
+  }
+
+  for at in 0..size {
+    invariant every bin, start in starts { start == keys[..at].count(key => key == bin) }
+
+    starts[(Int(points[at / lanes].rapidities[at % lanes]) - low) >> shift] += 1
+  }
+
+  var total = u32(0)
+  for at in 0..starts.size {
+    invariant total == below(keys, at)
+    invariant every bin, start in starts {
+      start == if bin < at { below(keys, bin + 1) } else { keys.count(key => key == bin) }
+    }
+
+    proof each_bin_adds_its_own(keys, at)
+    total += starts[at]
+    starts[at] = total
+  }
+
+  var belts = List.filled(points.size, Points {}), names = List.filled(size, u32(0))
+  for at in 0..size {
+    invariant every bin, start in starts {
+      start == below(keys, bin + 1) - keys[..at].count(key => key == bin)
+    }
+
+    invariant every bin, start in starts {
+      every filled in Int(start)..below(keys, bin + 1) {
+        is_sorted_at(keys, filled, rapidity_at(belts, filled), low, high, shift)
+      }
+    }
+
+    proof each_bin_adds_its_own(keys, keys[at])
+    prove keys[..at].count(key => key == keys[at]) < keys.count(key => key == keys[at])
+    spec before = belts
+    point = points[at / lanes].point(at % lanes)
+    bin = (Int(point.position.rapidity) - low) >> shift
+    slot = starts[bin] - 1
+    starts[bin] = slot
+    belts[slot / lanes].store(slot % lanes, point)
+    names[slot] = u32(at)
+    prove is_sorted_at(keys, slot, rapidity_at(belts, slot), low, high, shift)
+    prove every other in 0..size {
+      other == slot or rapidity_at(belts, other) == rapidity_at(before, other)
+    }
+  }
+
+  prove every bin, start in starts { start == below(keys, bin) } by {
+    each_bin_adds_its_own(keys, bin)
+  }
+
+  prove every slot in 0..size {
+    is_sorted_at(keys, slot, rapidity_at(belts, slot), low, high, shift)
+  } by {
+    some_bin_has(keys, slot, starts.size - 1)
+  }
+
+  prove every slot in 0..size {
+    0 <= (rapidity_at(belts, slot) - low) >> shift <= starts.size - 2
+  } by {
+    shifting_keeps_order(rapidity_at(belts, slot) - low, Int(high) - low, shift)
+  }
+
+  (Bins { lowest: low, shift, starts }, belts, names)
 }
 
 // This is a NaN if the belt is empty.
@@ -124,6 +241,8 @@ pub inline fn Belts.vacate(edit self, slot: Slot) {
 }
 
 pub inline fn Belts.store(edit self, slot: Slot, point: Point) {
+  claim if (old self).is_in_order() and is_in_range(point.position.rapidity) { @is_in_order() }
+
   at = slot / lanes
   rapidity = point.position.rapidity
   @belts[at].store(slot % lanes, point)
@@ -140,6 +259,15 @@ inline fn Belts.window_around(self, at: Int) -> (Int, Int) {
 
 // The belts that can hold a cluster within reach of this rapidity.
 inline fn Belts.range_around(self, rapidity: i32, reach: i32) -> (Int, Int) {
+  claim every at, belt in @belts {
+    if @is_in_order() and belt.rapidities.any(other => (Int(other) - rapidity).abs() <= reach) {
+      result.0 <= at < result.1
+    }
+  } by {
+    starts_rise(@bins, Int(rapidity) - reach - @drift, @homes[at].1)
+    starts_rise(@bins, @homes[at].0, Int(rapidity) + reach + @drift)
+  }
+
   first = @bins.starts[@bins.bin_of(Int(rapidity) - reach - @drift)]
   end = @bins.starts[@bins.bin_of(Int(rapidity) + reach + @drift) + 1]
   (first / lanes, (Int(end) + lanes - 1) / lanes)
@@ -346,14 +474,37 @@ inline fn Area.has(self, separation: F32, weight: F32) -> Bool {
 
 // A lower bound on the squared separation from each of a row of belts.
 inline fn Belts.separations_at_least(self, start: Int, rapidity: i32) -> [F32; lanes] {
+  claim every k in 0..lanes {
+    every lane in 0..lanes {
+      if @is_in_order() and is_in_range(rapidity) and 0 <= start + k < @belts.size {
+        result[k] <= squared(F32(apart(@belts[start + k].rapidities[lane], rapidity)))
+      }
+    }
+  } by {
+    gap_is_a_bound(
+      @lowest[start + k],
+      @highest[start + k],
+      @belts[start + k].rapidities[lane],
+      rapidity,
+    )
+  }
+
   lowest = @lowest[start..start + lanes]
   highest = @highest[start..start + lanes]
   var separations = [F32(0); lanes]
   for k in 0..lanes {
-    separations[k] = squared(F32(max(max(lowest[k] -% rapidity, rapidity -% highest[k]), 0)))
+    invariant every done in 0..k {
+      identical(separations[done], squared(F32(gap_to(lowest[done], highest[done], rapidity))))
+    }
+
+    separations[k] = squared(F32(gap_to(lowest[k], highest[k], rapidity)))
   }
 
   separations
+}
+
+inline fn gap_to(low: i32, high: i32, rapidity: i32) -> i32 {
+  max(max(low -% rapidity, rapidity -% high), 0)
 }
 
 // The two least distances that each lane has seen, and whose the least was.
