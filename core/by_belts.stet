@@ -167,8 +167,7 @@ simd fn Search.sprint(edit self, edit list: Shortlist, slot: Slot, start: Point)
       continue
     }
 
-    heaviest = point.weight
-    while point.weight <= heaviest {
+    while point.weight <= list.heaviest {
       (key, place, second) = list.best(point)
       partner = list.slot_at(place)
       finish = @belts.finish(slot, point)

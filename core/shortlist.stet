@@ -21,6 +21,9 @@ pub type Shortlist {
   center: Position = Position { rapidity: 0, azimuth: 0 },
   span: F32 = 0.0,
   leeway: F32 = 0.0,
+
+  // The weight of the cluster that it was filled for. A merge can make that heavier.
+  pub readonly heaviest: F32 = 0.0,
 }
 
 type RowCount = Int where 0 <= it <= places / lanes
@@ -30,7 +33,9 @@ pub inline fn Shortlist.new() -> Shortlist { Shortlist {} }
 // Returns how many clusters there are within the span. If that's above `places`, they don't fit,
 // and the shortlist has to be filled again.
 pub simd fn Shortlist.fill(edit self, belts: Belts, from: Point, span: F32) -> Int {
-  @center = from.position
+  claim identical(@heaviest, from.weight)
+
+  (@center, @heaviest) = (from.position, from.weight)
   @leeway = F32(belts.reach.grains / 4)
   @span = lesser(span, F32(belts.reach.grains) + @leeway)
   count = belts.each_around(
@@ -68,9 +73,10 @@ pub inline fn Shortlist.best(self, from: Point) -> (Key, Place, Key) {
   leaders.best()
 }
 
-// A key that's below that of every partner that isn't on the list. The cluster must be no heavier
-// than when it was filled.
+// A key that's below that of every partner that isn't on the list.
 pub inline fn Shortlist.horizon(self, from: Point) -> Key {
+  proved require from.weight <= @heaviest
+
   drift = distance.separation_at_most(@center, from.position)
   span = 0.9999 * @span  // This allows for the rounding in `fill`.
   if drift < lesser(span, @leeway) { key_of(squared(span - drift) * from.weight) } else { 0 }
