@@ -126,6 +126,7 @@ spec fn reason_to_reject(p: Momentum) -> Reason {
 
 // A quick test, which is only true if no particle has a flaw and no sum of them could be too large.
 simd fn are_ordinary(particles: [Momentum]) -> Bool {
+  claim never panics
   claim if result { particles.all(particle => flaw(particle) is none) }
   claim if result { particles.sum(largest_part) <= Int.max_value() }
 
@@ -148,6 +149,7 @@ inline fn magnitude(part: Int) -> u64 { u64.wrap(max(part, 0 -% part)) }
 
 // Returns the indexes of the particles that can be clustered, and the rejections of the rest.
 fn screen(particles: [Momentum]) -> (List<Size>, List<Rejected>) {
+  claim never panics
   claim every index: Int {
     result.0.count(each => each == index) + rejections(result.1, index)
       == Int(0 <= index < particles.size)
@@ -232,6 +234,7 @@ fn flaw(particle: Momentum) -> Reason? {
 // Bounds every sum of these particles, since trimming adds them up in other groups than clustering.
 fn check_sums_fit(particles: [Momentum], accepted: [Size]) {
   proved require every index in accepted { index < particles.size }
+  claim never panics
   claim fails == (accepted.sum(index => largest_part(particles[index])) > Int.max_value())
 
   var total: i128 = 0

@@ -219,10 +219,51 @@ pub fn clear_best(
     Candidate(u32(at), separation, min(own.weight, other.weight))
   })
 
-  var contest = Contest { best: candidates[0] }
-  for candidate in candidates[1..] { contest.enter(candidate) }
+  steps[try clear_winner(candidates)]
+}
+
+// The partner of a candidate that's certainly better than all the others. With no candidates
+// there's none, so a quick search whose bounds have let it down gives up, and the careful one takes
+// over.
+fn clear_winner(candidates: [Candidate]) -> u32? {
+  spec are_ranges = every each in candidates {
+    0.0 <= each.at_least <= each.at_most < F64.infinity()
+  }
+
+  claim never panics
+  claim if are_ranges {
+    match result {
+      some(partner) => any at, each in candidates {
+        each.partner == partner and is_clear(candidates, at)
+      }
+      none => every at in 0..candidates.size { not is_clear(candidates, at) }
+    }
+  }
+
+  var contest = Contest { best: try candidates.first() }
+  spec var best_at = 0
+  for at in 1..candidates.size {
+    invariant 0 <= best_at < at and identical(contest.best, candidates[best_at])
+    invariant if are_ranges { contest.has_the_second(candidates[..at], best_at) }
+
+    spec best_at = if candidates[at].at_least < contest.best.at_least { at } else { best_at }
+    contest.enter(candidates[at])
+  }
+
   plan = contest.plan(0)
-  if plan.rival is none { steps[plan.partner] } else { none }
+  if plan.rival is none { plan.partner } else { none }
+}
+
+spec fn is_clear(candidates: [Candidate], at: Int) -> Bool {
+  0 <= at < candidates.size
+    and every other, each in candidates { other == at or candidates[at].at_most < each.at_least }
+}
+
+spec fn Contest.has_the_second(self, entered: [Candidate], best_at: Int) -> Bool {
+  second = @second else return entered.size == 1
+  @best.at_least <= second.at_least
+    and (any at, each in entered { at != best_at and identical(each, second) })
+    and every at, each in entered { at == best_at or second.at_least <= each.at_least }
 }
 
 type Contest { best: Candidate, second: Candidate? = none }

@@ -1,0 +1,68 @@
+// Looks for a valid call that panics or doesn't end, since nothing proves that the searches can't.
+// Each event mixes several kinds of extreme particle, and some are large enough for every search.
+
+import jets { Momentum }
+import math { pi, tau }
+import random { Rng }
+import ../demo/collisions { particle }
+
+type Kind = any_size | beam_edge | on_the_seam | copied | nudged | opposed | ordinary
+
+// A thousand parts of this size add up to nearly the largest Int.
+const most = 1 << 53
+
+fn any_size(edit rng: Rng) -> Int { 1 + rng.below(1 << rng.below(53)) }
+
+fn any_sign(edit rng: Rng) -> Int { 2 * rng.below(2) - 1 }
+
+fn particle_of(edit rng: Rng, kind: Kind, earlier: Momentum) -> Momentum {
+  px = any_sign(edit rng) * any_size(edit rng)
+  py = any_sign(edit rng) * any_size(edit rng)
+  pz = any_sign(edit rng) * any_size(edit rng)
+  drawn = Momentum { px, py, pz, energy: pz.abs() + any_size(edit rng) }
+  match kind {
+    :any_size => drawn
+    :beam_edge => Momentum { px, py, pz: pz.sign() * (most - rng.between(1, 9)), energy: most }
+    :on_the_seam => Momentum { ..drawn, px: -px.abs(), py: rng.between(-1, 1) }
+    :copied => earlier
+    :nudged => Momentum { ..earlier, py: earlier.py + rng.between(-9, 9) }
+    :opposed => Momentum { ..earlier, px: -earlier.px, py: -earlier.py }
+    :ordinary => particle(1e4.pow(rng.float()), rng.normal(), tau * rng.float())
+  }
+}
+
+fn any_radius(edit rng: Rng) -> F64 {
+  edges = [F64.smallest_normal(), 3.0, pi, F64.max_value()]
+  match rng.below(3) {
+    0 => edges[rng.below(edges.size)]
+    1 => 1e-10.pow(rng.float())
+    else => 0.1 + 2.9 * rng.float()
+  }
+}
+
+fn try_event(seed: Size) {
+  var rng = random.new(seed), particles: List<Momentum> = [particle(1.0, 0.0, 0.0)]
+  var kinds = List<Kind>()
+  for _ in 0..rng.between(1, 3) { kinds.push(Kind.all[rng.below(Kind.all.size)]) }
+  for _ in 0..rng.below(if seed % 4 == 0 { 1000 } else { 260 }) {
+    (kind, earlier) = (kinds[rng.below(kinds.size)], particles[rng.below(particles.size)])
+    particles.push(particle_of(edit rng, kind, earlier))
+  }
+
+  for jet in jets.cluster(particles, any_radius(edit rng)).jets {
+    if jets.trim(jet, any_radius(edit rng), rng.float()).kept.is_empty() {
+      panic("no branch stayed")
+    }
+  }
+}
+
+// For a longer search, pass the number of events.
+fn main() {
+  events = if Env.args() is [count] {
+    count.to_int() else panic("that isn't a number")
+  } else {
+    300
+  }
+
+  for seed in 0..events { try_event(seed) }
+}
