@@ -50,7 +50,7 @@ spec fn jet_total(momenta: [Momentum], numbers: [u32], number: Int, part: Part) 
     + if numbers[last] == number { part_of(momenta[last], part) } else { 0 }
 }
 
-pub fn assemble(
+pub inline fn assemble(
   indexes: [Size],
   momenta: [Momentum],
   outcome: Outcome,
@@ -130,7 +130,7 @@ fn tallies_of(momenta: [Momentum], numbers: [u32], jet_count: Size) -> List<Tall
 type Assembly { drafts: List<Draft>, nodes: List<Size> }
 
 // Puts each particle in its jet's draft, or rejects it.
-fn deal(
+inline fn deal(
   indexes: [Size],
   momenta: [Momentum],
   numbers: [u32],
@@ -158,10 +158,14 @@ fn deal(
     }
   }
 
-  sizes = List.filled_by(tallies.size, at => if are_soft[at] { 0 } else { tallies[at].size })
-  var drafts = sizes.map(size => Draft.with_room(size)), rejected = List<Rejected>()
-  var nodes: List<Size> = List.filled(indexes.size, 0)
-  rejected.reserve_exact(indexes.size - sizes.sum())
+  var drafts = List.filled_by(
+    tallies.size,
+    at => Draft.with_room(if are_soft[at] { 0 } else { tallies[at].size }),
+  )
+  var nodes: List<Size> = List.filled(indexes.size, 0), rejected = List<Rejected>()
+  var soft_count = 0
+  for at, tally in tallies { soft_count += tally.size * Int(are_soft[at]) }
+  rejected.reserve_exact(soft_count)
   for at, particle in indexes {
     invariant if rejected.is_empty() {
       every part: Part {
@@ -259,11 +263,13 @@ fn finished(take drafts: List<Draft>) -> List<Jet> {
   claim are_hardest_first(result)
 
   var jets = List<Jet>()
+  jets.reserve_exact(drafts.count(draft => not draft.tree.is_empty()))
   for draft in take drafts {
     if not draft.tree.is_empty() { jets.push(draft.finish()) }
   }
 
+  // A pt's bits sort as it does, and more quickly.
   jets.reverse()
-  jets.sort_by(jet => -jet.momentum().pt())
+  jets.sort_by_int(jet => -Int(jet.momentum().pt().bits()))
   jets
 }
