@@ -111,12 +111,6 @@ fn tallies_of(momenta: [Momentum], numbers: [u32], jet_count: Size) -> List<Tall
 
   var tallies = List.filled(jet_count, Tally {})
   for at, number in numbers {
-    invariant every each, tally in tallies {
-      every part: Part {
-        part_of(tally.total, part) == jet_total(momenta, numbers[..at], each, part)
-      }
-    }
-
     edit tally = tallies[number]
     tally.total = tally.total.plus(momenta[at])
     tally.size += 1
@@ -229,7 +223,6 @@ fn Assembly.grow(edit self, outcome: Outcome, numbers: [u32]) {
 
   for at, merge in outcome.merges {
     invariant @follows(outcome.merges[..at], numbers)
-    invariant have_same_leaves(@drafts, old @drafts)
 
     edit draft = @drafts[numbers[merge.kept]]
     if not draft.tree.is_empty() {
@@ -243,9 +236,7 @@ fn Assembly.grow(edit self, outcome: Outcome, numbers: [u32]) {
     }
   }
 
-  prove every draft in @drafts { times_merged(draft.tree, draft.tree.size - 1) == 0 } by {
-    jet.new_node_is_unmerged(draft.particles, draft.tree, draft.tree.size - 1)
-  }
+  prove every draft in @drafts { times_merged(draft.tree, draft.tree.size - 1) == 0 }
 }
 
 // The jets that were kept, with the hardest first.

@@ -70,7 +70,6 @@ pub simd fn Belts.of(points: [Points], size: Size, radius: F64) -> (Belts, List<
 
   var (bins, belts, names) = sorted_into_bins(points, size, low, high)
   for lane in size - (count - 1) * lanes..lanes {
-    invariant belts.size == count
     invariant every slot in 0..(count - 1) * lanes + lane {
       bins.has(min(slot, size - 1), rapidity_at(belts, slot))
         or rapidity_at(belts, slot) == high and slot >= size
@@ -264,7 +263,10 @@ inline fn Belts.range_around(self, rapidity: i32, reach: i32) -> (Int, Int) {
       result.0 <= at < result.1
     }
   } by {
+    // The range starts before the belt's home ends,
     starts_rise(@bins, Int(rapidity) - reach - @drift, @homes[at].1)
+
+    // and it ends after that starts.
     starts_rise(@bins, @homes[at].0, Int(rapidity) + reach + @drift)
   }
 
@@ -493,10 +495,6 @@ inline fn Belts.separations_at_least(self, start: Int, rapidity: i32) -> [F32; l
   highest = @highest[start..start + lanes]
   var separations = [F32(0); lanes]
   for k in 0..lanes {
-    invariant every done in 0..k {
-      identical(separations[done], squared(F32(gap_to(lowest[done], highest[done], rapidity))))
-    }
-
     separations[k] = squared(F32(gap_to(lowest[k], highest[k], rapidity)))
   }
 

@@ -122,7 +122,6 @@ pub inline fn Draft.add_merge(edit self, a: Size, b: Size) -> Size {
     times_merged(@tree, at) == times_merged(old @tree, at) + Int(at == a) + Int(at == b)
   }
 
-  proof new_node_is_unmerged(@particles, @tree, @tree.size)
   (first, second) = (@tree[a].momentum, @tree[b].momentum)
   origin: Origin = if is_as_hard(first, second) { :merge(a, b) } else { :merge(b, a) }
   @tree.push(Node { momentum: first.plus(second), origin })

@@ -45,7 +45,6 @@ pub fn Momentum.pt(self) -> F64 {
 
   proof square_is_in_range(@px)
   proof square_is_in_range(@py)
-  prove pt_squared(self) == 0.0 or 0.9 <= pt_squared(self) <= 2e38
   pt_squared(self).sqrt()
 }
 

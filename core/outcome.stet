@@ -57,6 +57,8 @@ pub fn Outcome.accounts_for(self, count: Size) -> Bool {
   var is_there = List.filled(count, true)
   for at, merge in @merges {
     invariant are_in_turn(@merges[..at], count)
+
+    // Until the finishes, a cluster only goes by being absorbed.
     invariant every name in 0..count { is_there[name] == survives(@merges[..at], name) }
 
     if not (merge.kept < merge.absorbed < count) { return false }
@@ -105,19 +107,7 @@ pub fn Outcome.jet_numbers(self, count: Size) -> List<u32> {
   }
 
   // Going backward, a cluster's jet is known before those of the clusters that it absorbed.
-  for at, merge in reverse @merges {
-    invariant if @is_complete(count) {
-      every number, name in @finishes { numbers[name] == number }
-    }
-
-    invariant if @is_complete(count) {
-      every done in at..@merges.size {
-        numbers[@merges[done].kept] == numbers[@merges[done].absorbed]
-      }
-    }
-
-    numbers[merge.absorbed] = numbers[merge.kept]
-  }
+  for merge in reverse @merges { numbers[merge.absorbed] = numbers[merge.kept] }
 
   numbers
 }

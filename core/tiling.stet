@@ -30,7 +30,6 @@ pub fn Tiling.new(count: Size, lowest: i32, highest: i32, reach: F64) -> Tiling 
   side = max(reach, max(share, (share * F64(span) * rapidity_tick).sqrt()))
   columns = full_turn / Int(whole_ticks(side / azimuth_tick))
   row_height = whole_ticks(side / rapidity_tick)
-  prove 1e-20 <= share <= 1.0
   prove if span >= 0 { 0.0 <= share * F64(span) * rapidity_tick <= 200.0 }
   prove if span >= 0 and 0.0 < reach <= 100.0 { reach <= side <= 100.0 }
   proof rounding_up_keeps_the_reach(reach, side)
@@ -57,11 +56,6 @@ proof fn rounding_up_keeps_the_reach(reach: F64, side: F64) {
   claim if 0.0 < reach <= side <= 100.0 {
     covers(whole_ticks(side / rapidity_tick), reach / rapidity_tick)
       and covers(whole_ticks(side / azimuth_tick), reach / azimuth_tick)
-  }
-
-  if 0.0 < reach <= side <= 100.0 {
-    prove reach / rapidity_tick <= side / rapidity_tick
-    prove reach / azimuth_tick <= side / azimuth_tick
   }
 }
 

@@ -31,13 +31,6 @@ pub proof fn kept_particles_add_up(trimmed: Trimmed, source: [Momentum], part: P
   claim jets_total(trimmed.kept, part) == total_of(source, trimmed.particles(), part)
 
   branches_add_up(trimmed.kept, source, part)
-  unsorted = trimmed.kept.flat_map(branch => branch.particles)
-  prove is_permutation(trimmed.particles(), unsorted)
-  permutation_sum(trimmed.particles(), unsorted, index => if index < source.size {
-    part_of(source[index], part)
-  } else {
-    0
-  })
 }
 
 proof fn branches_add_up(branches: [Jet], source: [Momentum], part: Part) {
@@ -129,7 +122,4 @@ proof fn softer_is_weak_too(softer: F64, weak: F64, whole: F64, min_fraction: Fr
   require is_pt(softer), is_pt(weak), is_pt(whole)
   require softer <= weak, whole > 0.0, weak / whole < min_fraction
   claim softer / whole < min_fraction and min_fraction > 0.0
-
-  prove whole >= 0.5
-  prove 0.0 <= softer / whole <= weak / whole
 }

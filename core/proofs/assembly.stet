@@ -84,9 +84,6 @@ proof fn is_hard_enough(
   if drafts.find_where(draft => jet.particles == draft.particles and jet.tree == draft.tree)
       is some(number) {
     prove jet.tree[0].origin is :particle(_)
-    prove not are_soft[number]
-    prove part_of(jet.momentum(), :px) == jet_total(momenta, numbers, number, :px)
-    prove part_of(jet.momentum(), :py) == jet_total(momenta, numbers, number, :py)
   }
 }
 

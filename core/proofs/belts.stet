@@ -78,15 +78,13 @@ proof fn some_bin_has(keys: [Int], slot: Int, bins: Int) {
 
 proof fn shifting_keeps_order(a: Int, b: Int, shift: Shift) {
   require 0 <= a <= b
-  claim 0 <= a >> shift <= b >> shift by { cases shift }
+  claim 0 <= a >> shift <= b >> shift
 }
 
 proof fn starts_rise(bins: Bins, low: Int, high: Int) {
   require bins.are_rising(), low <= high
   claim bins.start_of(low, 0) <= bins.start_of(high, 0)
   claim bins.start_of(low, 1) <= bins.start_of(high, 1)
-
-  shifting_keeps_order(max(low - bins.lowest, 0), max(high - bins.lowest, 0), bins.shift)
 }
 
 spec fn apart(a: i32, b: i32) -> i32 { max(a -% b, b -% a) }
@@ -94,13 +92,4 @@ spec fn apart(a: i32, b: i32) -> i32 { max(a -% b, b -% a) }
 proof fn gap_is_a_bound(low: i32, high: i32, inside: i32, rapidity: i32) {
   require is_in_range(low), is_in_range(high), is_in_range(rapidity), low <= inside <= high
   claim squared(F32(gap_to(low, high, rapidity))) <= squared(F32(apart(inside, rapidity)))
-
-  squaring_keeps_order(gap_to(low, high, rapidity), apart(inside, rapidity))
-}
-
-proof fn squaring_keeps_order(a: i32, b: i32) {
-  require 0 <= a <= b
-  claim squared(F32(a)) <= squared(F32(b))
-
-  prove 0.0 <= F32(a) <= F32(b) <= 3e9
 }

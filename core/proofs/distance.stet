@@ -102,8 +102,6 @@ pub proof fn separation_is_just_below(a: Position, b: Position, from: Unrounded,
 
   along = a.rapidity -% b.rapidity
   around = shortest_turn(b.azimuth, a.azimuth) >> azimuth_shift
-  prove Int(a.rapidity).abs() <= 1_000_000_002 and Int(b.rapidity).abs() <= 1_000_000_002
-  prove along == a.rapidity - b.rapidity
   turn_is_close(a, b, from, to)
   sum_of_squares_is_just_below(along, around, x, y)
 }

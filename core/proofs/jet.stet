@@ -5,13 +5,6 @@ part of jet
 pub proof fn new_node_is_unmerged(particles: [Size], tree: [Node], at: Int) {
   require is_forest(particles, tree), at >= tree.size - 1 or tree.size == particles.size
   claim times_merged(tree, at) == 0
-
-  sum_bounds(
-    tree,
-    node => if node.origin is :merge(a, b) { Int(a == at) + Int(b == at) } else { 0 },
-    0,
-    0,
-  )
 }
 
 // The total of the first `count` nodes, with each counted once for every merge that it's in.
@@ -29,11 +22,7 @@ proof fn merge_adds_its_branches(tree: [Node], at: Int, a: Size, b: Size, count:
       + (if a < count { part_of(tree[a].momentum, part) } else { 0 })
       + (if b < count { part_of(tree[b].momentum, part) } else { 0 })
 
-  if count > 0 {
-    merge_adds_its_branches(tree, at, a, b, count - 1, part)
-    prove times_merged(tree[..at + 1], count - 1)
-      == times_merged(tree[..at], count - 1) + Int(a == count - 1) + Int(b == count - 1)
-  }
+  if count > 0 { merge_adds_its_branches(tree, at, a, b, count - 1, part) }
 }
 
 proof fn evenly_merged(tree: [Node], merges: [Node], count: Int, times: Int, part: Part) {
@@ -52,10 +41,6 @@ proof fn unmerged_total_is_kept(particles: [Size], tree: [Node], count: Int, par
     == leaf_total(particles, tree, part)
 
   if count == particles.size {
-    prove every at in 0..tree.size { times_merged(tree[..count], at) == 0 } by {
-      new_node_is_unmerged(particles, tree[..count], at)
-    }
-
     evenly_merged(tree, tree[..count], tree.size, 0, part)
   } else if tree[count - 1].origin is :merge(a, b) {
     unmerged_total_is_kept(particles, tree, count - 1, part)
