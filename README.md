@@ -51,7 +51,7 @@ A `tree` is a list of nodes that ends with `jet.root()`. A node has a `momentum`
 `cluster` fails with `TooLarge` if the energies of the particles to cluster add up to more than an Int holds. Where |px| or |py| is above a particle's energy, that counts in its place.
 
 ## Trimming
-`trim(jet, radius: 0.2, min_fraction: 0.05)` regroups a jet into narrow branches by the kT measure, and removes those with less than `min_fraction` of its transverse momentum. **The hardest branch always stays,** whereas the usual recipe can leave nothing. The result has the trimmed `momentum` and `particles()`, the `kept` and `removed` branches, and its own `near_ties`. Each branch is a `Jet` with a tree of its own.
+`trim(jet, radius: 0.2, min_fraction: 0.05)` regroups a jet into narrow branches by the kT measure, and removes those with less than `min_fraction` of its transverse momentum. **The hardest branch always stays,** with any that are just as hard, whereas the usual recipe can leave nothing. The result has the trimmed `momentum` and `particles()`, the `kept` and `removed` branches, and its own `near_ties`. Each branch is a `Jet` with a tree of its own.
 
 ## Near ties
 A step either merges two clusters or finishes one as a jet. Two steps are a near tie if an error of 10⁻¹² in each one's separation (or the radius) could swap them. Clustering carries on, and reports the `chosen` step and one `rival`, as `:merge(a, b)` or `:finish(a)`. A cluster is named there by the lowest index of its particles.
@@ -77,23 +77,44 @@ Time grows with the square of the number of particles that are within a radius o
 
     stet build bench/main.stet -o tmp/bench && tmp/bench
 
-A theorist's sample of 4,700 collisions has 4.2 million particles. Clustering it at two radii and trimming the hard jets takes about 2.2 s, in 2.4 MB:
+A theorist's sample of 4,700 collisions has 4.2 million particles. Clustering it at two radii and trimming the hard jets takes about 2.3 s, in 2.4 MB:
 
     stet build bench/sample.stet -o tmp/sample && tmp/sample
 
 ## What's proved, and what's tested
-**Proved,** for every call that returns:
+A search chooses the merges, and the jets are then built from its steps. The building is proved, and so are some parts of the searches. **That a search chooses the right steps is only tested.**
+
+**Checked on every call,** with a panic: a search's steps merge or finish each cluster exactly once. The proofs about `cluster` and `trim` start from that check. It's also checked that a radius is positive and finite, `min_pt` isn't negative, `min_fraction` is from 0 to 1, there are fewer than 2³² particles, and no sum overflows.
+
+**Proved of `cluster` and `trim`,** for every call that returns:
 - Every particle ends in exactly one jet or in the rejected list.
-- Trimming puts each of a jet's particles in exactly one kept or removed branch. That it leaves none out is checked on every call.
-- Each merge in a tree has exactly the sum of its two branches' momenta.
-- The vector code's difference of two azimuths goes the shorter way around the beam.
+- A particle that's along the beam or has no rapidity is rejected, with that reason. Any other is only rejected if the jet that the search put it in is below `min_pt`, and so never when that's 0.
+- No jet is below `min_pt`, and jets and branches come with the hardest first.
+- `cluster` fails just when the momenta are too large, as described above.
+- A tree's leaves are its jet's particles, with the momenta that you gave. Each node but the root is in exactly one merge, and each merge has exactly the sum of its two branches' momenta.
+- A jet, a branch and a trimmed jet each have exactly the sum of their particles' momenta. The trimmed momentum and the removed branches add up to the jet's.
+- Trimming puts each of a jet's particles in exactly one kept or removed branch. It removes just the branches that are both below `min_fraction` and softer than the hardest.
 
-**Only tested:**
-- Which particles go together, which are rejected, and which branches are removed. Jets, merge order and trimming are compared with a plain version (tests/plain.tests) on generated events, and on one of 600 particles.
-- That the quick search takes the same steps as the careful one, and leaves every near tie to it. They're compared on generated events, and on one of 3,000 particles. The bounds on its rounding were worked out by hand.
+**Proved of parts of the searches.** That the searches put these parts together rightly is only tested.
+
+| Proved | Only tested |
+|-|-|
+| A difference of two azimuths goes the shorter way around the beam, in fixed point and in 64-bit floats. | Finding a particle's azimuth and rapidity. |
+| The quick search's margins cover its rounding: a step whose key is above another's ceiling really is more distant, and a pair within the radius is never out of reach. | Two facts that this supposes: a direction in fixed point is within 0.9 of its unit of the true one, and a key loses no more than its low bits are worth. |
+| Given a range for each step's distance in a close call, one wins just when its range is below all the others. | That the close call has all the steps that it should, and their ranges. |
+| The careful search's tiles are as wide as its reach, up to a reach of 100. The tiles around a direction have each neighbor's tile once, also across ±π. | That the grid keeps each cluster in its tile, and the bounds of its vector code. |
+| The belts around a rapidity hold every cluster within reach along the beam, however they have drifted, and no belt is taken to be further along it than one of its clusters. | That every rapidity is within ±25, which this supposes. Skipping a belt by its weights, reading the rest, and the first plans. |
+| A shortlist's horizon is only used while its cluster is no heavier than when it was filled. | That a shortlist has every partner below its horizon. |
+
+**Also only tested:**
+- Which particles go together. Jets, merge order and branches are compared with a plain version (tests/plain.tests) on generated events, and jets on one of 600 particles. At a reported near tie the plain version goes the same way, and has to end with the same jets.
+- That the quick search takes the same steps as the careful one, and leaves every near tie to it. They're compared on generated events, and on 200 of up to 3,000 particles, such as dense sprays.
 - That near ties are reported, and that each report is a real one.
-- That a tree uses each of its particles once, and so that a whole jet, branch or trimmed jet is the sum of its particles.
 - That jets form across ±π, and don't change when a collision is turned around the beam.
-- That calls end, and don't panic.
+- That lists of particles are in rising order, and that a merge has its harder branch first.
+- That calls end, and don't panic. Only a few parts are proved not to panic, among them screening the particles and picking a close call's winner.
 
-**Checked at run time,** with a panic: a radius is positive and finite, `min_pt` isn't negative, `min_fraction` is from 0 to 1, there are fewer than 2³² particles, and no sum overflows.
+After you change a search, give two of the scripts a longer run, of a few minutes each:
+
+    stet build test/both_searches.stet -o tmp/both && tmp/both 10000
+    stet build test/awkward_events.stet -o tmp/awkward && tmp/awkward 100000
