@@ -102,7 +102,7 @@ A search chooses the merges, and the jets are then built from its steps. The bui
 | A difference of two azimuths goes the shorter way around the beam, in fixed point and in 64-bit floats. | Finding a particle's azimuth and rapidity. |
 | The quick search's margins cover its rounding: a step whose key is above another's ceiling really is more distant, and a pair within the radius is never out of reach. | Two facts that this supposes: a direction in fixed point is within 0.9 of its unit of the true one, and a key loses no more than its low bits are worth. |
 | Given a range for each step's distance in a close call, one wins just when its range is below all the others. | That the close call has all the steps that it should, and their ranges. |
-| The careful search's tiles are as wide as its reach, up to a reach of 100. The tiles around a direction have each neighbor's tile once, also across ±π. | That the grid keeps each cluster in its tile, and the bounds of its vector code. |
+| The careful search's tiles are as wide as its reach, up to a reach of 100. A look around one direction meets the tile of any other that's within a tile's side, just once, and also across ±π. | That the grid keeps each cluster in its tile, and the bounds of its vector code. |
 | The belts around a rapidity hold every cluster within reach along the beam, however they have drifted, and no belt is taken to be further along it than one of its clusters. | That every rapidity is within ±25, which this supposes. Skipping a belt by its weights, reading the rest, and the first plans. |
 | A shortlist's horizon is only used while its cluster is no heavier than when it was filled. | That a shortlist has every partner below its horizon. |
 

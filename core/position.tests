@@ -9,6 +9,7 @@ fn expect_close(momentum: Momentum) {
 }
 
 fn expect_at(position: Position, exact: Direction) {
+  expect position.azimuth % (1 << azimuth_shift) == 0
   azimuth = F64(position.azimuth >> azimuth_shift) * grain
   expect (F64(position.rapidity) * grain).is_near(exact.rapidity, 0.9 * grain)
   expect exact.separation(Direction { ..exact, azimuth }) <= 0.9 * grain
