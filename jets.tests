@@ -270,6 +270,21 @@ test "trimming reports its own near ties" {
   expect Set.of([tie.chosen, tie.rival]) == Set.of([Step.finish(2), :merge(1, 2)])
 }
 
+test "a jet is trimmed even if one merge upsets every plan, just before a tie" {
+  var rng = random.new(1)
+  (near, far) = ([-0.016, 0.016], [-0.032, 0.0, 0.032])
+
+  // The hard particles make an even zigzag. The four of about 4 GeV merge in pairs, and then with
+  // each other, while every other cluster is planning to merge with one of them.
+  particles = near.map(azimuth => particle(100.0, 0.15, azimuth))
+    + [particle(4.0, 0.0, 0.02), particle(4.0, 0.0, -0.02)]
+    + far.map(azimuth => particle(100.0, 0.162, azimuth))
+    + [particle(10.0, 0.0, 0.21), particle(4.1, 0.001, 0.02), particle(4.1, 0.002, -0.02)]
+    + spray(edit rng, 23, particle(1.0, -0.5, 0.0), width: 0.005)
+  [jet] = cluster(particles, radius: 1.0).jets else panic("there should be one jet")
+  expect_plain_trim(particles, jet, 0.2, 0.05)
+}
+
 test "trimming matches the plain version, and accounts for all that it removes" (seed: u32) {
   var rng = random.new(seed)
   particles = collision(edit rng, rng.below(150))
