@@ -136,16 +136,25 @@ simd fn run(
     point = clusters[slot / lanes].points.point(slot % lanes)
     second = clusters[slot / lanes].second[slot % lanes]
 
+    // If the two keys are this close, the partner may not be a cluster at all.
+    is_unsure = second <= front.key | mask
+
     // Clusters that really are in a close call could pass it among themselves forever.
-    if second <= front.key | mask and looks < count {
+    if is_unsure and looks < count {
       looks += 1
       vacate(edit clusters[slot / lanes], slot % lanes)
       (changed, gone, range) = (slot, nobody, reach.squared)
       continue
     }
 
-    weight = lesser(clusters[partner / lanes].points.weights[partner % lanes], point.weight)
-    if min(front.next, second) & ~mask <= ceiling(max(front.key, 0) | mask, weight) {
+    limit = if is_unsure {
+      no_key
+    } else {
+      weight = lesser(clusters[partner / lanes].points.weights[partner % lanes], point.weight)
+      ceiling(max(front.key, 0) | mask, weight)
+    }
+
+    if min(front.next, second) & ~mask <= limit {
       (slot, partner) = settle(clusters, momenta[..count], measure, radius) else return false
     }
 
