@@ -182,6 +182,12 @@ test "each rejected particle has its reason, and a jet at the threshold is kept"
     == [(0, :soft_jet), (1, :along_beam), (3, :no_rapidity), (4, :no_rapidity)]
 }
 
+test "a jet of 500 GeV that's exactly at the threshold is kept" {
+  unit = 100_000_003
+  hard = Momentum { px: 3 * unit, py: 4 * unit, pz: 0, energy: 5 * unit }
+  expect memberships(cluster([hard], min_pt: F64(5 * unit))) == [[0]]
+}
+
 test "a near tie names particles by the caller's indexes" {
   at_rest = Momentum { px: 0, py: 0, pz: 0, energy: 1 }
   event =
@@ -255,6 +261,13 @@ test "branches that tie for the hardest all stay" {
   soft = Momentum { px: 10, py: 0, pz: 3, energy: 11 }
   trimmed = trim(cluster([left, Momentum { ..left, py: -15 }, soft]).jets[0], min_fraction: 0.6)
   expect trimmed.near_ties.is_empty() and trimmed.particles() == [0, 1]
+}
+
+test "branches of 1 TeV that tie for the hardest both stay" {
+  unit = 40_000_023
+  east = Momentum { px: 25 * unit, py: 0, pz: 0, energy: 25 * unit }
+  jet = cluster([east, Momentum { ..east, px: 24 * unit, py: 7 * unit }]).jets[0]
+  expect trim(jet, min_fraction: 0.6).particles() == [0, 1]
 }
 
 test "a jet with no transverse momentum has no weak branches" {
