@@ -67,6 +67,12 @@ pub spec fn pt_of(px: Int, py: Int) -> F64 {
 
 pub fn pt_squared(of: Momentum) -> F64 { F64(of.px) * F64(of.px) + F64(of.py) * F64(of.py) }
 
+// So whether a jet or a branch is kept can't depend on which way it points.
+pub proof fn equally_hard_have_one_pt(a: Momentum, b: Momentum) {
+  require a.px * a.px + a.py * a.py == b.px * b.px + b.py * b.py
+  claim a.pt() == b.pt()
+}
+
 // The angle around the beam, from -π to π. It's 0 if there's no transverse momentum.
 pub fn Momentum.azimuth(self) -> F64 { F64(@py).atan2(F64(@px)) }
 
