@@ -43,29 +43,49 @@ pub fn Momentum.pt(self) -> F64 {
   claim identical(result, pt_of(@px, @py))
   claim is_pt(result)
 
-  proof square_is_in_range(@px)
-  proof square_is_in_range(@py)
-  pt_squared(self).sqrt()
+  square = pt_squared(self)
+  proof root_is_a_pt(square)
+  square.sqrt()
 }
 
 pub spec fn is_pt(value: F64) -> Bool { value == 0.0 or 0.5 <= value <= 2e19 }
 
-proof fn square_is_in_range(part: Int) {
-  require Int.min_value() <= part <= Int.max_value()
-  claim if part == 0 {
-    F64(part) * F64(part) == 0.0
-  } else {
-    0.99 <= F64(part) * F64(part) <= 8.6e37
-  }
+spec fn is_square(value: F64) -> Bool { value == 0.0 or 0.99 <= value <= 2e38 }
+
+proof fn root_is_a_pt(square: F64) {
+  require is_square(square)
+  claim is_pt(square.sqrt())
 }
 
 pub spec fn pt_of(px: Int, py: Int) -> F64 {
   if min(px, py) < Int.min_value() or max(px, py) > Int.max_value() { return F64.infinity() }
 
-  (F64(px) * F64(px) + F64(py) * F64(py)).sqrt()
+  rounded(min(px * px + py * py, i128.max_value())).sqrt()
 }
 
-pub fn pt_squared(of: Momentum) -> F64 { F64(of.px) * F64(of.px) + F64(of.py) * F64(of.py) }
+// It's exact until it's rounded once, so rounding can't split a tie or reverse an order.
+pub inline fn pt_squared(of: Momentum) -> F64 {
+  claim never panics
+  claim identical(result, rounded(min(of.px * of.px + of.py * of.py, i128.max_value())))
+  claim is_square(result)
+
+  // This is the usual case, and is quicker without an i128.
+  if is_small(of.px) & is_small(of.py) { return F64(of.px * of.px + of.py * of.py) }
+
+  // The only sum that doesn't fit is 2¹²⁷, and the largest i128 rounds to that.
+  rounded((i128(of.px) * of.px).checked_add(i128(of.py) * of.py) else i128.max_value())
+}
+
+inline fn is_small(part: Int) -> Bool { -(1 << 31) < part < 1 << 31 }
+
+// This is just `F64(square)`, but the prover has to be shown its range beyond an Int's.
+fn rounded(square: i128) -> F64 {
+  claim never panics
+  claim if square >= 0 { is_square(result) }
+
+  if Int.of(square) is some(small) { return F64(small) }
+  F64(square).max_ignoring_nan(1.0).min_ignoring_nan(2e38)
+}
 
 // So whether a jet or a branch is kept can't depend on which way it points.
 pub proof fn equally_hard_have_one_pt(a: Momentum, b: Momentum) {

@@ -92,7 +92,8 @@ pub fn plain_trim(branches: [Group], min_fraction: F64) -> List<Int> {
 }
 
 pub fn pt_of(group: Group) -> F64 {
-  (F64(group.momentum.px).powi(2) + F64(group.momentum.py).powi(2)).sqrt()
+  Momentum { px, py, .. } = group.momentum
+  F64(i128(px) * px + i128(py) * py).sqrt()
 }
 
 pub fn plain_flaw(p: Momentum) -> Reason? {
