@@ -256,6 +256,12 @@ test "a branch with exactly the least fraction stays, and so does the hardest" {
   expect trim(jet, min_fraction: 1.0).momentum == core
 }
 
+test "a branch with exactly the least fraction stays when it's off the axes too" {
+  core = Momentum { px: 95, py: 285, pz: 0, energy: 380 }
+  jet = cluster([core, Momentum { px: 5, py: 15, pz: 8, energy: 28 }]).jets[0]
+  expect trim(jet).particles() == [0, 1]
+}
+
 test "branches that tie for the hardest all stay" {
   left = Momentum { px: 100, py: 15, pz: 0, energy: 102 }
   soft = Momentum { px: 10, py: 0, pz: 3, energy: 11 }
