@@ -2,7 +2,7 @@ import math { pi }
 import random
 import ./core/clustering { Measure }
 import ./demo/collisions { collision, gev, particle, spray }
-import ./tests/generators { lattice }
+import ./tests/generators { lattice, of_any_size }
 import ./tests/plain { Group, Plain, plain_flaw }
 import ./tests/replay { plain_power, replayed }
 
@@ -260,6 +260,18 @@ test "a branch with exactly the least fraction stays when it's off the axes too"
   core = Momentum { px: 95, py: 285, pz: 0, energy: 380 }
   jet = cluster([core, Momentum { px: 5, py: 15, pz: 8, energy: 28 }]).jets[0]
   expect trim(jet).particles() == [0, 1]
+}
+
+test "any branch stays at exactly its own fraction, and goes at a little more" (seed: u32) {
+  var rng = random.new(seed)
+  Momentum { px, py, .. } = of_any_size(edit rng, 50)
+  whole = rng.between(3, 1000)
+  share = rng.between(1, (whole - 1) / 2)
+  core = Momentum { px: (whole - share) * px, py: (whole - share) * py, pz: 0, energy: 10 }
+  jet = cluster([core, Momentum { px: share * px, py: share * py, pz: 3, energy: 10 }]).jets[0]
+  fraction = F64(share) / F64(whole)
+  expect trim(jet, min_fraction: fraction).particles() == [0, 1]
+  expect trim(jet, min_fraction: fraction * (1.0 + 3e-15)).particles() == [0]
 }
 
 test "branches that tie for the hardest all stay" {
