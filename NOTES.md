@@ -16,6 +16,6 @@
 ## Other rules
 - With a radius of π or more, a merge can cancel all transverse momentum. That cluster is then measured as if its azimuth were 0 and its transverse momentum a millionth of a unit.
 - A particle's mass isn't checked, since rounding leaves many massless ones with a little less energy than momentum.
-- A jet that's exactly at `min_pt` is kept, and so is a branch that's exactly at `min_fraction`. Being close to either threshold isn't a near tie.
+- A jet that's exactly at `min_pt` is kept, and so is a branch that's exactly at `min_fraction`, whichever way they point. For that, one that falls short by about a part in 10¹⁵ or less may be kept too. Being close to either threshold isn't a near tie.
 - A jet with no transverse momentum has no weak branches.
 - The same input always gives the same result, but no order is promised among jets or branches of equal transverse momentum.

@@ -93,7 +93,7 @@ A search chooses the merges, and the jets are then built from its steps. The bui
 - `cluster` fails just when the momenta are too large, as described above.
 - A tree's leaves are its jet's particles, with the momenta that you gave. Each node but the root is in exactly one merge, and each merge has exactly the sum of its two branches' momenta.
 - A jet, a branch and a trimmed jet each have exactly the sum of their particles' momenta. The trimmed momentum and the removed branches add up to the jet's.
-- Trimming puts each of a jet's particles in exactly one kept or removed branch. It removes just the branches that are both below `min_fraction` and softer than the hardest.
+- Trimming puts each of a jet's particles in exactly one kept or removed branch. It removes just the branches that are both softer than the hardest and below `min_fraction`, less a part in 10¹⁵ for rounding.
 
 **Proved of parts of the searches.** That the searches put these parts together rightly is only tested.
 

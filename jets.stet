@@ -184,13 +184,14 @@ pub fn trim(jet: Jet, radius: Radius = 0.2, min_fraction: Fraction = 0.05) -> Tr
       == jet.particles.count(each => each == index)
   }
 
-  // The hardest branch stays, and the removed ones are just those that are both softer and weak.
+  // The hardest branch stays, and the removed ones are just those that are both softer and weak, by
+  // more than rounding could explain.
   claim not result.kept.is_empty() and are_hardest_first(result.kept + result.removed)
   claim every at, branch in result.kept + result.removed {
     (at >= result.kept.size)
       == (branch.momentum().pt() < result.kept[0].momentum().pt()
         and jet.momentum().pt() > 0.0
-        and branch.momentum().pt() / jet.momentum().pt() < min_fraction)
+        and branch.momentum().pt() / jet.momentum().pt() < min_fraction * (1.0 - 1e-15))
   }
 
   claim if min_fraction == 0.0 { result.removed.is_empty() }

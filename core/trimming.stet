@@ -10,6 +10,10 @@ import ./momentum { Momentum, Part, is_pt, part_of }
 
 pub type Fraction = F64 where 0.0 <= it <= 1.0
 
+// A share is the ratio of two rounded square roots, so one that's exactly `min_fraction` can come
+// out a little lower. It's never as low as this times `min_fraction`.
+const rounding_margin = 1.0 - 1e-15
+
 // The branches are narrow jets, with the hardest first. `momentum` is the sum of those that were
 // kept, and the near ties are those that came up in finding the branches.
 pub data Trimmed {
@@ -49,6 +53,10 @@ pub fn trim(whole: Jet, radius: Radius, min_fraction: Fraction) -> Trimmed {
     part_of(result.momentum, part) == jets_total(result.kept, part)
   }
 
+  claim every part: Part {
+    jets_total(result.kept + result.removed, part) == part_of(whole.momentum(), part)
+  }
+
   // Most jets of a sparse event are single particles, and aren't worth setting up a search for.
   if whole.particles.size == 1 {
     return Trimmed { momentum: whole.momentum(), kept: [whole], removed: [], near_ties: [] }
@@ -56,7 +64,7 @@ pub fn trim(whole: Jet, radius: Radius, min_fraction: Fraction) -> Trimmed {
 
   momenta = whole.tree[..whole.particles.size].map(node => node.momentum)
   Event { jets: branches, near_ties, .. } = gather(whole.particles, momenta, :kt, radius, 0.0)
-  (kept, removed) = split_off_weak(branches, whole.momentum().pt(), min_fraction)
+  (kept, removed) = split_off_weak(branches, whole.momentum().pt(), min_fraction * rounding_margin)
   Trimmed { momentum: momentum_of(kept), kept, removed, near_ties }
 }
 
@@ -113,7 +121,6 @@ fn split_off_weak(
   (branches, weak)
 }
 
-// Dividing, and not multiplying, makes 7 out of 100 exactly 0.07.
 fn is_weak(branch: Jet, whole_pt: F64, min_fraction: Fraction) -> Bool {
   whole_pt > 0.0 and branch.momentum().pt() / whole_pt < min_fraction
 }
