@@ -274,6 +274,12 @@ test "any branch stays at exactly its own fraction, and goes at a little more" (
   expect trim(jet, min_fraction: fraction * (1.0 + 3e-15)).particles() == [0]
 }
 
+test "by default, a branch with just under a twentieth is removed" {
+  core = Momentum { px: 9501, py: 0, pz: 0, energy: 9501 }
+  jet = cluster([core, Momentum { px: 499, py: 0, pz: 150, energy: 521 }]).jets[0]
+  expect trim(jet).removed.map(branch => branch.particles) == [[1]]
+}
+
 test "branches that tie for the hardest all stay" {
   left = Momentum { px: 100, py: 15, pz: 0, energy: 102 }
   soft = Momentum { px: 10, py: 0, pz: 3, energy: 11 }

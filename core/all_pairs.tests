@@ -1,4 +1,6 @@
+import math { tau }
 import random { Rng }
+import ../demo/collisions { particle }
 import ../tests/generators { lattice }
 
 // The first plans, with most of them lowered to mere bounds whose low bits could be anything.
@@ -35,5 +37,22 @@ test "whichever plans are out of date, a search takes the careful version's step
     if run(edit clusters, edit momenta, edit found, measure, 0.4, mask_for(points.size)) {
       expect history.near_ties.is_empty() and found == Outcome.of(history)
     }
+  }
+}
+
+// Rounding can put two equal distances on either side of the bits that a key keeps.
+test "a tie is given up, however many bits a key has lost to its slot" (seed: u32) {
+  var rng = random.new(seed)
+  for _ in 0..20 {
+    var momenta: List<Momentum> = [particle(1e9, 0.0, 0.0)], found = Outcome {}
+    (separation, heading) = (0.2 + 0.15 * rng.float(), tau * rng.float())
+    for angle in [heading, heading + 2.0] {
+      momenta.push(particle(1e8, separation * angle.cos(), separation * angle.sin()))
+    }
+
+    var points = distance.points_of(momenta, :anti_kt)
+    points.grow_to(if rng.chance(0.2) { 1 } else { 33 }, Points {})
+    var clusters = planned_from_all(points, momenta.size, Reach(0.4))
+    expect not run(edit clusters, edit momenta, edit found, :anti_kt, 0.4, mask_for(points.size))
   }
 }

@@ -7,11 +7,11 @@ fn random_point(edit rng: Rng, id: u32, spread: F64) -> Point {
   Point { id, ticks: direction.ticks(), weight: F32(rng.float()) }
 }
 
-fn expect_right_proposal(grid: Grid, points: [Point], from: Point) {
+fn expect_right_proposal(grid: Grid, points: [Point], from: Point, reach: F64) {
   var neighbors = List<(F32, u32)>(), around = List<u32>()
   for to in points {
     separation = from.ticks.separation_at_least(to.ticks)
-    if to.id != from.id and separation <= F32(grid.reach) {
+    if to.id != from.id and separation <= F32(reach) {
       neighbors.push((separation * min(from.weight, to.weight), to.id))
     }
   }
@@ -31,10 +31,11 @@ test "a grid agrees with a search of every point, as points move and leave" (see
   var rng = random.new(seed), points = List<Point>()
   for id in 0..rng.below(120) { points.push(random_point(edit rng, u32(id), 3.0)) }
 
-  var grid = Grid(points, 2.0 * rng.float())
+  reach = 2.0 * rng.float()
+  var grid = Grid(points, reach)
   while not points.is_empty() {
     at = rng.below(points.size)
-    expect_right_proposal(grid, points, points[at])
+    expect_right_proposal(grid, points, points[at], reach)
     if rng.chance(0.5) {
       grid.remove(points.swap_remove(at).id)
     } else {

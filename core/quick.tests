@@ -81,3 +81,19 @@ test "momenta of every size take the careful version's steps" (seed: u32, measur
 
   _ = given_up(particles, measure, 0.01 + 2.99 * rng.float())
 }
+
+test "an event on either side of the limit for all pairs gets its own measure and radius" {
+  var rng = random.new(1)
+  (measure, radius) = (each(Measure.all), each(0.2, 1.0))
+  particles = collision(edit rng, all_pairs_limit(measure) + each(0, 1))
+  expect outcome_of(particles, measure, radius)
+    == Outcome.of(clustering.history(particles, measure, radius))
+}
+
+test "a tie at the edge of a jet isn't missed after a long run of merges" (seed: u32) {
+  var rng = random.new(seed)
+  core = [particle(1e9, 0.0, pi)] + spray(edit rng, 8, particle(1e8, 0.0, pi))
+  (axis, heading) = (Momentum.total(core), 2.0 * pi * rng.float())
+  edge = particle(1e8, axis.rapidity() + 0.4 * heading.cos(), axis.azimuth() + 0.4 * heading.sin())
+  expect given_up(core + [edge], :anti_kt, 0.4) == 2
+}
