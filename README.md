@@ -71,9 +71,9 @@ These are rough times for toy collisions, on one Xeon core with AVX-512. With AV
 | 100,000 | 0.12 s | 0.03 s |
 | 1,000,000 (with near ties, in 210 MB) | 41 s | 1.4 s |
 
-**Some calls start again with a slower, careful search,** which gives the same jets and takes about five times as long. That happens at a near tie, with a radius above 3, when dozens of steps are in one close call, and when a large event's particles mostly have the same rapidity. An event of a million particles usually has a near tie.
+**Some calls start again with a slower, careful search,** which gives the same jets and takes about five times as long. That happens at a near tie, when two jets tie for which finishes first, with a radius above 3, when dozens of steps are in one close call, and when a large event's particles mostly have the same rapidity. An event of a million particles usually has a near tie.
 
-Time grows with the square of the number of particles that are within a radius of each other. The slowest event of 10,000 that we tried had them all identical, and took about 1.3 s. To time it yourself:
+Time grows with the square of the number of particles that are within a radius of each other. A tiny radius may not help if the particles are crowded into a small part of the event: 40,000 in one narrow spray can still take seconds. The slowest event of 10,000 that we tried had them all identical, and took about 1.3 s. To time it yourself:
 
     stet build bench/main.stet -o tmp/bench && tmp/bench
 
@@ -100,7 +100,7 @@ A search chooses the merges, and the jets are then built from its steps. The bui
 | Proved | Only tested |
 |-|-|
 | A difference of two azimuths goes the shorter way around the beam, in fixed point and in 64-bit floats. | Finding a particle's azimuth and rapidity. |
-| The quick search's margins cover its rounding: a step whose key is above another's ceiling really is more distant, and a pair within the radius is never out of reach. | Two facts that this supposes: a direction in fixed point is within 0.9 of its unit of the true one, and a key loses no more than its low bits are worth. |
+| The quick search's margins cover its rounding: a step whose key is above another's ceiling really is more distant, and a pair within the radius never has a squared separation that's out of reach. | Two facts that this supposes: a direction in fixed point is within 0.9 of its unit of the true one, and a key loses no more than its low bits are worth. Keys that give up more bits, as they do in comparing all pairs of over 128 particles. That the reach along the beam covers the radius. |
 | Given a range for each step's distance in a close call, one wins just when its range is below all the others. | That the close call has all the steps that it should, and their ranges. |
 | The careful search's tiles are as wide as its reach, up to a reach of 100. A look around one direction meets the tile of any other that's within a tile's side, just once, and also across ±π. | That the grid keeps each cluster in its tile, and the bounds of its vector code. |
 | The belts around a rapidity hold every cluster within reach along the beam, however they have drifted, and no belt is taken to be further along it than one of its clusters. | That every rapidity is within ±25, which this supposes. Skipping a belt by its weights, reading the rest, and the first plans. |
@@ -111,6 +111,7 @@ A search chooses the merges, and the jets are then built from its steps. The bui
 - That the quick search takes the same steps as the careful one, and leaves every near tie to it. They're compared on generated events, and on 200 of up to 3,000 particles, such as dense sprays.
 - That near ties are reported, and that each report is a real one.
 - That jets form across ±π, and don't change when a collision is turned around the beam.
+- That `pt()` is accurate. The proofs above compare by it, and it's only proved to be the same for momenta that are exactly as hard. So it's only tested that a harder momentum never has a lower one, and that a jet or a branch that's exactly at its threshold is kept.
 - That lists of particles are in rising order, and that a merge has its harder branch first.
 - That calls end, and don't panic. Only a few parts are proved not to panic, among them screening the particles and picking a close call's winner.
 
