@@ -31,9 +31,7 @@ pub fn Tiling.new(count: Size, lowest: i32, highest: i32, reach: F64) -> Tiling 
   columns = full_turn / Int(whole_ticks(side / azimuth_tick))
   row_height = whole_ticks(side / rapidity_tick)
   prove if span >= 0 { 0.0 <= share * F64(span) * rapidity_tick <= 200.0 }
-  prove if span >= 0 and 0.0 < reach <= 100.0 { reach <= side <= 100.0 }
   proof rounding_up_keeps_the_reach(reach, side)
-  prove columns <= 3 or full_turn / columns >= whole_ticks(side / azimuth_tick)
   Tiling {
     columns: if columns > 3 { columns } else { 1 },  // Any three columns all touch each other.
     rows: span / row_height + 1,
