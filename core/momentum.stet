@@ -113,6 +113,13 @@ pub fn Momentum.rapidity(self) -> F64 {
   (0.5 * ratio.ln()).copysign(F64(@pz))
 }
 
+// √(energy² - pz²), which is the same as pt if there's no mass.
+pub fn transverse_mass(of: Momentum) -> F64 {
+  require of.has_rapidity()
+
+  F64(i128(of.energy) * of.energy - i128(of.pz) * of.pz).sqrt()
+}
+
 // This is why only the particles need checking, and not the clusters that are made from them.
 pub proof fn merging_keeps_a_rapidity(a: Momentum, b: Momentum) {
   require a.has_rapidity() and b.has_rapidity()

@@ -6,13 +6,14 @@ import random { Rng }
 
 pub const gev = 1_000_000
 
-// A particle with no mass, from its transverse momentum in GeV and its direction.
-pub fn particle(pt: F64, rapidity: F64, azimuth: F64) -> Momentum {
+// A particle from its transverse momentum and mass in GeV, and its direction.
+pub fn particle(pt: F64, rapidity: F64, azimuth: F64, mass: F64 = 0.0) -> Momentum {
+  transverse_mass = if mass == 0.0 { pt } else { pt.hypot(mass) }
   Momentum {
     px: in_kev(pt * azimuth.cos()),
     py: in_kev(pt * azimuth.sin()),
-    pz: in_kev(pt * rapidity.sinh()),
-    energy: in_kev(pt * rapidity.cosh()),
+    pz: in_kev(transverse_mass * rapidity.sinh()),
+    energy: in_kev(transverse_mass * rapidity.cosh()),
   }
 }
 

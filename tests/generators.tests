@@ -1,5 +1,6 @@
 // Inputs that the tests of several modules share.
 
+import math { pi, tau }
 import random { Rng }
 import ../core/distance { Point, Points }
 import ../core/momentum { Momentum }
@@ -29,6 +30,24 @@ pub fn lattice(edit rng: Rng, count: Size, jitter: F64) -> List<Momentum> {
   }
 
   rng.shuffle(edit particles)
+  particles
+}
+
+// A particle at the centre of each cell, for a rapidity limit of 1.
+pub fn carpet(pt: F64, mass: F64 = 0.0) -> List<Momentum> {
+  List.filled_by(48, at => {
+    particle(pt, 0.5 * F64(at / 12) - 0.75, pi * (F64(at % 12) - 5.5) / 6.0, mass)
+  })
+}
+
+// Particles of 1 to `hardest` GeV, of which half have a mass, spread evenly up to a rapidity.
+pub fn scattered(edit rng: Rng, count: Size, extent: F64, hardest: F64) -> List<Momentum> {
+  var particles = List<Momentum>()
+  for _ in 0..count {
+    (pt, mass) = (hardest.pow(rng.float().powi(2)), max(2.0 * rng.float() - 1.0, 0.0))
+    particles.push(particle(pt, extent * (2.0 * rng.float() - 1.0), tau * rng.float(), mass))
+  }
+
   particles
 }
 

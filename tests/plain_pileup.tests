@@ -1,0 +1,47 @@
+// The plain version of pileup correction. Like ./plain, it must call none of the package's code.
+
+import jets { Momentum }
+import math { pi, tau }
+
+pub fn plain_rapidity(p: Momentum) -> F64 {
+  (F64(i128(p.energy) + p.pz).ln() - F64(i128(p.energy) - p.pz).ln()) / 2.0
+}
+
+fn plain_azimuth(p: Momentum) -> F64 { F64(p.py).atan2(F64(p.px)) }
+fn plain_pt(p: Momentum) -> F64 { F64(p.px).hypot(F64(p.py)) }
+
+fn rows_within(limit: F64) -> Int {
+  var rows = 0
+  while F64(rows) < 4.0 * limit { rows += 1 }
+  rows
+}
+
+// The pt density and the mass density.
+pub fn plain_densities(particles: [Momentum], limit: F64) -> (F64, F64) {
+  (height, width) = (2.0 * limit / F64(rows_within(limit)), tau / 12.0)
+  places = particles.map(p => (plain_rapidity(p) + limit, plain_azimuth(p) + pi))
+  var pts = List<F64>(), masses = List<F64>()
+  for row in 0..rows_within(limit) {
+    for column in 0..12 {
+      var pt = 0.0, mass = 0.0
+      for at, p in particles {
+        (along, around) = (places[at].0 / height, places[at].1 / width)
+        if F64(row) <= along < F64(row + 1) and F64(column) <= around < F64(column + 1) {
+          pt += plain_pt(p)
+          mass += max((F64(p.energy - p.pz) * F64(p.energy + p.pz)).sqrt() - plain_pt(p), 0.0)
+        }
+      }
+
+      pts.push(pt)
+      masses.push(mass)
+    }
+  }
+
+  (plain_median(pts) / (height * width), plain_median(masses) / (height * width))
+}
+
+fn plain_median(values: [F64]) -> F64 {
+  var rest = values.sorted_by(value => value)
+  while rest.size > 2 { rest = copy rest[1..rest.size - 1] }
+  (rest[0] + rest[1]) / 2.0
+}
