@@ -1,3 +1,5 @@
+import random
+
 test "there are four rows for each unit of the limit, rounded up" {
   (limit, rows) = each((0.5, 2), (0.51, 3), (1.0, 4), (2.4, 10), (10.0, 40))
   expect Band(limit).cell_count() == 12 * rows
@@ -9,4 +11,17 @@ test "the band's corners are in its first and last cells" {
   (band, edge) = (Band(limit), limit.nextafter(0.0))
   expect band.cell_of(Direction { rapidity: -edge, azimuth: -pi }) == 0
   expect band.cell_of(Direction { rapidity: edge, azimuth: pi }) == band.cell_count() - 1
+}
+
+test "a look around a direction meets each probe within reach once, also across ±π" (seed: u32) {
+  var rng = random.new(seed), met = List<Probe>()
+  band = Band(0.5 + rng.float())
+  from = Direction { rapidity: 3.0 * rng.float() - 1.5, azimuth: tau * rng.float() - pi }
+  reach = if rng.chance(0.1) { F64.infinity() } else { 4.0 * rng.float().powi(2) }
+  band.each_probe_around(from, reach, probe => met.push(probe))
+  expect met.sorted() == List.filled_by(band.probe_count(), at => Size(at)).filter(probe => {
+    to = band.direction_of(probe)
+    (to.rapidity - from.rapidity).abs() <= reach
+      and pi - (pi - (to.azimuth - from.azimuth).abs()).abs() <= reach
+  })
 }

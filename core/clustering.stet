@@ -31,7 +31,7 @@ const uncertainty = 1e-12
 // Any transverse momentum but 0 is at least 1. This stands in for 0, to keep every weight finite.
 const least_pt = 1e-6
 
-fn Measure.weight(self, momentum: Momentum) -> F64 {
+pub fn Measure.weight(self, momentum: Momentum) -> F64 {
   pt = max(momentum.pt(), least_pt)
   match self {
     :anti_kt => 1.0 / pt

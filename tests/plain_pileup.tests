@@ -2,6 +2,7 @@
 
 import jets { Momentum }
 import math { pi, tau }
+import ./plain { Plain }
 
 pub fn plain_rapidity(p: Momentum) -> F64 {
   (F64(i128(p.energy) + p.pz).ln() - F64(i128(p.energy) - p.pz).ln()) / 2.0
@@ -44,4 +45,48 @@ fn plain_median(values: [F64]) -> F64 {
   var rest = values.sorted_by(value => value)
   while rest.size > 2 { rest = copy rest[1..rest.size - 1] }
   (rest[0] + rest[1]) / 2.0
+}
+
+// Each probe's rapidity and azimuth, a row at a time.
+pub fn plain_probes(limit: F64) -> List<(F64, F64)> {
+  rows = 10 * rows_within(limit)
+  List.filled_by(rows * 120, at => {
+    (
+      limit * (F64(2 * (at / 120) + 1) / F64(rows) - 1.0),
+      pi * (F64(2 * (at % 120) + 1) / 120.0 - 1.0),
+    )
+  })
+}
+
+fn squared_separation(probe: (F64, F64), rapidity: F64, azimuth: F64) -> F64 {
+  around = pi - (pi - (probe.1 - azimuth).floor_mod(tau)).abs()
+  (probe.0 - rapidity).powi(2) + around.powi(2)
+}
+
+// For each probe, the first particle of the jet that gathers it. A vanishingly soft particle has an
+// infinite scale and changes no group, so it merges once it's closer to one than the next step is.
+pub fn plain_owners(particles: [Momentum], limit: F64, radius: F64) -> List<Int?> {
+  probes = plain_probes(limit)
+  var model = Plain(particles, plain.anti_kt, radius)
+  var joined: List<Int?> = List.filled(probes.size, none)
+  while not model.active.is_empty() {
+    (i, j) = model.closest()
+    for at, probe in probes {
+      if joined[at] is not none { continue }
+
+      var least = model.distance(i, j)
+      for group in model.active {
+        apart = squared_separation(probe, group.rapidity, group.azimuth)
+        distance = group.scale * apart / (radius * radius)
+        if distance < least { (joined[at], least) = (group.members[0], distance) }
+      }
+    }
+
+    model.apply(i, j)
+  }
+
+  joined.map(member => {
+    particle = try member
+    model.finished.first_where(group => group.members.has(particle))?.members[0]
+  })
 }
