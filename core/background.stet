@@ -1,6 +1,6 @@
 // Measures an event's pileup, which is taken to be spread evenly over the band.
 
-import ./band { Band }
+import ./band { Band, Probe }
 import ./direction { Direction }
 import ./momentum { Momentum, transverse_mass }
 
@@ -18,6 +18,29 @@ pub fn Background.of(particles: [Momentum], band: Band) -> Background {
 
   area = band.cell_area()
   Background { band, pt_density: median(pts) / area, mass_density: median(masses) / area }
+}
+
+// The sum of what these probes carry, rounded to whole units.
+pub fn Background.share_of(self, probes: [Probe]) -> Momentum {
+  var cos = 0.0, sin = 0.0, sinh = 0.0, cosh = 0.0
+  for probe in probes {
+    Direction { rapidity, azimuth } = @band.direction_of(probe)
+    (cos, sin) = (cos + azimuth.cos(), sin + azimuth.sin())
+    (sinh, cosh) = (sinh + rapidity.sinh(), cosh + rapidity.cosh())
+  }
+
+  across = @band.patch_area() * @pt_density
+  along = @band.patch_area() * (@pt_density + @mass_density)
+
+  // px and py always fit, since a median is at most twice the mean, and at best a share has 1/π of
+  // the band's pt. Energy and pz may not, but then the share has more energy than its jet. It still
+  // has as much once it's clamped, so the correction is the same.
+  Momentum {
+    px: (across * cos).round().to_int() else panic("a share's px fits"),
+    py: (across * sin).round().to_int() else panic("a share's py fits"),
+    pz: (along * sinh).round().to_int_clamped(),
+    energy: (along * cosh).round().to_int_clamped(),
+  }
 }
 
 // √(energy² - pz²) - pt, or 0 if that's negative. The two almost cancel for a light particle, so

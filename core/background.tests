@@ -2,7 +2,7 @@ import math { pi }
 import random
 import ../demo/collisions { gev, particle }
 import ../tests/generators { carpet, scattered }
-import ../tests/plain_pileup { plain_densities }
+import ../tests/plain_pileup { plain_densities, plain_share }
 
 // The summed pt of the median cell, in GeV.
 fn median_pt(particles: [Momentum]) -> F64 {
@@ -41,4 +41,18 @@ test "the densities match the plain version's" (seed: u32) {
   (pt_density, mass_density) = plain_densities(particles, limit)
   expect background.pt_density.is_near(pt_density, 1e-5)
   expect background.mass_density.is_near(mass_density, 1e-5)
+}
+
+test "a share matches the plain version's" (seed: u32) {
+  var rng = random.new(seed)
+  (limit, pt_density, mass_density) =
+    (0.5 + 9.5 * rng.float(), 1e6 * rng.float(), 1e6 * rng.float())
+  band = Band(limit)
+  var probes = List<Probe>()
+  for _ in 0..rng.below(200) { probes.push(rng.below(band.probe_count())) }
+  share = Background { band, pt_density, mass_density }.share_of(probes)
+  exact = plain_share(probes, limit, pt_density, mass_density)
+  for at, part in [share.px, share.py, share.pz, share.energy] {
+    expect F64(part).is_near(exact[at], 0.501)
+  }
 }

@@ -90,3 +90,48 @@ pub fn plain_owners(particles: [Momentum], limit: F64, radius: F64) -> List<Int?
     model.finished.first_where(group => group.members.has(particle))?.members[0]
   })
 }
+
+pub fn plain_patch_area(limit: F64) -> F64 { 2.0 * limit * tau / F64(1200 * rows_within(limit)) }
+
+// The px, py, pz and energy that these probes carry, before they're rounded.
+pub fn plain_share(probes: [Size], limit: F64, d: F64, m: F64) -> [F64; 4] {
+  (all, area) = (plain_probes(limit), plain_patch_area(limit))
+  var sum = [0.0; 4]
+  for probe in probes {
+    (y, phi) = all[probe]
+    carried = [d * phi.cos(), d * phi.sin(), (d + m) * y.sinh(), (d + m) * y.cosh()]
+    for at in 0..4 { sum[at] += area * carried[at] }
+  }
+
+  sum
+}
+
+fn squared_pt(p: Momentum) -> i128 { i128(p.px) * p.px + i128(p.py) * p.py }
+
+pub fn expect_plain_correction(corrected: Momentum, raw: Momentum, share: Momentum) {
+  nothing = Momentum { px: 0, py: 0, pz: 0, energy: 0 }
+  left = Momentum {
+    px: raw.px - share.px,
+    py: raw.py - share.py,
+    pz: raw.pz - share.pz,
+    energy: raw.energy - share.energy,
+  }
+
+  if share == nothing {
+    expect corrected == raw
+  } else if squared_pt(share) >= squared_pt(raw) {
+    expect corrected == nothing
+  } else if left.energy >= 0
+      and i128(left.energy) * left.energy >= squared_pt(left) + i128(left.pz) * left.pz {
+    expect corrected == left
+  } else {
+    (pt, y) = (plain_pt(left), plain_rapidity(raw))
+    slack = 1e-13 * pt * y.cosh()
+    expect (corrected.px, corrected.py) == (left.px, left.py)
+    expect F64(corrected.pz).is_near(pt * y.sinh(), 0.5 + slack)
+    expect corrected.energy > corrected.pz.abs()
+    expect F64(corrected.energy).is_near(pt * y.cosh(), 0.5 + slack)
+      or (corrected.energy == corrected.pz.abs() + 1
+        and F64(corrected.energy - 1).is_near(pt * y.cosh(), 0.5 + slack))
+  }
+}
