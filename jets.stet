@@ -22,15 +22,7 @@ pub type Reason = assembly.Reason
 pub type Fraction = trimming.Fraction
 pub type Trimmed = trimming.Trimmed
 pub type Threshold = assembly.Threshold
-
-// With this particle, a sum of momenta might not fit in an Int.
-pub data TooLarge { particle: Size }
-
-TooLarge is Shown {
-  fn text(self) -> Text {
-    "the momenta up to particle {@particle} add up to more than an Int holds, so use a larger unit"
-  }
-}
+pub type TooLarge = events.TooLarge
 
 // Jets with less transverse momentum than `min_pt` are left out, and their particles are rejected.
 pub fn cluster(particles: [Momentum], radius: Radius = 0.4, min_pt: Threshold = 0.0) -> Event
@@ -103,13 +95,13 @@ pub fn cluster(particles: [Momentum], radius: Radius = 0.4, min_pt: Threshold = 
       :anti_kt,
       radius,
       min_pt,
-    )
+    ).0
   }
 
   (accepted, flawed) = screen(particles)
   check_sums_fit(particles, accepted)
   var event =
-    events.gather(accepted, accepted.map(index => particles[index]), :anti_kt, radius, min_pt)
+    events.gather(accepted, accepted.map(index => particles[index]), :anti_kt, radius, min_pt).0
   event.rejected.append(flawed)
   event.rejected.sort_by_int(entry => entry.particle)
   event

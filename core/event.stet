@@ -11,32 +11,42 @@ import ./quick
 // in the order that they came up.
 pub data Event { jets: List<Jet>, rejected: List<Rejected>, near_ties: List<NearTie> }
 
-// Clusters some of the caller's particles, which have these indexes and momenta.
+// With this particle, a sum of momenta might not fit in an Int.
+pub data TooLarge { particle: Size }
+
+pub TooLarge is Shown {
+  fn text(self) -> Text {
+    "the momenta up to particle {@particle} add up to more than an Int holds, so use a larger unit"
+  }
+}
+
+// Clusters some of the caller's particles, which have these indexes and momenta. The search's
+// steps come back too, and name the particles by their positions in these two lists.
 pub fn gather(
   indexes: [Size],
   momenta: [Momentum],
   measure: Measure,
   radius: Radius,
   min_pt: Threshold,
-) -> Event {
+) -> (Event, Outcome) {
   require indexes.size == momenta.size
   claim every index: Int {
-    appearances(result.jets, index) + rejections(result.rejected, index)
+    appearances(result.0.jets, index) + rejections(result.0.rejected, index)
       == indexes.count(each => each == index)
   }
 
-  claim every jet in result.jets { are_among(jet.particles, jet.tree, indexes, momenta) }
-  claim are_hardest_first(result.jets)
-    and every jet in result.jets { jet.momentum().pt() >= min_pt }
-  claim if result.rejected.is_empty() {
+  claim every jet in result.0.jets { are_among(jet.particles, jet.tree, indexes, momenta) }
+  claim are_hardest_first(result.0.jets)
+    and every jet in result.0.jets { jet.momentum().pt() >= min_pt }
+  claim if result.0.rejected.is_empty() {
     every part: Part {
-      jets_total(result.jets, part) == momenta.sum(each => part_of(each, part))
+      jets_total(result.0.jets, part) == momenta.sum(each => part_of(each, part))
     }
   }
 
-  claim min_pt > 0.0 or result.rejected.is_empty()
+  claim min_pt > 0.0 or result.0.rejected.is_empty()
   claim are_in_soft_jets(
-    result.rejected,
+    result.0.rejected,
     indexes,
     momenta,
     grouping(momenta, measure, radius),
@@ -52,7 +62,7 @@ pub fn gather(
     rival: renamed(tie.rival, indexes),
   })
 
-  Event { jets, rejected, near_ties }
+  (Event { jets, rejected, near_ties }, found)
 }
 
 fn search(momenta: [Momentum], measure: Measure, radius: Radius) -> (Outcome, List<NearTie>) {
