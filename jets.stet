@@ -1,12 +1,16 @@
 // Gathers the particles of a simulated collision into jets, by the anti-kT measure, and trims them.
+// It can also correct them for pileup.
 
 pub module
 
 import ./core/assembly { are_in_soft_jets, rejections }
+import ./core/band { Band }
 import ./core/clustering
+import ./core/corrected_jet
 import ./core/event as events { grouping }
 import ./core/jet as trees { appearances, are_hardest_first, jets_total, total_of }
 import ./core/momentum { Part, part_of }
+import ./core/pileup
 import ./core/trimming
 
 pub type Momentum = momentum.Momentum
@@ -23,6 +27,9 @@ pub type Fraction = trimming.Fraction
 pub type Trimmed = trimming.Trimmed
 pub type Threshold = assembly.Threshold
 pub type TooLarge = events.TooLarge
+pub type RapidityLimit = band.RapidityLimit
+pub type CorrectedJet = corrected_jet.CorrectedJet
+pub type CorrectedEvent = pileup.CorrectedEvent
 
 // Jets with less transverse momentum than `min_pt` are left out, and their particles are rejected.
 pub fn cluster(particles: [Momentum], radius: Radius = 0.4, min_pt: Threshold = 0.0) -> Event
@@ -212,6 +219,41 @@ pub fn trim(jet: Jet, radius: Radius = 0.2, min_fraction: Fraction = 0.05) -> Tr
   }
 
   trimming.trim(jet, radius, min_fraction)
+}
+
+// Clusters the particles whose |rapidity| is below the limit, and subtracts from each jet its share
+// of the pileup, which is taken to be even up to that limit. `min_pt` and the order of the jets go
+// by corrected transverse momentum.
+pub fn cluster_corrected(
+  particles: [Momentum],
+  rapidity_limit: RapidityLimit,
+  radius: Radius = 0.4,
+  min_pt: Threshold = 0.0,
+) -> CorrectedEvent fails TooLarge {
+  require particles.size <= u32.max_value()
+
+  (accepted, left_out) = screen_within(particles, rapidity_limit)
+  check_sums_fit(particles, accepted)
+  momenta = accepted.map(index => particles[index])
+  var event = pileup.gather(accepted, momenta, Band(rapidity_limit), radius, min_pt)
+  event.rejected.append(left_out)
+  event.rejected.sort_by_int(entry => entry.particle)
+  event
+}
+
+// Like `screen`, but it also rejects the particles that are beyond the limit.
+fn screen_within(particles: [Momentum], limit: RapidityLimit) -> (List<Size>, List<Rejected>) {
+  var (directed, rejected) = screen(particles)
+  var accepted = List<Size>()
+  for index in directed {
+    if particles[index].rapidity().abs() < limit {
+      accepted.push(index)
+    } else {
+      rejected.push(Rejected { particle: index, reason: :beyond_limit })
+    }
+  }
+
+  (accepted, rejected)
 }
 
 // Says why a particle has no direction to cluster by. Its mass isn't checked, since rounding leaves

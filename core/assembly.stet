@@ -13,9 +13,11 @@ import ./outcome { Merge, Outcome, survives }
 pub type Threshold = F64 where it >= 0.0
 
 pub type Reason =
-  | along_beam   // It has no transverse momentum, and so no angle around the beam.
-  | no_rapidity  // Its energy isn't above its momentum along the beam.
-  | soft_jet     // Its jet was below `min_pt`.
+  | along_beam    // It has no transverse momentum, and so no angle around the beam.
+  | no_rapidity   // Its energy isn't above its momentum along the beam.
+  | soft_jet      // Its jet was below `min_pt`.
+  | beyond_limit  // Its |rapidity| isn't below the limit that pileup correction was given.
+  | all_pileup    // Its jet's share of the pileup has at least the jet's transverse momentum.
 
 pub data Rejected { particle: Size, reason: Reason }
 

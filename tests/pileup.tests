@@ -1,0 +1,118 @@
+// Pileup correction, as a caller sees it. Momenta are in keV, and are checked to 0.001 GeV.
+
+import jets {
+  CorrectedEvent, CorrectedJet, Momentum, RapidityLimit, Reason, TooLarge, cluster_corrected,
+}
+import math { pi }
+import ../demo/collisions { gev, particle }
+import ./generators { carpet }
+
+fn in_gev(value: F64) -> F64 { value / F64(gev) }
+fn has_pt(momentum: Momentum, pt: F64) -> Bool { in_gev(momentum.pt()).is_near(pt, 0.001) }
+
+fn has_parts(momentum: Momentum, parts: [F64; 4]) -> Bool {
+  own = [momentum.px, momentum.py, momentum.pz, momentum.energy]
+  [0, 1, 2, 3].all(at => in_gev(F64(own[at])).is_near(parts[at], 0.001))
+}
+
+fn reasons(event: CorrectedEvent) -> List<(Size, Reason)> {
+  event.rejected.map(entry => (entry.particle, entry.reason))
+}
+
+fn probe_counts(found: [CorrectedJet]) -> List<Size> { found.map(jet => jet.probes.size) }
+
+test "with no background, a jet across ±π has an area and keeps its momentum" {
+  alone = particle(100.0, 0.0, pi)
+  event = cluster_corrected([alone], 1.0)
+  expect (event.pt_density, event.mass_density) == (0.0, 0.0)
+  expect probe_counts(event.jets) == [196] and event.jets[0].area().is_near(0.5131, 0.00005)
+  expect event.jets[0].corrected == alone
+}
+
+expect cluster_corrected([], 1.0)
+  == CorrectedEvent { jets: [], rejected: [], near_ties: [], pt_density: 0.0, mass_density: 0.0 }
+
+test "a limit is from 0.5 to 10" {
+  expect RapidityLimit.of(each(0.4, 11.0, 0.4999, 10.0001, -1.0, F64.nan())) is none
+  expect cluster_corrected([], each(0.5, 10.0)).jets.is_empty()
+}
+
+test "a harder jet takes the probes that both could reach" {
+  event = cluster_corrected([particle(100.0, 0.0, 0.0), particle(10.0, 0.0, 0.6)], 1.0)
+  expect probe_counts(event.jets) == [196, 164]
+}
+
+test "the limit cuts off particles and probes, but a flaw is the better reason" {
+  down_the_beam = Momentum { px: 0, py: 0, pz: 5 * gev, energy: 5 * gev }
+  particles = [particle(100.0, 0.9, 0.0), particle(30.0, 1.1, 0.0), down_the_beam]
+  event = cluster_corrected(particles + [Momentum { ..down_the_beam, px: 1 }], 1.0)
+  expect event.jets.map(jet => jet.raw.particles) == [[0]] and probe_counts(event.jets) == [130]
+  expect reasons(event) == [(1, :beyond_limit), (2, :along_beam), (3, :no_rapidity)]
+}
+
+test "a particle that's exactly at the limit is beyond it" {
+  edge = particle(5.0, each(-2.0, 2.0), 0.0)
+  limit = edge.rapidity().abs()
+  expect reasons(cluster_corrected([edge], limit)) == [(0, :beyond_limit)]
+  expect cluster_corrected([edge], limit.nextafter(9.0)).jets.size == 1
+}
+
+fn on_a_heavy_carpet() -> List<Momentum> {
+  [particle(50.0, 0.0, pi, mass: 10.0)] + carpet(1.0, mass: 0.5)
+}
+
+test "a massive jet loses its share of both densities" {
+  event = cluster_corrected(on_a_heavy_carpet(), 1.0, min_pt: F64(5 * gev))
+  expect in_gev(event.pt_density).is_near(3.820, 0.001)
+  expect in_gev(event.mass_density).is_near(0.451, 0.001)
+  [jet] = event.jets else panic("there should be one jet")
+  expect jet.raw.particles == [0, 13, 24, 25, 36] and jet.probes.size == 196
+  expect has_parts(jet.raw.momentum(), [-53.864, 0.0, 0.0, 55.603])
+  expect has_parts(jet.corrected, [-51.944, 0.0, 0.0, 53.367])
+}
+
+test "the threshold goes by corrected pt, and a jet that's exactly at it is kept" {
+  event = cluster_corrected(on_a_heavy_carpet(), 1.0, min_pt: F64(53 * gev))
+  expect event.jets.is_empty()
+  expect [0, 13, 24, 25, 36].all(index => event.rejected[index].reason is :soft_jet)
+
+  pt = cluster_corrected(on_a_heavy_carpet(), 1.0).jets[0].corrected.pt()
+  expect cluster_corrected(on_a_heavy_carpet(), 1.0, min_pt: pt).jets.size == 1
+}
+
+test "jets are ordered by corrected pt, and one that's short of energy is made massless" {
+  hard = [particle(50.0, 0.25, pi / 12.0), particle(49.9, 0.75, -7.0 * pi / 12.0)]
+  event = cluster_corrected(hard + carpet(1.0), 1.0, min_pt: F64(5 * gev))
+  [first, second] = event.jets else panic("there should be two jets")
+  expect first.raw.particles == [1, 40] and second.raw.particles == [0, 32]
+  expect probe_counts(event.jets) == [170, 196]
+  expect has_pt(first.raw.momentum(), 50.9) and has_pt(first.corrected, 49.238)
+  expect has_pt(second.raw.momentum(), 51.0) and has_pt(second.corrected, 49.080)
+  expect has_parts(second.corrected, [47.408, 12.703, 12.398, 50.622])
+  expect first.corrected.rapidity().is_near(0.75, 1e-6)
+  expect second.corrected.rapidity().is_near(0.25, 1e-6)
+}
+
+test "a jet that's softer than its share is all pileup, whatever the threshold" {
+  particles = [particle(0.5, -0.75, -11.0 * pi / 12.0)] + carpet(1.0)[1..]
+  event = cluster_corrected(particles, 1.0, radius: 0.24, min_pt: each(0.0, 1000.0))
+  expect reasons(event) == [(0, :all_pileup)] and event.jets.size == 47
+  expect event.jets.all(jet => jet.probes.size == 72 and has_pt(jet.corrected, 0.285))
+}
+
+test "only the particles within the limit can be too large" {
+  huge = Momentum { px: 1, py: 0, pz: 0, energy: Int.max_value() }
+  expect cluster_corrected([huge, huge], 1.0) fails TooLarge { particle: 1 }
+  far = Momentum { ..huge, pz: Int.max_value() - 1 }
+  expect reasons(cluster_corrected([far, huge], 1.0)) == [(0, :beyond_limit)]
+}
+
+test "a jet is too large if making it massless is" {
+  steep = Momentum { px: 1 << 62, py: 0, pz: 99, energy: 100 }
+  background = carpet(1.0).flat_map(p => [-2.0, 0.0, 2.0].map(shift => {
+    particle(1.0, p.rapidity() + shift, p.azimuth())
+  }))
+
+  expect cluster_corrected([steep], 3.0).jets[0].corrected == steep
+  expect cluster_corrected(background + [steep], 3.0) fails TooLarge { particle: 144 }
+}
