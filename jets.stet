@@ -7,6 +7,7 @@ import ./core/assembly { are_in_soft_jets, rejections }
 import ./core/band { Band }
 import ./core/clustering
 import ./core/corrected_jet
+import ./core/corrected_trimming
 import ./core/event as events { grouping }
 import ./core/jet as trees { appearances, are_hardest_first, jets_total, total_of }
 import ./core/momentum { Part, part_of }
@@ -30,6 +31,7 @@ pub type TooLarge = events.TooLarge
 pub type RapidityLimit = band.RapidityLimit
 pub type CorrectedJet = corrected_jet.CorrectedJet
 pub type CorrectedEvent = pileup.CorrectedEvent
+pub type CorrectedTrimmed = corrected_trimming.CorrectedTrimmed
 
 // Jets with less transverse momentum than `min_pt` are left out, and their particles are rejected.
 pub fn cluster(particles: [Momentum], radius: Radius = 0.4, min_pt: Threshold = 0.0) -> Event
@@ -254,6 +256,16 @@ fn screen_within(particles: [Momentum], limit: RapidityLimit) -> (List<Size>, Li
   }
 
   (accepted, rejected)
+}
+
+// Finds the same branches as `trim`, and corrects each for its own share of the pileup. Which ones
+// are weak goes by corrected transverse momentum.
+pub fn trim_corrected(
+  jet: CorrectedJet,
+  radius: Radius = 0.2,
+  min_fraction: Fraction = 0.05,
+) -> CorrectedTrimmed fails TooLarge {
+  corrected_trimming.trim(jet, radius, min_fraction)
 }
 
 // Says why a particle has no direction to cluster by. Its mass isn't checked, since rounding leaves

@@ -12,7 +12,7 @@ pub type CorrectedJet {
   pub readonly raw: Jet,
   pub readonly corrected: Momentum,
   pub readonly probes: List<Probe>,
-  background: Background,
+  internal readonly background: Background,
 }
 
 fn CorrectedJet.new(

@@ -12,7 +12,7 @@ pub type Fraction = F64 where 0.0 <= it <= 1.0
 
 // A share is the ratio of two rounded square roots, so one that's exactly `min_fraction` can come
 // out a little lower. It's never as low as this times `min_fraction`.
-const rounding_margin = 1.0 - 1e-15
+pub const rounding_margin = 1.0 - 1e-15
 
 // The branches are narrow jets, with the hardest first. `momentum` is the sum of those that were
 // kept, and the near ties are those that came up in finding the branches.
@@ -64,7 +64,12 @@ pub fn trim(whole: Jet, radius: Radius, min_fraction: Fraction) -> Trimmed {
 
   momenta = whole.tree[..whole.particles.size].map(node => node.momentum)
   Event { jets: branches, near_ties, .. } = gather(whole.particles, momenta, :kt, radius, 0.0).0
-  (kept, removed) = split_off_weak(branches, whole.momentum().pt(), min_fraction * rounding_margin)
+  (kept, removed) = split_off_weak(
+    branches,
+    branch => branch.momentum(),
+    whole.momentum().pt(),
+    min_fraction * rounding_margin,
+  )
   Trimmed { momentum: momentum_of(kept), kept, removed, near_ties }
 }
 
@@ -81,37 +86,44 @@ fn momentum_of(branches: [Jet]) -> Momentum {
   total
 }
 
-// The branches come with the hardest first. That one is the jet's core, and stays even if it's
-// weak. So does any that's just as hard, since their order is arbitrary.
-fn split_off_weak(
-  take branches: List<Jet>,
+// `judged` gives the momentum that a branch is judged by, and the hardest comes first. That one is
+// the jet's core, and stays even if it's weak. So does any that's just as hard, since their order
+// is arbitrary.
+pub fn split_off_weak<Branch: Owned>(
+  take branches: List<Branch>,
+  judged: pure fn(Branch) -> Momentum,
   whole_pt: F64,
   min_fraction: Fraction,
-) -> (List<Jet>, List<Jet>) {
+) -> (List<Branch>, List<Branch>) {
   require not branches.is_empty()
-  proved require are_hardest_first(branches), is_pt(whole_pt)
-  claim result.0 + result.1 == old branches
+  proved require is_pt(whole_pt)
+  proved require every at, branch in branches {
+    every earlier in 0..at { judged(branches[earlier]).pt() >= judged(branch).pt() }
+  }
+
+  claim identical(result.0 + result.1, old branches)
   claim not result.0.is_empty()
   claim every at, branch in old branches {
     (at >= result.0.size)
-      == (branch.momentum().pt() < result.0[0].momentum().pt()
+      == (judged(branch).pt() < judged(result.0[0]).pt()
         and whole_pt > 0.0
-        and branch.momentum().pt() / whole_pt < min_fraction)
+        and judged(branch).pt() / whole_pt < min_fraction)
   }
 
   claim if min_fraction == 0.0 { result.1.is_empty() }
 
-  hardest_pt = branches[0].momentum().pt()
-  strong = branches.find_where(
-    branch => branch.momentum().pt() < hardest_pt and is_weak(branch, whole_pt, min_fraction)
-  ) else branches.size
+  hardest_pt = judged(branches[0]).pt()
+  strong = branches.find_where(branch => {
+    pt = judged(branch).pt()
+    pt < hardest_pt and is_weak(pt, whole_pt, min_fraction)
+  }) else branches.size
 
   prove every at in strong..branches.size {
-    branches[at].momentum().pt() / whole_pt < min_fraction and min_fraction > 0.0
+    judged(branches[at]).pt() / whole_pt < min_fraction and min_fraction > 0.0
   } by {
     softer_is_weak_too(
-      branches[at].momentum().pt(),
-      branches[strong].momentum().pt(),
+      judged(branches[at]).pt(),
+      judged(branches[strong]).pt(),
       whole_pt,
       min_fraction,
     )
@@ -121,8 +133,8 @@ fn split_off_weak(
   (branches, weak)
 }
 
-fn is_weak(branch: Jet, whole_pt: F64, min_fraction: Fraction) -> Bool {
-  whole_pt > 0.0 and branch.momentum().pt() / whole_pt < min_fraction
+fn is_weak(pt: F64, whole_pt: F64, min_fraction: Fraction) -> Bool {
+  whole_pt > 0.0 and pt / whole_pt < min_fraction
 }
 
 proof fn softer_is_weak_too(softer: F64, weak: F64, whole: F64, min_fraction: Fraction) {

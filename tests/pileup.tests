@@ -2,6 +2,7 @@
 
 import jets {
   CorrectedEvent, CorrectedJet, Momentum, RapidityLimit, Reason, TooLarge, cluster_corrected,
+  trim_corrected,
 }
 import math { pi }
 import ../demo/collisions { gev, particle }
@@ -107,12 +108,77 @@ test "only the particles within the limit can be too large" {
   expect reasons(cluster_corrected([far, huge], 1.0)) == [(0, :beyond_limit)]
 }
 
+// A carpet for a rapidity limit of 3.
+fn wide_carpet() -> List<Momentum> {
+  carpet(1.0)
+    .flat_map(p => [-2.0, 0.0, 2.0].map(shift => particle(1.0, p.rapidity() + shift, p.azimuth())))
+}
+
 test "a jet is too large if making it massless is" {
   steep = Momentum { px: 1 << 62, py: 0, pz: 99, energy: 100 }
-  background = carpet(1.0).flat_map(p => [-2.0, 0.0, 2.0].map(shift => {
-    particle(1.0, p.rapidity() + shift, p.azimuth())
-  }))
-
   expect cluster_corrected([steep], 3.0).jets[0].corrected == steep
-  expect cluster_corrected(background + [steep], 3.0) fails TooLarge { particle: 144 }
+  expect cluster_corrected(wide_carpet() + [steep], 3.0) fails TooLarge { particle: 144 }
+}
+
+fn two_prongs_on_a_carpet() -> CorrectedJet {
+  prongs = [particle(60.0, 0.25, pi / 12.0, 5.0), particle(20.0, -0.25, pi / 12.0, 5.0)]
+  event = cluster_corrected(prongs + carpet(8.0), 1.0, radius: 0.8, min_pt: F64(20 * gev))
+  [jet] = event.jets else panic("there should be one jet")
+  jet
+}
+
+test "corrected trimming removes the branches that only pileup made strong" {
+  jet = two_prongs_on_a_carpet()
+  expect jet.raw.particles.size == 9 and jet.probes.size == 766
+  expect has_pt(jet.raw.momentum(), 131.713) and has_pt(jet.corrected, 75.180)
+
+  trimmed = trim_corrected(jet)
+  expect trimmed.kept.map(branch => branch.raw.particles) == [[0, 32], [1, 20]]
+  expect trimmed.particles() == [0, 1, 20, 32] and probe_counts(trimmed.kept) == [100, 134]
+  expect has_pt(trimmed.kept[0].corrected, 60.090) and has_pt(trimmed.kept[1].corrected, 17.398)
+  expect probe_counts(trimmed.removed[..2]) == [90, 90]
+  expect trimmed.removed[..2].all(branch => has_pt(branch.corrected, 0.948))
+  expect probe_counts(trimmed.removed[2..]).sorted() == [112, 120, 120]
+  expect trimmed.removed[2..].all(branch => branch.is_all_pileup())
+  expect has_parts(trimmed.momentum, [74.848, 20.055, 11.693, 79.986])
+  expect jets.trim(jet.raw).kept.size == 7
+}
+
+test "a branch's fraction is of the corrected jet, and the hardest stays whatever that is" {
+  jet = two_prongs_on_a_carpet()
+  fraction = trim_corrected(jet).kept[1].corrected.pt() / jet.corrected.pt()
+  expect trim_corrected(jet, min_fraction: fraction).kept.size == 2
+  expect trim_corrected(jet, min_fraction: fraction * (1.0 + 3e-15)).kept.size == 1
+  expect probe_counts(trim_corrected(jet, min_fraction: 1.0).kept) == [100]
+  expect trim_corrected(jet, min_fraction: 0.0).kept.size == 7
+}
+
+test "the hardest branch is the one that's hardest after correction" {
+  prongs = [particle(50.0, 0.25, pi / 12.0), particle(49.9, 0.75, pi / 12.0)]
+  var holed = carpet(1.0)
+  _ = holed.remove(18)  // This leaves the first prong more probes.
+  jet = cluster_corrected(prongs + holed, 1.0, radius: 0.72).jets[0]
+  expect jets.trim(jet.raw, min_fraction: 1.0).particles() == [0, 31]
+  expect trim_corrected(jet, min_fraction: 1.0).particles() == [1, 43]
+}
+
+test "if every branch is all pileup, they tie for the hardest and leave no momentum" {
+  // The jet goes all around the beam, so its share has no pt, but its branches' shares do.
+  chessboard = List.filled_by(24, at => carpet(1.0)[2 * at + at / 6 % 2]) + [carpet(0.9)[1]]
+  [jet] =
+    cluster_corrected(chessboard, 1.0, radius: 10.0).jets else panic("there should be one jet")
+  trimmed = trim_corrected(jet)
+  expect trimmed.kept.size == 25 and trimmed.kept.all(branch => branch.is_all_pileup())
+  expect trimmed.momentum == Momentum { px: 0, py: 0, pz: 0, energy: 0 }
+}
+
+test "trimming fails if a branch is too large, or only their sum is" {
+  // Each of the two has far more pt than energy, and once it's massless has 7 times as much energy
+  // as pt. Much of their pt cancels in the jet.
+  (pt, culprit) = each((1 << 61, 144), ((1 << 60) + (1 << 50), 145))
+  east = Momentum { px: pt, py: 0, pz: 99, energy: 100 }
+  west = Momentum { ..east, px: -(1 << 60) }
+  [jet] = cluster_corrected(wide_carpet() + [east, west], 3.0, radius: 10.0).jets
+    else panic("there should be one jet")
+  expect trim_corrected(jet) fails TooLarge { particle: culprit }
 }
