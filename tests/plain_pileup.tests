@@ -47,15 +47,11 @@ fn plain_median(values: [F64]) -> F64 {
   (rest[0] + rest[1]) / 2.0
 }
 
-// Each probe's rapidity and azimuth, a row at a time.
-pub fn plain_probes(limit: F64) -> List<(F64, F64)> {
-  rows = 10 * rows_within(limit)
-  List.filled_by(rows * 120, at => {
-    (
-      limit * (F64(2 * (at / 120) + 1) / F64(rows) - 1.0),
-      pi * (F64(2 * (at % 120) + 1) / 120.0 - 1.0),
-    )
-  })
+// A probe's rapidity and azimuth. They're numbered a row at a time.
+pub fn plain_probe(number: Int, limit: F64) -> (F64, F64) {
+  along = F64(2 * (number / 120) + 1) / F64(10 * rows_within(limit))
+  around = F64(2 * (number % 120) + 1) / 120.0
+  (limit * (along - 1.0), pi * (around - 1.0))
 }
 
 fn squared_separation(probe: (F64, F64), rapidity: F64, azimuth: F64) -> F64 {
@@ -66,7 +62,7 @@ fn squared_separation(probe: (F64, F64), rapidity: F64, azimuth: F64) -> F64 {
 // For each probe, the first particle of the jet that gathers it. A vanishingly soft particle has an
 // infinite scale and changes no group, so it merges once it's closer to one than the next step is.
 pub fn plain_owners(particles: [Momentum], limit: F64, radius: F64) -> List<Int?> {
-  probes = plain_probes(limit)
+  probes = List.filled_by(1200 * rows_within(limit), at => plain_probe(at, limit))
   var model = Plain(particles, plain.anti_kt, radius)
   var joined: List<Int?> = List.filled(probes.size, none)
   while not model.active.is_empty() {
@@ -91,14 +87,28 @@ pub fn plain_owners(particles: [Momentum], limit: F64, radius: F64) -> List<Int?
   })
 }
 
+// For each of these probes, the nearest of these particles.
+pub fn plain_nearest(
+  particles: [Momentum],
+  members: [Size],
+  probes: [Size],
+  limit: F64,
+) -> List<Size> {
+  places = members.map(at => (plain_rapidity(particles[at]), plain_azimuth(particles[at])))
+  probes.map(probe => {
+    at = places.find_min_by(((y, phi)) => squared_separation(plain_probe(probe, limit), y, phi))
+    members[at else panic("a jet has a particle")]
+  })
+}
+
 pub fn plain_patch_area(limit: F64) -> F64 { 2.0 * limit * tau / F64(1200 * rows_within(limit)) }
 
 // The px, py, pz and energy that these probes carry, before they're rounded.
 pub fn plain_share(probes: [Size], limit: F64, d: F64, m: F64) -> [F64; 4] {
-  (all, area) = (plain_probes(limit), plain_patch_area(limit))
+  area = plain_patch_area(limit)
   var sum = [0.0; 4]
   for probe in probes {
-    (y, phi) = all[probe]
+    (y, phi) = plain_probe(probe, limit)
     carried = [d * phi.cos(), d * phi.sin(), (d + m) * y.sinh(), (d + m) * y.cosh()]
     for at in 0..4 { sum[at] += area * carried[at] }
   }
