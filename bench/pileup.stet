@@ -22,7 +22,8 @@ fn report(count: Size, limit: RapidityLimit, radius: Radius) {
     (plain, clustering) = (plain + (middle - start), clustering + (clustered - middle))
   }
 
-  label = "{count.with_commas().pad_start(9)} particles, limit {limit}, radius {radius.to_fixed(1)}:"
+  label =
+    "{count.with_commas().pad_start(9)} particles, limit {limit}, radius {radius.to_fixed(1)}:"
   times = "corrected {mean(clustering, events)}, trim {mean(trimming, events)}"
   Console.print("{label} plain {mean(plain, events)}, {times}  ({branches} branches)")
 }

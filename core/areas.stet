@@ -11,6 +11,7 @@
 // Finishing a jet makes no new cluster, and is no more distant than the next merge. So it wins no
 // bid that wouldn't win anyway, and the merges are all that's needed.
 
+import bitset { BitSet }
 import ./band { Band }
 import ./clustering { Measure, Radius }
 import ./direction { Direction }
@@ -72,11 +73,9 @@ fn retraced(particles: [Momentum], merges: [Merge], radius: Radius) -> (List<Clu
   (clusters, distances)
 }
 
-// Each probe's lowest bid and its bidder, and a queue of the probes whose bids could still lose.
-type Auction { band: Band, bids: List<F64>, bidders: List<u32?>, open: Queue }
-
-// This replaces a bid that has won, so that no other is lower.
-const won = 0.0
+// Each probe's lowest bid and its bidder. A probe is open until a bid wins it, and is in the queue
+// while it's open and has a bid.
+type Auction { band: Band, bids: List<F64>, bidders: List<u32?>, open: BitSet, queue: Queue }
 
 fn Auction.new(band: Band) -> Auction {
   count = band.probe_count()
@@ -84,26 +83,26 @@ fn Auction.new(band: Band) -> Auction {
     band,
     bids: List.filled(count, F64.infinity()),
     bidders: List.filled(count, none),
-    open: Queue(count),
+    open: BitSet().complement(count),
+    queue: Queue(count),
   }
 }
 
 fn Auction.take_bids(edit self, cluster: Cluster) {
-  band = @band
-  band.each_probe_around(cluster.direction, cluster.highest_bid / cluster.weight, probe => {
-    if @bids[probe] == won { return }
-
-    bid = cluster.direction.separation(band.direction_of(probe)) * cluster.weight
-    if bid < min(cluster.highest_bid, @bids[probe]) {
-      (@bids[probe], @bidders[probe]) = (bid, cluster.name)
-      @open.put(u32(probe), bid)
-    }
+  @band.each_run_around(cluster.direction, cluster.highest_bid / cluster.weight, (start, end) => {
+    @open.each_in(start, end, probe => {
+      bid = cluster.direction.separation(@band.direction_of(probe)) * cluster.weight
+      if bid < min(cluster.highest_bid, @bids[probe]) {
+        (@bids[probe], @bidders[probe]) = (bid, cluster.name)
+        @queue.put(u32(probe), bid)
+      }
+    })
   })
 }
 
 fn Auction.close_bids_up_to(edit self, distance: F64) {
-  while @open.first_within(distance) is some(probe) {
-    @bids[probe] = won
+  while @queue.first_within(distance) is some(probe) {
     @open.remove(probe)
+    @queue.remove(probe)
   }
 }

@@ -54,23 +54,24 @@ inline fn place_of(coordinate: F64, count: Int, side: F64) -> F64 {
   coordinate / side + F64(count / 2) - 0.5
 }
 
-// Calls `visit` once with each probe that's within `reach` of a direction, both along the beam and
-// around it.
-pub inline fn Band.each_probe_around(self, from: Direction, reach: F64, visit: fn(Probe)) {
+// Calls `visit` with the start and end of each run of probes that are within `reach` of a
+// direction.
+pub inline fn Band.each_run_around(self, from: Direction, reach: F64, visit: fn(Probe, Probe)) {
   (rows, height) = (@probe_rows(), @patch_height())
   first_row = place_of(from.rapidity - reach, rows, height).ceil().to_int_clamped(0, rows)
   last_row = place_of(from.rapidity + reach, rows, height).floor().to_int_clamped(-1, rows - 1)
-
-  // The columns can run past either end of a row, and then wrap around.
-  turn = min(reach, tau)
-  first = place_of(from.azimuth - turn, probe_columns, patch_width).ceil().to_int()
-    else panic("an azimuth is finite")
-  last = place_of(from.azimuth + turn, probe_columns, patch_width).floor().to_int()
-    else panic("an azimuth is finite")
-  start = first.floor_mod(probe_columns)
-  end = start + min(last - first + 1, probe_columns)
+  middle = place_of(from.azimuth, probe_columns, patch_width)
   for row in first_row..=last_row {
-    for column in start..min(end, probe_columns) { visit(row * probe_columns + column) }
-    for column in 0..end - probe_columns { visit(row * probe_columns + column) }
+    along = centre(row, rows, height) - from.rapidity
+    half = min(max(reach * reach - along * along, 0.0).sqrt(), tau) / patch_width
+    first = (middle - half).ceil().to_int() else panic("an azimuth is finite")
+    last = (middle + half).floor().to_int() else panic("an azimuth is finite")
+
+    // The columns can run past the end of the row, and then wrap around.
+    start = first.floor_mod(probe_columns)
+    end = start + min(last - first + 1, probe_columns)
+    origin = row * probe_columns
+    visit(origin + start, origin + min(end, probe_columns))
+    if end > probe_columns { visit(origin, origin + end - probe_columns) }
   }
 }

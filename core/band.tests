@@ -18,10 +18,11 @@ test "a look around a direction meets each probe within reach once, also across 
   band = Band(0.5 + rng.float())
   from = Direction { rapidity: 3.0 * rng.float() - 1.5, azimuth: tau * rng.float() - pi }
   reach = if rng.chance(0.1) { F64.infinity() } else { 4.0 * rng.float().powi(2) }
-  band.each_probe_around(from, reach, probe => met.push(probe))
-  expect met.sorted() == List.filled_by(band.probe_count(), at => Size(at)).filter(probe => {
-    to = band.direction_of(probe)
-    (to.rapidity - from.rapidity).abs() <= reach
-      and pi - (pi - (to.azimuth - from.azimuth).abs()).abs() <= reach
+  band.each_run_around(from, reach, (start, end) => {
+    for probe in start..end { met.push(probe) }
   })
+
+  expect met.sorted() == List
+    .filled_by(band.probe_count(), at => Size(at))
+    .filter(probe => from.separation(band.direction_of(probe)) <= reach)
 }
