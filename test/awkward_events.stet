@@ -1,7 +1,7 @@
 // Looks for a valid call that panics or doesn't end, since nothing proves that the searches can't.
 // Each event mixes several kinds of extreme particle, and some are large enough for every search.
 
-import jets { Momentum }
+import jets { Momentum, TooLarge }
 import math { pi, tau }
 import random { Rng }
 import ../demo/collisions { particle }
@@ -52,6 +52,19 @@ fn try_event(seed: Size) {
   for jet in jets.cluster(particles, any_radius(edit rng)).jets {
     if jets.trim(jet, any_radius(edit rng), rng.float()).kept.is_empty() {
       panic("no branch stayed")
+    }
+  }
+
+  // A particle can have far more pt than energy, so making its jet massless can be too large.
+  _ = try_correction(edit rng, particles) catch TooLarge(_) {}
+}
+
+fn try_correction(edit rng: Rng, particles: [Momentum]) {
+  limit = [0.5, 10.0, 0.5 * 20.0.pow(rng.float())][rng.below(3)]
+  for jet in jets.cluster_corrected(particles, limit, any_radius(edit rng)).jets {
+    if not jet.corrected.has_rapidity() { panic("a corrected jet has no rapidity") }
+    if jets.trim_corrected(jet, any_radius(edit rng), rng.float()).kept.is_empty() {
+      panic("no corrected branch stayed")
     }
   }
 }

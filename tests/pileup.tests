@@ -182,3 +182,34 @@ test "trimming fails if a branch is too large, or only their sum is" {
     else panic("there should be one jet")
   expect trim_corrected(jet) fails TooLarge { particle: culprit }
 }
+
+test "a share may have more energy than an Int holds" {
+  // The jet takes in the whole band, whose ends carry thousands of times more energy than pt.
+  rows = List.filled_by(21 * 12, at => {
+    place = particle(1.0, 0.5 * F64(at / 12) - 5.25, pi * (F64(at % 12) - 5.5) / 6.0)
+    Momentum { ..place, px: place.px << 30, py: place.py << 30 }
+  })
+
+  [jet] = cluster_corrected(rows + [particle(1e9, 0.0, 0.0)], 10.0, radius: 100.0).jets
+    else panic("there should be one jet")
+  expect jet.probes.size == 48_000 and jet.corrected.has_rapidity()
+  expect jet.corrected.pt().is_near(1e15, 1e6) and F64(jet.corrected.energy).is_near(1e15, 1e6)
+}
+
+test "any momenta, with any radius and limit, are accounted for or too large" (
+  particles: List<Momentum>,
+  limit: RapidityLimit,
+  radius: jets.Radius,
+  min_pt: jets.Threshold,
+) {
+  event = cluster_corrected(particles, limit, radius, min_pt) catch _ {
+    // Making a jet massless multiplies its pt by cosh 10 at most.
+    most = Int.max_value() / particles.size / 100_000
+    expect particles.any(p => [p.px, p.py, p.energy].any(part => i128(part).abs() > most))
+    return
+  }
+
+  seen = event.jets.flat_map(jet => jet.raw.particles) + event.rejected.map(entry => entry.particle)
+  expect seen.sorted() == List.filled_by(particles.size, index => Size(index))
+  expect event.jets.all(jet => jet.corrected.has_rapidity() and jet.corrected.pt() >= min_pt)
+}
