@@ -6,7 +6,7 @@ pub module
 import ./core/assembly { are_in_soft_jets, rejections }
 import ./core/band { Band }
 import ./core/clustering
-import ./core/corrected_jet
+import ./core/corrected_jet { are_in_corrected_order, particle_count, probe_count }
 import ./core/corrected_trimming
 import ./core/event as events { grouping }
 import ./core/jet as trees { appearances, are_hardest_first, jets_total, total_of }
@@ -232,22 +232,97 @@ pub fn cluster_corrected(
   radius: Radius = 0.4,
   min_pt: Threshold = 0.0,
 ) -> CorrectedEvent fails TooLarge {
+  spec within = screen_within(particles, rapidity_limit).0
+  spec usual = events.gather(within, within.map(index => particles[index]), :anti_kt, radius, 0.0).0
+
   require particles.size <= u32.max_value()
+  claim if succeeds {
+    every index: Int {
+      particle_count(result.jets, index) + rejections(result.rejected, index)
+        == Int(0 <= index < particles.size)
+    }
+  }
+
+  // Each jet, with its tree, is one that plain clustering makes of the particles within the limit.
+  claim if succeeds {
+    result.near_ties == usual.near_ties
+      and every jet in result.jets { usual.jets.has(jet.raw) and jet.raw.is_made_of(particles) }
+  }
+
+  claim if succeeds {
+    every probe: Int { probe_count(result.jets, probe) <= 1 }
+  }
+
+  claim if succeeds {
+    are_in_corrected_order(result.jets) and every jet in result.jets {
+      jet.corrected.has_rapidity() and jet.corrected.pt() >= min_pt
+    }
+  }
+
+  // A particle that's within the limit is only rejected with its jet, and any other for its own
+  // sake.
+  claim if succeeds {
+    every entry in result.rejected {
+      entry.particle < particles.size
+        and if not has_direction(particles[entry.particle]) {
+          entry.reason == reason_to_reject(particles[entry.particle])
+        } else if particles[entry.particle].rapidity().abs() < rapidity_limit {
+          entry.reason is :all_pileup or (entry.reason is :soft_jet and min_pt > 0.0)
+        } else {
+          entry.reason is :beyond_limit
+        }
+    }
+  }
+
+  claim if succeeds {
+    every jet in result.jets {
+      every index in jet.raw.particles { is_within(particles, index, rapidity_limit) }
+    }
+  }
 
   (accepted, left_out) = screen_within(particles, rapidity_limit)
   check_sums_fit(particles, accepted)
   momenta = accepted.map(index => particles[index])
   var event = pileup.gather(accepted, momenta, Band(rapidity_limit), radius, min_pt)
+  prove every entry in event.rejected { is_within(particles, entry.particle, rapidity_limit) }
   event.rejected.append(left_out)
   event.rejected.sort_by_int(entry => entry.particle)
   event
 }
 
+spec fn is_within(particles: [Momentum], index: Int, limit: F64) -> Bool {
+  0 <= index < particles.size
+    and has_direction(particles[index])
+    and particles[index].rapidity().abs() < limit
+}
+
 // Like `screen`, but it also rejects the particles that are beyond the limit.
 fn screen_within(particles: [Momentum], limit: RapidityLimit) -> (List<Size>, List<Rejected>) {
+  claim every index: Int {
+    result.0.count(each => each == index) + rejections(result.1, index)
+      == Int(0 <= index < particles.size)
+  }
+
+  claim every index in result.0 { is_within(particles, index, limit) }
+  claim every entry in result.1 {
+    entry.particle < particles.size
+      and if has_direction(particles[entry.particle]) {
+        entry.reason is :beyond_limit and not (particles[entry.particle].rapidity().abs() < limit)
+      } else {
+        entry.reason == reason_to_reject(particles[entry.particle])
+      }
+  }
+
   var (directed, rejected) = screen(particles)
   var accepted = List<Size>()
-  for index in directed {
+  for at, index in directed {
+    invariant every other: Int {
+      accepted.count(each => each == other)
+          + rejections(rejected, other)
+          + directed[at..].count(each => each == other)
+        == Int(0 <= other < particles.size)
+    }
+
     if particles[index].rapidity().abs() < limit {
       accepted.push(index)
     } else {
@@ -265,6 +340,46 @@ pub fn trim_corrected(
   radius: Radius = 0.2,
   min_fraction: Fraction = 0.05,
 ) -> CorrectedTrimmed fails TooLarge {
+  // The branches are plain trimming's, and share out exactly the jet's particles and probes.
+  claim if succeeds {
+    is_permutation(
+      (result.kept + result.removed).map(branch => branch.raw),
+      trimming.trim(jet.raw, radius, 0.0).kept,
+    )
+  }
+
+  claim if succeeds {
+    every index: Int {
+      particle_count(result.kept + result.removed, index)
+        == jet.raw.particles.count(each => each == index)
+    }
+  }
+
+  claim if succeeds {
+    every probe: Int {
+      probe_count(result.kept + result.removed, probe) == jet.probes.count(each => each == probe)
+    }
+  }
+
+  claim if succeeds {
+    not result.kept.is_empty() and are_in_corrected_order(result.kept + result.removed)
+  }
+
+  claim if succeeds {
+    every at, branch in result.kept + result.removed {
+      (at >= result.kept.size)
+        == (branch.corrected.pt() < result.kept[0].corrected.pt()
+          and jet.corrected.pt() > 0.0
+          and branch.corrected.pt() / jet.corrected.pt() < min_fraction * (1.0 - 1e-15))
+    }
+  }
+
+  claim if succeeds {
+    every part: Part {
+      part_of(result.momentum, part) == result.kept.sum(branch => part_of(branch.corrected, part))
+    }
+  }
+
   corrected_trimming.trim(jet, radius, min_fraction)
 }
 

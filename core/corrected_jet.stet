@@ -4,7 +4,7 @@ import ./background { Background }
 import ./band { Probe }
 import ./correction
 import ./event { TooLarge }
-import ./jet { Jet }
+import ./jet { Jet, appearances }
 import ./momentum { Momentum }
 
 // `raw` has the particles, the tree and the raw momentum. The probes are in rising order.
@@ -13,6 +13,23 @@ pub type CorrectedJet {
   pub readonly corrected: Momentum,
   pub readonly probes: List<Probe>,
   internal readonly background: Background,
+}
+  claim correction.corrected(@raw.momentum(), @background.share_of(@probes)) == some(@corrected)
+  claim @corrected == correction.zero or @corrected.has_rapidity()
+
+// How many times a particle is listed in these jets.
+pub spec fn particle_count(jets: [CorrectedJet], index: Int) -> Int {
+  jets.sum(jet => jet.raw.particles.count(each => each == index))
+}
+
+pub spec fn probe_count(jets: [CorrectedJet], probe: Int) -> Int {
+  jets.sum(jet => jet.probes.count(each => each == probe))
+}
+
+pub spec fn are_in_corrected_order(jets: [CorrectedJet]) -> Bool {
+  every at, jet in jets {
+    every earlier in 0..at { jets[earlier].corrected.pt() >= jet.corrected.pt() }
+  }
 }
 
 fn CorrectedJet.new(
@@ -41,6 +58,21 @@ pub fn correct_all(
   anchors: [Anchor],
   background: Background,
 ) -> List<CorrectedJet> {
+  claim if succeeds { is_permutation(result.map(jet => jet.raw), old jets) }
+  claim if succeeds {
+    every index: Int {
+      particle_count(result, index) == appearances(old jets, index)
+    }
+  }
+
+  claim if succeeds {
+    every probe: Int {
+      probe_count(result, probe) == anchors.count(anchor => anchor.probe == probe)
+    }
+  }
+
+  claim if succeeds { are_in_corrected_order(result) }
+
   var probes = probes_by_jet(jets, anchors), corrected = List<CorrectedJet>()
   for at, raw in take jets { corrected.push(CorrectedJet(raw, probes[at], background)) }
   corrected.sort_by(jet => -jet.corrected.pt())
@@ -48,6 +80,12 @@ pub fn correct_all(
 }
 
 fn probes_by_jet(jets: [Jet], anchors: [Anchor]) -> List<List<Probe>> {
+  claim result.size == jets.size
+  claim every probe: Int {
+    result.sum(own => own.count(each => each == probe))
+      == anchors.count(anchor => anchor.probe == probe)
+  }
+
   var jet_by_particle = Map<Size, Size>()
   for at, jet in jets {
     for particle in jet.particles { jet_by_particle[particle] = at }

@@ -5,7 +5,7 @@ import ./clustering { NearTie, Radius }
 import ./corrected_jet { Anchor, CorrectedJet, correct_all, too_large }
 import ./direction { Direction }
 import ./jet { Jet }
-import ./momentum { Momentum }
+import ./momentum { Momentum, Part, part_of }
 import ./trimming { Fraction, Trimmed, rounding_margin, split_off_weak }
 
 // Like a Trimmed, but `momentum` is the sum of the kept branches' corrected momenta, and the branch
@@ -38,6 +38,12 @@ pub fn trim(whole: CorrectedJet, radius: Radius, min_fraction: Fraction) -> Corr
 
 // Returns none if the total doesn't fit, whatever the sums on the way to it do.
 fn corrected_total(branches: [CorrectedJet]) -> Momentum? {
+  claim if result is some(total) {
+    every part: Part {
+      part_of(total, part) == branches.sum(branch => part_of(branch.corrected, part))
+    }
+  }
+
   Momentum {
     px: try Int.of(branches.sum(branch => i128(branch.corrected.px))),
     py: try Int.of(branches.sum(branch => i128(branch.corrected.py))),
@@ -49,6 +55,10 @@ fn corrected_total(branches: [CorrectedJet]) -> Momentum? {
 type Leaf { particle: Size, direction: Direction }
 
 fn nearest_particles(jet: Jet, probes: [Probe], band: Band) -> List<Anchor> {
+  claim every probe: Int {
+    result.count(anchor => anchor.probe == probe) == probes.count(each => each == probe)
+  }
+
   var leaves = List.filled_by(jet.particles.size, at => Leaf {
     particle: jet.particles[at],
     direction: Direction(jet.tree[at].momentum),
