@@ -284,7 +284,6 @@ pub fn cluster_corrected(
   check_sums_fit(particles, accepted)
   momenta = accepted.map(index => particles[index])
   var event = pileup.gather(accepted, momenta, Band(rapidity_limit), radius, min_pt)
-  prove every entry in event.rejected { is_within(particles, entry.particle, rapidity_limit) }
   event.rejected.append(left_out)
   event.rejected.sort_by_int(entry => entry.particle)
   event

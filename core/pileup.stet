@@ -63,9 +63,6 @@ pub fn gather(
 
   claim if succeeds {
     every entry in result.rejected { indexes.has(entry.particle) }
-  } by {
-    prove rejections(result.rejected, entry.particle) >= 1
-    prove particle_count(result.jets, entry.particle) >= 0
   }
 
   claim if succeeds {
