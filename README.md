@@ -1,5 +1,5 @@
 # jets
-A Stet package that gathers the particles of a simulated collision into jets, by the anti-kT measure. It returns each jet with its merge tree, and trims a jet down to its strong inner branches.
+A Stet package that gathers the particles of a simulated collision into jets, by the anti-kT measure. It returns each jet with its merge tree, and trims a jet down to its strong inner branches. It can also [correct jets for pileup](#pileup).
 
 Add it to your project with `stet add PATH/TO/THIS/FOLDER physics/jets`, and then:
 
@@ -53,6 +53,71 @@ A `tree` is a list of nodes that ends with `jet.root()`. A node has a `momentum`
 ## Trimming
 `trim(jet, radius: 0.2, min_fraction: 0.05)` regroups a jet into narrow branches by the kT measure, and removes those with less than `min_fraction` of its transverse momentum. **The hardest branch always stays,** with any that are just as hard, whereas the usual recipe can leave nothing. The result has the trimmed `momentum` and `particles()`, the `kept` and `removed` branches, and its own `near_ties`. Each branch is a `Jet` with a tree of its own.
 
+## Pileup
+A realistic collision comes with thousands of unrelated soft particles, which make every jet too hard. `cluster_corrected` and `trim_corrected` measure that background and subtract it. **They suppose that it's even,** all around the beam and up to the rapidity limit that you give. So choose a limit that your particles fill: where the background is denser than its median, too little is subtracted, and where it's thinner, too much.
+
+```stet
+import physics/jets { Momentum }
+
+fn massless(pt: F64, rapidity: F64, azimuth: F64) -> Momentum {
+  Momentum {
+    px: (pt * azimuth.cos()).round().to_int_clamped(),
+    py: (pt * azimuth.sin()).round().to_int_clamped(),
+    pz: (pt * rapidity.sinh()).round().to_int_clamped(),
+    energy: (pt * rapidity.cosh()).round().to_int_clamped(),
+  }
+}
+
+fn in_gev(kev: F64) -> Text { (kev / 1e6).to_fixed(1) }
+
+fn main() {
+  // One particle of 50 GeV, among 6,000 of 0.5 GeV that are spread evenly up to a rapidity of 5.
+  particles = [massless(50e6, 0.0, 0.0)]
+    + List.filled_by(6000, at => massless(0.5e6, (F64(at) + 0.5) / 600.0 - 5.0, 2.4 * F64(at)))
+
+  event = jets.cluster_corrected(particles, rapidity_limit: 4.0, min_pt: 20e6)
+  Console.print("the background has {in_gev(event.pt_density)} GeV for each unit of area")
+  for jet in event.jets {
+    trimmed = jets.trim_corrected(jet)
+    Console.print("a jet with an area of {jet.area().to_fixed(2)}")
+    Console.print("  raw: {in_gev(jet.raw.momentum().pt())} GeV")
+    Console.print("  corrected: {in_gev(jet.corrected.pt())} GeV")
+    Console.print("  trimmed: {in_gev(trimmed.momentum.pt())} GeV")
+  }
+}
+```
+```text
+the background has 47.7 GeV for each unit of area
+a jet with an area of 0.51
+  raw: 73.5 GeV
+  corrected: 49.8 GeV
+  trimmed: 50.0 GeV
+```
+With the same threshold, plain `cluster` finds 95 jets there.
+
+`cluster_corrected(particles, rapidity_limit, radius: 0.4, min_pt: 0.0)` takes a limit from 0.5 to 10. The particles whose |rapidity| is below it are clustered as usual.
+
+| In a `CorrectedEvent` | What it has |
+|-|-|
+| `jets` | The jets, with the hardest after correction first. Each has its `corrected` momentum, its `area()`, its `probes`, and `raw`, which is the usual `Jet` with its particles, tree and momentum. |
+| `rejected` | As in an `Event`, but `soft_jet` goes by corrected pt, and there are two more reasons. `beyond_limit` is for a particle that has a direction, and `all_pileup` comes before `soft_jet`. |
+| `near_ties` | As in an `Event`. |
+| `pt_density`, `mass_density` | The background, in your unit for each unit of area. |
+
+**Densities.** The band within the limit is cut into equal cells, in 4 × limit rows (rounded up) and 12 columns from azimuth −π. The pt density d is the median of the cells' summed pt, counting empty ones, divided by a cell's area. The mass density m is the same for each particle's √(energy² − pz²) − pt, or 0 if that's negative.
+
+**Areas.** Each cell has 10 × 10 patches with a probe at each centre. Probes are numbered from the lowest rapidity and azimuth, 120 to a row. One belongs to the jet, kept or rejected, that would gather a vanishingly soft particle put there, and a jet's area is that of its probes' patches. A tie for a cell or a probe may go either way, and isn't reported.
+
+**Correction.** A probe at rapidity y and azimuth φ carries its patch's area times (d cos φ, d sin φ, (d + m) sinh y, (d + m) cosh y). A jet's share is its probes' sum, rounded to whole units. The first rule that applies gives the corrected momentum:
+1. If the share is zero, it's the raw momentum.
+2. If the share has at least the jet's pt, it's zero, and the jet is all pileup.
+3. If raw minus share has at least as much energy as total momentum, it's exactly that.
+4. Otherwise it has that difference's px and py, and is massless at the raw jet's rapidity, to rounding.
+
+`trim_corrected(jet, radius: 0.2, min_fraction: 0.05)` finds the same branches as `trim`, gives each probe to the branch of the jet's nearest particle, and corrects each branch by those rules. Their order and which are weak go by corrected pt, and the trimmed `momentum` is the sum of the kept branches' corrected momenta. A branch can be `is_all_pileup()`. If they all are, the trimmed momentum is zero, and so has no rapidity.
+
+Both calls also fail with `TooLarge` if a corrected or trimmed momentum doesn't fit in Ints.
+
 ## Near ties
 A step either merges two clusters or finishes one as a jet. Two steps are a near tie if an error of 10⁻¹² in each one's separation (or the radius) could swap them. Clustering carries on, and reports the `chosen` step and one `rival`, as `:merge(a, b)` or `:finish(a)`. A cluster is named there by the lowest index of its particles.
 
@@ -77,6 +142,20 @@ Time grows with the square of the number of particles that are within a radius o
 
     stet build bench/main.stet -o tmp/bench && tmp/bench
 
+Pileup correction adds a cost that depends mostly on the number of probes that jets cover. With a limit of 5, these are rough times for `cluster_corrected`, and for `trim_corrected` on every jet:
+
+| Particles | Radius | Cluster | Trim |
+|-:|-:|-:|-:|
+| 100 | 0.4 | 1.5 ms | 0.5 ms |
+| 10,000 | 0.4 | 15 ms | 4 ms |
+| 10,000 | 1 | 19 ms | 7 ms |
+| 10,000 | 3 | 60 ms | 17 ms |
+| 1,000,000 (with near ties, in 330 MB) | 0.4 | 54 s | 1 s |
+
+An event that's slow to cluster or trim without correction is as slow with it. To time it yourself:
+
+    stet build bench/pileup.stet -o tmp/pileup && tmp/pileup
+
 A theorist's sample of 4,700 collisions has 4.2 million particles. Clustering it at two radii and trimming the hard jets takes about 2.3 s, in 2.4 MB:
 
     stet build bench/sample.stet -o tmp/sample && tmp/sample
@@ -84,7 +163,7 @@ A theorist's sample of 4,700 collisions has 4.2 million particles. Clustering it
 ## What's proved, and what's tested
 A search chooses the merges, and the jets are then built from its steps. The building is proved, and so are some parts of the searches. **That a search chooses the right steps is only tested.**
 
-**Checked on every call,** with a panic: a search's steps merge or finish each cluster exactly once. The proofs about `cluster` and `trim` start from that check. It's also checked that a radius is positive and finite, `min_pt` isn't negative, `min_fraction` is from 0 to 1, there are fewer than 2³² particles, and no sum overflows.
+**Checked on every call,** with a panic: a search's steps merge or finish each cluster exactly once. The proofs about `cluster` and `trim` start from that check. It's also checked that a radius is positive and finite, `min_pt` isn't negative, `min_fraction` is from 0 to 1, a rapidity limit is from 0.5 to 10, there are fewer than 2³² particles, and no sum overflows.
 
 **Proved of `cluster` and `trim`,** for every call that returns:
 - Every particle ends in exactly one jet or in the rejected list.
@@ -94,6 +173,16 @@ A search chooses the merges, and the jets are then built from its steps. The bui
 - A tree's leaves are its jet's particles, with the momenta that you gave. Each node but the root is in exactly one merge, and each merge has exactly the sum of its two branches' momenta.
 - A jet, a branch and a trimmed jet each have exactly the sum of their particles' momenta. The trimmed momentum and the removed branches add up to the jet's.
 - Trimming puts each of a jet's particles in exactly one kept or removed branch. It removes just the branches that are both softer than the hardest and below `min_fraction`, less a part in 10¹⁵ for rounding.
+
+**Proved of `cluster_corrected` and `trim_corrected`,** for every call that returns a result:
+- Every particle ends in exactly one jet or in the rejected list. One that has no direction, or whose `rapidity()` is beyond the limit, is rejected with that reason. Any other is only rejected as all pileup or as a soft jet.
+- Each jet, with its tree, is one that plain clustering makes of the particles within the limit, and the near ties are the same. The branches are those of plain trimming.
+- No probe counts for two jets that are returned, and a jet's branches share out exactly its probes and its particles.
+- Given its share, a jet's or a branch's corrected momentum follows rules 1 to 3, and under rule 4 has the right px and py.
+- A returned jet's corrected momentum has a rapidity, and isn't below `min_pt`. Jets and branches come with the hardest after correction first.
+- Trimming removes just the branches that are weak by corrected pt, with the same edges as above, and the trimmed momentum is exactly the sum of the kept ones' corrected momenta.
+
+**The size of a correction is only tested.** The densities, which jet or branch gets each probe, the shares, rule 4's pz and energy, and which jets are rejected are compared with a plain version (tests/plain_pileup.tests) on generated events. In events of 8,000 particles, a sample of probes is checked by putting a very soft particle there and clustering again. When these calls fail with `TooLarge` is only tested too.
 
 **Proved of parts of the searches.** That the searches put these parts together rightly is only tested.
 
