@@ -1,10 +1,11 @@
 // Gathers the particles of a simulated collision into jets, by the anti-kT measure, and trims them.
-// It can also correct them for pileup.
+// It can also centre them, and correct them for pileup.
 
 pub module
 
 import ./core/assembly { are_in_soft_jets, rejections }
 import ./core/band { Band }
+import ./core/centring
 import ./core/clustering
 import ./core/corrected_jet { are_in_corrected_order, particle_count, probe_count }
 import ./core/corrected_trimming
@@ -222,6 +223,10 @@ pub fn trim(jet: Jet, radius: Radius = 0.2, min_fraction: Fraction = 0.05) -> Tr
 
   trimming.trim(jet, radius, min_fraction)
 }
+
+// Turns a jet around the beam and boosts it along the beam, to rapidity 0 and azimuth 0. It keeps
+// its particles and its merges. A jet with no transverse momentum is only boosted.
+pub fn centre(jet: Jet) -> Jet fails TooLarge { centring.centre(jet) }
 
 // Clusters the particles whose |rapidity| is below the limit, and subtracts from each jet its share
 // of the pileup, which is taken to be even up to that limit. `min_pt` and the order of the jets go

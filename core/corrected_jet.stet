@@ -3,7 +3,7 @@
 import ./background { Background }
 import ./band { Probe }
 import ./correction
-import ./event { TooLarge }
+import ./event { too_large }
 import ./jet { Jet, appearances }
 import ./momentum { Momentum }
 
@@ -40,10 +40,6 @@ fn CorrectedJet.new(
   corrected =
     correction.corrected(raw.momentum(), background.share_of(probes)) else fail too_large(raw)
   CorrectedJet { raw, corrected, probes, background }
-}
-
-pub fn too_large(raw: Jet) -> TooLarge {
-  TooLarge { particle: raw.particles.last() else panic("a jet has a particle") }
 }
 
 pub fn CorrectedJet.area(self) -> F64 { F64(@probes.size) * @background.band.patch_area() }

@@ -2,8 +2,9 @@
 
 import ./band { Band, Probe }
 import ./clustering { NearTie, Radius }
-import ./corrected_jet { Anchor, CorrectedJet, correct_all, too_large }
+import ./corrected_jet { Anchor, CorrectedJet, correct_all }
 import ./direction { Direction }
+import ./event { too_large }
 import ./jet { Jet }
 import ./momentum { Momentum, Part, part_of }
 import ./trimming { Fraction, Trimmed, rounding_margin, split_off_weak }

@@ -20,6 +20,10 @@ pub TooLarge is Shown {
   }
 }
 
+pub fn too_large(whole: Jet) -> TooLarge {
+  TooLarge { particle: whole.particles.last() else panic("a jet has a particle") }
+}
+
 // Clusters some of the caller's particles, which have these indexes and momenta. The search's
 // steps come back too, and name the particles by their positions in these two lists.
 pub fn gather(
