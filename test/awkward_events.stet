@@ -1,7 +1,7 @@
 // Looks for a valid call that panics or doesn't end, since nothing proves that the searches can't.
 // Each event mixes several kinds of extreme particle, and some are large enough for every search.
 
-import jets { Momentum, TooLarge }
+import jets { Jet, Momentum, TooLarge }
 import math { pi, tau }
 import random { Rng }
 import ../demo/collisions { particle }
@@ -49,7 +49,8 @@ fn try_event(seed: Size) {
     particles.push(particle_of(edit rng, kind, earlier))
   }
 
-  for jet in jets.cluster(particles, any_radius(edit rng)).jets {
+  found = jets.cluster(particles, any_radius(edit rng)).jets
+  for jet in found {
     if jets.trim(jet, any_radius(edit rng), rng.float()).kept.is_empty() {
       panic("no branch stayed")
     }
@@ -57,6 +58,23 @@ fn try_event(seed: Size) {
 
   // A particle can have far more pt than energy, so making its jet massless can be too large.
   _ = try_correction(edit rng, particles) catch TooLarge(_) {}
+  for jet in found { try_centring(edit rng, jet) }
+}
+
+fn try_centring(edit rng: Rng, jet: Jet) {
+  centred = jets.centre(jet) catch TooLarge(_) {
+    // Only a turn makes a sum larger, and then it's at most the sum of the particles' pt.
+    if jet.tree[..jet.particles.size].sum(leaf => leaf.momentum.pt()) > 9.22e18 { return }
+    panic("a jet that fits wasn't centred")
+  }
+
+  if not centred.tree.all(node => node.momentum.has_rapidity()) {
+    panic("a centred node has no rapidity")
+  }
+
+  for branch in jets.trim(centred, any_radius(edit rng), rng.float()).kept {
+    _ = jets.centre(branch)
+  }
 }
 
 fn try_correction(edit rng: Rng, particles: [Momentum]) {

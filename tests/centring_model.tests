@@ -1,0 +1,90 @@
+// Compares centring with a plain version in floats, on generated jets.
+
+import jets { Jet, Momentum, Node, centre, cluster, trim }
+import random
+import ../demo/collisions { collision }
+import ./generators { of_any_size }
+
+// The turn and the boost as they're usually written. Near the beam, these lose their precision.
+fn plainly_centred(p: Momentum, axis: Momentum) -> [F64; 4] {
+  (y, phi) = ((F64(axis.pz) / F64(axis.energy)).atanh(), F64(axis.py).atan2(F64(axis.px)))
+  (px, py, pz, energy) = (F64(p.px), F64(p.py), F64(p.pz), F64(p.energy))
+  [
+    px * phi.cos() + py * phi.sin(),
+    py * phi.cos() - px * phi.sin(),
+    pz * y.cosh() - energy * y.sinh(),
+    energy * y.cosh() - pz * y.sinh(),
+  ]
+}
+
+// The same boost divides energy + pz by eʸ, and multiplies energy - pz by it, at any rapidity.
+fn centred_by_scaling(p: Momentum, axis: Momentum) -> [F64; 4] {
+  factor = (F64(i128(axis.energy) + axis.pz) / F64(i128(axis.energy) - axis.pz)).sqrt()
+  (forward, backward) = (F64(i128(p.energy) + p.pz) / factor, F64(i128(p.energy) - p.pz) * factor)
+  turned = plainly_centred(p, axis)
+  [turned[0], turned[1], (forward - backward) / 2.0, (forward + backward) / 2.0]
+}
+
+fn expect_near(p: Momentum, exact: [F64; 4]) {
+  (across, along) = (max(2.0, 1e-12 * exact[0].hypot(exact[1])), max(2.0, 1e-12 * exact[3]))
+  expect F64(p.px).is_near(exact[0], across) and F64(p.py).is_near(exact[1], across)
+  expect F64(p.pz).is_near(exact[2], along) and F64(p.energy).is_near(exact[3], along)
+}
+
+fn branches_of(node: Node) -> (Size, Size) {
+  :merge(harder, softer) = node.origin else panic("the particles come first")
+  (harder, softer)
+}
+
+fn expect_centred(jet: Jet, plain: fn(Momentum, Momentum) -> [F64; 4]) {
+  centred = centre(jet)
+  count = jet.particles.size
+  expect centred.particles == jet.particles and centred.tree.size == jet.tree.size
+  expect centred.tree.all(node => node.momentum.has_rapidity())
+  for at, leaf in centred.tree[..count] {
+    expect leaf.origin == jet.tree[at].origin and leaf.momentum.pt() > 0.0
+    expect_near(leaf.momentum, plain(jet.tree[at].momentum, jet.momentum()))
+  }
+
+  for at in count..jet.tree.size {
+    (a, b) = branches_of(jet.tree[at])
+    (first, second) = (centred.tree[a].momentum, centred.tree[b].momentum)
+    expect centred.tree[at].momentum == first.plus(second)
+    expect branches_of(centred.tree[at]) == if first.pt() >= second.pt() { (a, b) } else { (b, a) }
+  }
+
+  trimmed = trim(centred)
+  expect (trimmed.kept + trimmed.removed).flat_map(branch => branch.particles).sorted()
+    == jet.particles
+}
+
+test "a collision's jets and branches are centred as the plain version has it" (seed: u32) {
+  var rng = random.new(seed)
+  for jet in cluster(collision(edit rng, rng.below(150)), 0.1 + 3.9 * rng.float()).jets {
+    for each in [jet] + trim(jet).kept { expect_centred(each, plainly_centred) }
+
+    Momentum { py, pz, .. } = centre(jet).momentum()
+    expect max(py.abs(), pz.abs()) <= jet.particles.size
+  }
+}
+
+test "jets of any size are centred, however soft they are or near the beam" (seed: u32) {
+  var rng = random.new(seed), particles = List<Momentum>()
+  bits = rng.between(2, 58)
+  for _ in 0..rng.below(30) { particles.push(of_any_size(edit rng, bits)) }
+  for jet in cluster(particles, 0.1 * 500.0.pow(rng.float())).jets {
+    expect_centred(jet, centred_by_scaling)
+  }
+}
+
+test "trimming a centred jet keeps the same particles, if the unit is fine" (seed: u32) {
+  var rng = random.new(seed)
+  scale = 1_000_000
+  particles = collision(edit rng, rng.below(150)).map(p => {
+    Momentum { px: scale * p.px, py: scale * p.py, pz: scale * p.pz, energy: scale * p.energy }
+  })
+
+  for jet in cluster(particles, radius: 1.0).jets {
+    expect trim(centre(jet)).particles() == trim(jet).particles()
+  }
+}
