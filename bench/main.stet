@@ -1,4 +1,4 @@
-// Times clustering and trimming, on collisions of several sizes and on some awkward inputs.
+// Times clustering, trimming and centring, on collisions of several sizes and some awkward inputs.
 
 import jets { Momentum }
 import math { tau }
@@ -32,20 +32,25 @@ fn event_of(edit rng: random.Rng, shape: Shape, count: Size) -> List<Momentum> {
 }
 
 fn report(shape: Shape, count: Size, events: Size) {
-  var rng = random.new(1), clustering = 0s, trimming = 0s, branches = 0, near_ties = 0
+  var rng = random.new(1), clustering = 0s, trimming = 0s, centring = 0s
+  var branches = 0, near_ties = 0
   for _ in 0..events {
     particles = event_of(edit rng, shape, count)
     start = Clock.monotonic()
     event = jets.cluster(particles)
     clustered = Clock.monotonic()
     for jet in event.jets { branches += jets.trim(jet).kept.size }
-    trimming += Clock.monotonic() - clustered
+    trimmed = Clock.monotonic()
+    for jet in event.jets { _ = jets.centre(jet) }
+    centring += Clock.monotonic() - trimmed
+    trimming += trimmed - clustered
     clustering += clustered - start
     near_ties += event.near_ties.size
   }
 
   label = "{shape.name.pad_end(9)} {count.with_commas().pad_start(9)} particles:"
   times = "cluster {mean(clustering, events)}, trim {mean(trimming, events)}"
+    + ", centre {mean(centring, events)}"
   Console.print("{label} {times}  ({events} events, {branches} branches, {near_ties} near ties)")
 }
 

@@ -1,4 +1,4 @@
-// Clusters and trims a collision that's far too large for the plain version.
+// Clusters, trims and centres a collision that's far too large for the plain version.
 
 import jets { Momentum }
 import random
@@ -19,6 +19,12 @@ fn main() {
 
     trimmed = jets.trim(jet)
     for branch in trimmed.kept + trimmed.removed { seen.extend(branch.particles) }
+
+    centred = jets.centre(jet)
+    Momentum { py, pz, .. } = centred.momentum()
+    if centred.particles != jet.particles or max(py.abs(), pz.abs()) > jet.particles.size {
+      panic("a jet wasn't centred")
+    }
   }
 
   if seen.sorted() != List.filled_by(count, index => Size(index)) {
