@@ -5,7 +5,7 @@ pub module
 
 import ./core/assembly { are_in_soft_jets, rejections }
 import ./core/band { Band }
-import ./core/centring
+import ./core/centring { any_group_fits, has_same_merges, leaves }
 import ./core/clustering
 import ./core/corrected_jet { are_in_corrected_order, particle_count, probe_count }
 import ./core/corrected_trimming
@@ -226,7 +226,22 @@ pub fn trim(jet: Jet, radius: Radius = 0.2, min_fraction: Fraction = 0.05) -> Tr
 
 // Turns a jet around the beam and boosts it along the beam, to rapidity 0 and azimuth 0. It keeps
 // its particles and its merges. A jet with no transverse momentum is only boosted.
-pub fn centre(jet: Jet) -> Jet fails TooLarge { centring.centre(jet) }
+pub fn centre(jet: Jet) -> Jet fails TooLarge {
+  claim if succeeds {
+    result.particles == jet.particles and has_same_merges(result.tree, jet.tree)
+  }
+
+  claim if succeeds {
+    every node in result.tree { node.momentum.has_rapidity() }
+  }
+
+  // However trimming groups the particles, their sum fits.
+  claim if succeeds {
+    every part: Part { any_group_fits(leaves(result), part) }
+  }
+
+  centring.centre(jet)
+}
 
 // Clusters the particles whose |rapidity| is below the limit, and subtracts from each jet its share
 // of the pileup, which is taken to be even up to that limit. `min_pt` and the order of the jets go

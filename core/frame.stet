@@ -23,6 +23,8 @@ pub fn Frame.new(jet: Momentum) -> Frame {
 
 // Returns none if a part doesn't fit in an Int.
 pub fn Frame.moved(self, p: Momentum) -> Momentum? {
+  claim if result is some(moved) { moved.has_rapidity() }
+
   px = try divided(i128(p.px) * @axis.px + i128(p.py) * @axis.py, @pt)
   py = try divided(i128(p.py) * @axis.px - i128(p.px) * @axis.py, @pt)
   pz = try divided(i128(p.pz) * @axis.energy - i128(p.energy) * @axis.pz, @transverse_mass)
