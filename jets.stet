@@ -10,6 +10,7 @@ import ./core/clustering
 import ./core/corrected_jet { are_in_corrected_order, particle_count, probe_count }
 import ./core/corrected_trimming
 import ./core/event as events { grouping }
+import ./core/frame { is_moved }
 import ./core/jet as trees { appearances, are_hardest_first, jets_total, total_of }
 import ./core/momentum { Part, part_of }
 import ./core/pileup
@@ -233,6 +234,15 @@ pub fn centre(jet: Jet) -> Jet fails TooLarge {
 
   claim if succeeds {
     every node in result.tree { node.momentum.has_rapidity() }
+  }
+
+  // Each particle is turned and boosted, to rounding, and still has a direction to trim by.
+  claim if succeeds {
+    every at, p in leaves(jet) {
+      if has_direction(p) {
+        is_moved(leaves(result)[at], p, jet.momentum()) and has_direction(leaves(result)[at])
+      }
+    }
   }
 
   // However trimming groups the particles, their sum fits.
