@@ -36,12 +36,7 @@ fn floor_root(square: i128) -> i128 {
   claim result > 0 and result * result <= square < (result + 1) * (result + 1)
 
   var root: i128 = 1 << 64
-  while root > square / root {
-    invariant root > 0 and square < (root + 1) * (root + 1)
-
-    root = (root + square / root) / 2
-  }
-
+  while root > square / root { root = (root + square / root) / 2 }
   root
 }
 

@@ -15,11 +15,10 @@ proof fn turn_is_near(frame: Frame, p: Momentum, px: Int, py: Int) {
   claim if px == 0 and py == 0 { p.px == 0 and p.py == 0 }
 
   root.rounding_is_near(px, x, frame.pt, square)
-  root.rounding_is_near(py, y, frame.pt, square)
+  root.rounding_is_near(py, y, frame.pt, square)  // The same goes for py.
   if px == 0 and py == 0 {
     root.zero_is_small(x, frame.pt, square)
     root.zero_is_small(y, frame.pt, square)
-    prove x * x + y * y == (p.px * p.px + p.py * p.py) * square
     prove p.px * p.px + p.py * p.py < 1
   }
 }
@@ -37,6 +36,7 @@ proof fn boost_is_near(frame: Frame, p: Momentum, pz: Int, energy: Int) {
 
   root.rounding_is_near(pz, z, frame.transverse_mass, square)
   if p.has_rapidity() {
+    // Both are positive, so the exact energy is above the exact |pz|.
     prove t + z == (p.energy + p.pz) * (axis.energy - axis.pz)
     prove t - z == (p.energy - p.pz) * (axis.energy + axis.pz)
     root.raising_is_near(energy, t, pz, z, frame.transverse_mass, square)

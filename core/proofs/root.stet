@@ -49,9 +49,8 @@ pub proof fn rounding_is_near(quotient: Int, dividend: Int, root: Root, square: 
   claim is_near_quotient(quotient, dividend, square)
 
   error = 2 + max(quotient, -quotient) / 1_000_000_000_000_000_000
-  prove (2 * error - 1) * root.numerator >= (2 * error - 1) * (1 << 62)
   bounds_the_quotient(quotient - error, dividend, root, square)
-  bounds_the_quotient(-quotient - error, -dividend, root, square)
+  bounds_the_quotient(-quotient - error, -dividend, root, square)  // This is the upper bound.
 }
 
 // A quotient that's raised to one more than the size of a smaller one is still near.
@@ -70,12 +69,9 @@ pub proof fn raising_is_near(
 
   raised = max(high, max(low, -low) + 1)
   error = 2 + raised / 1_000_000_000_000_000_000
-  prove max(low_dividend, -low_dividend) * root.denominator < high_dividend * root.denominator
-  prove (2 * raised - 3) * root.numerator <= 2 * high_dividend * root.denominator
   prove high * root.numerator <= raised * root.numerator
-  prove (2 * error - 1) * root.numerator >= (2 * error - 1) * (1 << 62)
   bounds_the_quotient(raised - error, high_dividend, root, square)
-  bounds_the_quotient(-raised - error, -high_dividend, root, square)
+  bounds_the_quotient(-raised - error, -high_dividend, root, square)  // This is the upper bound.
 }
 
 // Only a quotient of less than √½ rounds to zero.
@@ -87,6 +83,4 @@ pub proof fn zero_is_small(dividend: Int, root: Root, square: Int) {
   claim 2 * dividend * dividend < square
 
   squares_keep_order(2 * max(dividend, -dividend) * d, n)
-  prove n * n <= 2 * (n - 1) * (n - 1)
-  prove 2 * dividend * dividend * (d * d) < square * (d * d)
 }
