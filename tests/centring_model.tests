@@ -1,6 +1,6 @@
 // Compares centring with a plain version in floats, on generated jets.
 
-import jets { Jet, Momentum, Node, centre, cluster, trim }
+import jets { Jet, Momentum, Node, TooLarge, centre, cluster, trim }
 import random
 import ../demo/collisions { collision }
 import ./generators { of_any_size }
@@ -87,4 +87,28 @@ test "trimming a centred jet keeps the same particles, if the unit is fine" (see
   for jet in cluster(particles, radius: 1.0).jets {
     expect trim(centre(jet)).particles() == trim(jet).particles()
   }
+}
+
+// A turn can leave these with more in all than `cluster` would take, though any group of them fits.
+test "a jet that fills the integers is too large, or is centred and can be trimmed" (seed: u32) {
+  var rng = random.new(seed), particles = List<Momentum>()
+  count = rng.between(1, 12)
+  most = Int.max_value() / count
+  for _ in 0..count {
+    (px, py) = (most * (2 * rng.below(2) - 1), most * (2 * rng.below(2) - 1))
+    particles.push(Momentum { px, py, pz: rng.below(most), energy: most })
+  }
+
+  jet = cluster(particles, radius: 100.0).jets[0]
+  exact = particles.map(p => centred_by_scaling(p, jet.momentum()))
+  largest = [0, 1].flat_map(at => [1.0, -1.0].map(sign => exact.sum(p => max(sign * p[at], 0.0))))
+  fullness = (largest.max() else panic("there are four")) / F64(Int.max_value())
+  centred = centre(jet) catch TooLarge(_) {
+    expect fullness > 1.0 - 1e-12
+    return
+  }
+
+  expect fullness < 1.0 + 1e-12
+  expect_centred(jet, centred_by_scaling)
+  expect not trim(centred, 0.1 + 4.0 * rng.float(), rng.float()).kept.is_empty()
 }
