@@ -1,5 +1,5 @@
 # jets
-A Stet package that gathers the particles of a simulated collision into jets, by the anti-kT measure. It returns each jet with its merge tree, and trims a jet down to its strong inner branches. It can also [correct jets for pileup](#pileup).
+A Stet package that gathers the particles of a simulated collision into jets, by the anti-kT measure. It returns each jet with its merge tree, and trims a jet down to its strong inner branches. It can also [centre a jet](#centring), and [correct jets for pileup](#pileup).
 
 Add it to your project with `stet add PATH/TO/THIS/FOLDER physics/jets`, and then:
 
@@ -52,6 +52,31 @@ A `tree` is a list of nodes that ends with `jet.root()`. A node has a `momentum`
 
 ## Trimming
 `trim(jet, radius: 0.2, min_fraction: 0.05)` regroups a jet into narrow branches by the kT measure, and removes those with less than `min_fraction` of its transverse momentum. **The hardest branch always stays,** with any that are just as hard, whereas the usual recipe can leave nothing. The result has the trimmed `momentum` and `particles()`, the `kept` and `removed` branches, and its own `near_ties`. Each branch is a `Jet` with a tree of its own.
+
+## Centring
+`centre(jet)` turns a jet around the beam and boosts it along the beam, to rapidity 0 and azimuth 0, so that jets can be compared by their shapes. It returns a `Jet` with the same particles and merges, which you can trim like any other. Transverse momenta, masses and separations stay as they were, to rounding.
+
+```stet
+import physics/jets { Momentum }
+
+fn main() {
+  event = jets.cluster([
+    Momentum { px: 44_800, py: 66_400, pz: 62_650, energy: 101_750 },
+    Momentum { px: 15_200, py: 13_600, pz: 11_775, energy: 23_625 },
+    Momentum { px: 1_200, py: 1_600, pz: 2_975, energy: 3_625 },
+  ], radius: 1.0)
+
+  centred = jets.centre(event.jets[0])
+  Console.print("centred: {centred.momentum()}")
+  Console.print("trimmed: {jets.trim(centred).momentum}")
+}
+```
+```text
+centred: Momentum { px: 102000, py: 0, pz: 0, energy: 103200 }
+trimmed: Momentum { px: 100000, py: 0, pz: -1000, energy: 100900 }
+```
+
+It takes any jet or branch, or the `raw` of a corrected one. A jet with no transverse momentum is only boosted. Each particle is rounded to whole units, and the merges are exact sums of those, so the jet's py and pz can miss 0 by up to a unit or so for each particle. If rounding reverses which branch of a merge is harder, the two swap places. `centre` fails with `TooLarge` if a centred particle, or the sum of any group of them, doesn't fit in Ints.
 
 ## Pileup
 A realistic collision comes with thousands of unrelated soft particles, which make every jet too hard. `cluster_corrected` and `trim_corrected` measure that background and subtract it. **They suppose that it's even,** all around the beam and up to the rapidity limit that you give. So choose a limit that your particles fill: where the background is denser than its median, too little is subtracted, and where it's thinner, too much.
@@ -136,6 +161,8 @@ These are rough times for toy collisions, on one Xeon core with AVX-512. With AV
 | 100,000 | 0.12 s | 0.03 s |
 | 1,000,000 (with near ties, in 210 MB) | 41 s | 1.4 s |
 
+Centring takes about 0.2 µs for each particle, or 0.2 s for every jet in an event of a million.
+
 **Some calls start again with a slower, careful search,** which gives the same jets and takes about five times as long. That happens at a near tie, when two jets tie for which finishes first, with a radius above 3, when dozens of steps are in one close call, and when a large event's particles mostly have the same rapidity. An event of a million particles usually has a near tie.
 
 Time grows with the square of the number of particles that are within a radius of each other. A tiny radius may not help if the particles are crowded into a small part of the event: 40,000 in one narrow spray can still take seconds. The slowest event of 10,000 that we tried had them all identical, and took about 1.3 s. To time it yourself:
@@ -183,6 +210,13 @@ A search chooses the merges, and the jets are then built from its steps. The bui
 - Trimming removes just the branches that are weak by corrected pt, with the same edges as above, and the trimmed momentum is exactly the sum of the kept ones' corrected momenta.
 
 **The size of a correction is only tested.** The densities, which jet or branch gets each probe, the shares, rule 4's pz and energy, and which jets are rejected are compared with a plain version (tests/plain_pileup.tests) on generated events. In events of 8,000 particles, a sample of probes is checked by putting a very soft particle there and clustering again. When these calls fail with `TooLarge` is only tested too.
+
+**Proved of `centre`,** for every call that returns a jet:
+- It has the same particles, and the same merges in the same order, though a merge may list its two branches the other way round. Each merge is exactly the sum of its branches.
+- Each part of each particle is within two units, plus a part in 10¹⁸, of its exact turned and boosted value, at any rapidity.
+- Every node has a rapidity, every particle still has some transverse momentum, and any group of the particles has a sum that fits in Ints. That's what trimming needs of a jet.
+
+**Only tested of `centre`:** that it fails only when a sum is too large, that it leaves a centred particle as it is, and that trimming its result doesn't panic.
 
 **Proved of parts of the searches.** That the searches put these parts together rightly is only tested.
 

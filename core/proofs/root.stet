@@ -8,7 +8,7 @@ spec fn is_at_most(bound: Int, dividend: Int, square: Int) -> Bool {
   bound * max(bound, -bound) * square <= dividend * max(dividend, -dividend)
 }
 
-// It's within two units, and a part in 10¹⁸, of dividend / √square.
+// It's within two units, plus a part in 10¹⁸, of dividend / √square.
 pub spec fn is_near_quotient(quotient: Int, dividend: Int, square: Int) -> Bool {
   error = 2 + max(quotient, -quotient) / 1_000_000_000_000_000_000
   is_at_most(quotient - error, dividend, square)
