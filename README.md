@@ -188,53 +188,55 @@ A theorist's sample of 4,700 collisions has 4.2 million particles. Clustering it
     stet build bench/sample.stet -o tmp/sample && tmp/sample
 
 ## What's proved, and what's tested
-A search chooses the merges, and the jets are then built from its steps. The building is proved, and so are some parts of the searches. **That a search chooses the right steps is only tested.**
+A search chooses the merges, and the jets are then built from its steps. What's proved is mostly the accounting: no particle is lost or counted twice, and momenta add up. **Which particles go together in a jet or a branch, and the order of their merges, are only tested.**
 
-**Checked on every call,** with a panic: a search's steps merge or finish each cluster exactly once. The proofs about `cluster` and `trim` start from that check. It's also checked that a radius is positive and finite, `min_pt` isn't negative, `min_fraction` is from 0 to 1, a rapidity limit is from 0.5 to 10, there are fewer than 2³² particles, and no sum overflows.
+The proofs take a momentum's transverse momentum from `pt()`, and its rapidity from `rapidity()`. That those two are accurate is only tested.
+
+**Checked on every call,** with a panic: a search's steps merge or finish each cluster exactly once. The proofs about clustering and trimming start from that check. It's also checked that a radius is positive and finite, `min_pt` isn't negative, `min_fraction` is from 0 to 1, a rapidity limit is from 0.5 to 10, there are fewer than 2³² particles, and no sum overflows.
 
 **Proved of `cluster` and `trim`,** for every call that returns:
 - Every particle ends in exactly one jet or in the rejected list.
 - A particle that's along the beam or has no rapidity is rejected, with that reason. Any other is only rejected if the jet that the search put it in is below `min_pt`, and so never when that's 0.
 - No jet is below `min_pt`, and jets and branches come with the hardest first.
-- `cluster` fails just when the momenta are too large, as described above.
+- `cluster` fails just when the momenta are [too large](#clustering).
 - A tree's leaves are its jet's particles, with the momenta that you gave. Each node but the root is in exactly one merge, and each merge has exactly the sum of its two branches' momenta.
 - A jet, a branch and a trimmed jet each have exactly the sum of their particles' momenta. The trimmed momentum and the removed branches add up to the jet's.
 - Trimming puts each of a jet's particles in exactly one kept or removed branch. It removes just the branches that are both softer than the hardest and below `min_fraction`, less a part in 10¹⁵ for rounding.
 
 **Proved of `cluster_corrected` and `trim_corrected`,** for every call that returns a result:
-- Every particle ends in exactly one jet or in the rejected list. One that has no direction, or whose `rapidity()` is beyond the limit, is rejected with that reason. Any other is only rejected as all pileup or as a soft jet.
+- Every particle ends in exactly one jet or in the rejected list. One that's along the beam, has no rapidity or is beyond the limit is rejected with that reason. If any other is rejected, its reason is `all_pileup` or `soft_jet`. That its jet really is all pileup or too soft is only tested.
 - Each jet, with its tree, is one that plain clustering makes of the particles within the limit, and the near ties are the same. The branches are those of plain trimming.
 - No probe counts for two jets that are returned, and a jet's branches share out exactly its probes and its particles.
-- Given its share, a jet's or a branch's corrected momentum follows rules 1 to 3, and under rule 4 has the right px and py.
+- Given its share, a jet's or a branch's corrected momentum follows [the four rules](#pileup), except that rule 4's pz and energy are only tested.
 - A returned jet's corrected momentum has a rapidity, and isn't below `min_pt`. Jets and branches come with the hardest after correction first.
-- Trimming removes just the branches that are weak by corrected pt, with the same edges as above, and the trimmed momentum is exactly the sum of the kept ones' corrected momenta.
+- Trimming removes branches by the same rule as `trim`, but by corrected pt. The trimmed momentum is exactly the sum of the kept branches' corrected momenta.
 
-**The size of a correction is only tested.** The densities, which jet or branch gets each probe, the shares, rule 4's pz and energy, and which jets are rejected are compared with a plain version (tests/plain_pileup.tests) on generated events. In events of 8,000 particles, a sample of probes is checked by putting a very soft particle there and clustering again. When these calls fail with `TooLarge` is only tested too.
+**The size of a correction is only tested.** A plain version (tests/plain_pileup.tests) has to agree, on generated events, on the densities, which jet or branch gets each probe, the areas, the shares, the corrected momenta and the rejections. In events of 8,000 particles, a sample of probes is checked by putting a very soft particle there and clustering again. When these calls fail with `TooLarge` is only tested too.
 
 **Proved of `centre`,** for every call that returns a jet:
 - It has the same particles, and the same merges in the same order, though a merge may list its two branches the other way round. Each merge is exactly the sum of its branches.
-- Each part of each particle is within two units, plus a part in 10¹⁸, of its exact turned and boosted value, at any rapidity.
-- Every node has a rapidity, every particle still has some transverse momentum, and any group of the particles has a sum that fits in Ints. That's what trimming needs of a jet.
+- Each particle's px, py, pz and energy are within two units, plus a part in 10¹⁸, of their exact turned and boosted values, at any rapidity. A merge's error is the sum of its particles' errors.
+- Every node has a rapidity, every particle still has some transverse momentum, and any group of the particles has a sum that fits in Ints.
 
-**Only tested of `centre`:** that it fails only when a sum is too large, that it leaves a centred particle as it is, and that trimming its result doesn't panic.
+**Only tested of `centre`:** that it fails only when a sum is too large, that it leaves a centred particle as it is, and that its result can be trimmed without a panic. Trimming needn't keep the same particles as before centring: on a regular grid, rounding to whole units can change them, with no near tie reported.
 
-**Proved of parts of the searches.** That the searches put these parts together rightly is only tested.
+**Proved of parts of the searches.** There's a quick search, in 32-bit floats, and a careful one that takes over when the quick one gives up. That they put these parts together rightly is only tested.
 
 | Proved | Only tested |
 |-|-|
 | A difference of two azimuths goes the shorter way around the beam, in fixed point and in 64-bit floats. | Finding a particle's azimuth and rapidity. |
-| The quick search's margins cover its rounding: a step whose key is above another's ceiling really is more distant, and a pair within the radius never has a squared separation that's out of reach. | Two facts that this supposes: a direction in fixed point is within 0.9 of its unit of the true one, and a key loses no more than its low bits are worth. Keys that give up more bits, as they do in comparing all pairs of over 128 particles. That the reach along the beam covers the radius. |
-| Given a range for each step's distance in a close call, one wins just when its range is below all the others. | That the close call has all the steps that it should, and their ranges. |
-| The careful search's tiles are as wide as its reach, up to a reach of 100. A look around one direction meets the tile of any other that's within a tile's side, just once, and also across ±π. | That the grid keeps each cluster in its tile, and the bounds of its vector code. |
-| The belts around a rapidity hold every cluster within reach along the beam, however they have drifted, and no belt is taken to be further along it than one of its clusters. | That every rapidity is within ±25, which this supposes. Skipping a belt by its weights, reading the rest, and the first plans. |
-| A shortlist's horizon is only used while its cluster is no heavier than when it was filled. | That a shortlist has every partner below its horizon. |
+| The quick search's margins cover its rounding. A step that it finds clearly more distant than another really is, and a pair within the radius is never measured as too far apart. | That directions and distances are stored as precisely as this proof supposes. The margin for the coarser distances that it uses to compare all pairs of over 128 particles. That it looks at least a radius along the beam. |
+| Given a range for each step's distance in a close call, a step wins just when its range is below all the others. | That the close call has all the steps that it should, with the right ranges. |
+| The careful search cuts the directions into tiles at least as wide as the distance that it has to look, if that's 100 or less. A look around one direction covers the tile of any other within a tile's width exactly once, also across ±π. | That each cluster is kept in the right tile, and the margins of the vector code that reads the tiles. |
+| The quick search sorts a large event into belts around the beam. The belts that it picks hold every cluster that's near enough in rapidity, even after merges have moved them. No belt is taken to be further away in rapidity than one of its clusters. | That every rapidity is within ±25, as this proof supposes. Skipping a belt because of its clusters' pt, reading the other belts, and finding each particle's first partner. |
+| A cluster that's gathering its neighbors keeps a shortlist of them, and a bound on how near any other can be. That bound isn't used if the cluster is softer than when the list was made. | That the shortlist has every partner that's nearer than the bound. |
 
 **Also only tested:**
-- Which particles go together. Jets, merge order and branches are compared with a plain version (tests/plain.tests) on generated events, and jets on one of 600 particles. At a reported near tie the plain version goes the same way, and has to end with the same jets.
+- That jets, merge order and branches match a plain version (tests/plain.tests) on generated events. The jets are also compared on one event of 600 particles. At a reported near tie the plain version is made to go the same way, and has to end with the same jets.
 - That the quick search takes the same steps as the careful one, and leaves every near tie to it. They're compared on generated events, and on 200 of up to 3,000 particles, such as dense sprays.
 - That near ties are reported, and that each report is a real one.
 - That jets form across ±π, and don't change when a collision is turned around the beam.
-- That `pt()` is accurate. The proofs above compare by it, and it's only proved to be the same for momenta that are exactly as hard. So it's only tested that a harder momentum never has a lower one, and that a jet or a branch that's exactly at its threshold is kept.
+- That a harder momentum never has a lower `pt()`, and that a jet or a branch that's exactly at its threshold is kept. Momenta that are exactly as hard are proved to have the same `pt()`.
 - That lists of particles are in rising order, and that a merge has its harder branch first.
 - That calls end, and don't panic. Only a few parts are proved not to panic, among them screening the particles and picking a close call's winner.
 
