@@ -37,6 +37,10 @@ fn CorrectedJet.new(
   take probes: List<Probe>,
   background: Background,
 ) -> CorrectedJet {
+  claim if succeeds {
+    identical(result.raw, old raw) and result.probes == old probes
+  }
+
   corrected =
     correction.corrected(raw.momentum(), background.share_of(probes)) else fail too_large(raw)
   CorrectedJet { raw, corrected, probes, background }
@@ -70,9 +74,25 @@ pub fn correct_all(
   claim if succeeds { are_in_corrected_order(result) }
 
   var probes = probes_by_jet(jets, anchors), corrected = List<CorrectedJet>()
-  for at, raw in take jets { corrected.push(CorrectedJet(raw, probes[at], background)) }
-  corrected.sort_by(jet => -jet.corrected.pt())
+  for at, raw in take jets {
+    // An importer's search doesn't find the proof without this.
+    invariant every probe: Int {
+      probe_count(corrected, probe) == probes[..at].sum(own => own.count(each => each == probe))
+    }
+
+    corrected.push(CorrectedJet(raw, probes[at], background))
+  }
+
+  sort_by_corrected_pt(edit corrected)
   corrected
+}
+
+// The order is quick to prove here, and too slow for an importer's search inside `correct_all`.
+fn sort_by_corrected_pt(edit jets: List<CorrectedJet>) {
+  claim is_permutation(jets, old jets)
+  claim are_in_corrected_order(jets)
+
+  jets.sort_by(jet => -jet.corrected.pt())
 }
 
 fn probes_by_jet(jets: [Jet], anchors: [Anchor]) -> List<List<Probe>> {

@@ -7,7 +7,7 @@
 status=0
 for file in proofs/found/*.found; do
   if [ -f "$file" ] && [ "$(wc -c < "$file")" -gt 1000 ]; then
-    echo "$file is for a very long search, so give that function claims or steps that shorten it"
+    echo "$file is for a very long search. Shorten that with claims or steps, and delete the file."
     status=1
   fi
 done
