@@ -261,8 +261,16 @@ fn finished(take drafts: List<Draft>) -> List<Jet> {
     if not draft.tree.is_empty() { jets.push(draft.finish()) }
   }
 
+  sort_by_pt(edit jets)
+  jets
+}
+
+// The order is quick to prove here, and only just within an importer's search inside `finished`.
+fn sort_by_pt(edit jets: List<Jet>) {
+  claim is_permutation(jets, old jets)
+  claim are_hardest_first(jets)
+
   // A pt's bits sort as it does, and more quickly.
   jets.reverse()
   jets.sort_by_int(jet => -Int(jet.momentum().pt().bits()))
-  jets
 }

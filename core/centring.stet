@@ -45,6 +45,12 @@ fn every_sum_fits(momenta: [Momentum]) -> Bool {
       and any_group_fits(momenta, :energy))
 
   proof energies_bound_pz(momenta)
+
+  // Without these, an importer's search only just finds the proof.
+  prove extremes_fit(momenta, p => p.px) == any_group_fits(momenta, :px)
+  prove extremes_fit(momenta, p => p.py) == any_group_fits(momenta, :py)
+  prove extremes_fit(momenta, p => p.energy) == any_group_fits(momenta, :energy)
+
   extremes_fit(momenta, p => p.px)
     and extremes_fit(momenta, p => p.py)
     and extremes_fit(momenta, p => p.energy)
