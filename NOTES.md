@@ -18,7 +18,7 @@
 
 ## Other rules
 - A particle that trimming removes still belongs to its jet, and isn't in the rejected list.
-- Near ties allow for the rounding of 64-bit floats, but not for the caller's rounding of momenta to integers. They're reported in rejected jets too. Being close to `min_pt` or `min_fraction` isn't one.
+- Near ties are reported in rejected jets too. Being close to `min_pt` or `min_fraction` isn't one.
 - With a radius of π or more, a merge can cancel all transverse momentum. That cluster is then measured as if its azimuth were 0 and its transverse momentum a millionth of a unit.
 - A particle's mass isn't checked, since rounding leaves many massless ones with a little less energy than momentum.
 - A jet that's exactly at `min_pt` is kept, and so is a branch that's exactly at `min_fraction`, whichever way they point. For that, one that falls short by about a part in 10¹⁵ or less may be kept too.

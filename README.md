@@ -44,14 +44,14 @@ The demo does the same for a collision of 2,000 particles, and walks the merge t
 |-|-|
 | `jets` | The jets, with the hardest (the most transverse momentum) first. Each has its `particles`, its `momentum()` and its `tree`. |
 | `rejected` | Each other particle, with its reason: `along_beam` (px and py are 0), `no_rapidity` (its energy isn't above \|pz\|) or `soft_jet` (its jet is below `min_pt`). |
-| `near_ties` | The steps that rounding could have changed. |
+| `near_ties` | The steps that the rounding of floats could have changed. On a grid, [an empty list isn't safe](#near-ties). |
 
 A `tree` is a list of nodes that ends with `jet.root()`. A node has a `momentum` and an `origin`, which is `:particle(index)`, or `:merge(harder, softer)` with two earlier positions in the list.
 
 `cluster` fails with `TooLarge` if the energies of the particles to cluster add up to more than an Int holds. Where |px| or |py| is above a particle's energy, that counts in its place.
 
 ## Trimming
-`trim(jet, radius: 0.2, min_fraction: 0.05)` regroups a jet into narrow branches by the kT measure, and removes those with less than `min_fraction` of its transverse momentum. **The hardest branch always stays,** with any that are just as hard, whereas the usual recipe can leave nothing. The result has the trimmed `momentum` and `particles()`, the `kept` and `removed` branches, and its own `near_ties`. Each branch is a `Jet` with a tree of its own.
+`trim(jet, radius: 0.2, min_fraction: 0.05)` regroups a jet into narrow branches by the kT measure, and removes those with less than `min_fraction` of its transverse momentum. **The hardest branch always stays,** with any that are just as hard, whereas the usual recipe can leave nothing. The result has the trimmed `momentum` and `particles()`, the `kept` and `removed` branches, and its own [`near_ties`](#near-ties). Each branch is a `Jet` with a tree of its own.
 
 ## Centring
 `centre(jet)` turns a jet around the beam and boosts it along the beam, to rapidity 0 and azimuth 0, so that jets can be compared by their shapes. It returns a `Jet` with the same particles and merges, which you can trim like any other. Transverse momenta, masses and separations stay as they were, to rounding.
@@ -122,6 +122,10 @@ With the same threshold, plain `cluster` finds 95 jets there.
 
 `cluster_corrected(particles, rapidity_limit, radius: 0.4, min_pt: 0.0)` takes a limit from 0.5 to 10. The particles whose |rapidity| is below it are clustered as usual.
 
+**Too wide a limit silently subtracts nothing.** `pt_density` is exactly 0 just when more than half of the cells (see below) are empty, so check it if you expect pileup.
+
+**A jet within a radius of the limit can lose particles,** and is best left out. With a limit of 4, a 50 GeV spray at rapidity 3.95 read 34 GeV.
+
 | In a `CorrectedEvent` | What it has |
 |-|-|
 | `jets` | The jets, with the hardest after correction first. Each has its `corrected` momentum, its `area()`, its `probes`, and `raw`, which is the usual `Jet` with its particles, tree and momentum. |
@@ -141,12 +145,16 @@ With the same threshold, plain `cluster` finds 95 jets there.
 
 `trim_corrected(jet, radius: 0.2, min_fraction: 0.05)` finds the same branches as `trim`, gives each probe to the branch of the jet's nearest particle, and corrects each branch by those rules. Their order and which are weak go by corrected pt, and the trimmed `momentum` is the sum of the kept branches' corrected momenta. A branch can be `is_all_pileup()`. If they all are, the trimmed momentum is zero, and so has no rapidity.
 
+**Corrected trimming can make a jet harder,** most of all a soft, wide jet in heavy pileup, and a higher `min_fraction` helps. With a radius of 1, a 50 GeV particle among 6,000 of about 0.6 GeV typically read 54 GeV corrected, 61 GeV trimmed, and 49 GeV trimmed with a fraction of 0.2.
+
 Both calls also fail with `TooLarge` if a corrected or trimmed momentum doesn't fit in Ints.
 
 ## Near ties
 A step either merges two clusters or finishes one as a jet. Two steps are a near tie if an error of 10⁻¹² in each one's separation (or the radius) could swap them. Clustering carries on, and reports the `chosen` step and one `rival`, as `:merge(a, b)` or `:finish(a)`. A cluster is named there by the lowest index of its particles.
 
-With no near ties, the jets have the same members as the textbook algorithm gives in 64-bit floats. Ordinary collisions almost never have one, but particles on a regular lattice have many, and a reported tie needn't change any jet. Two jets that only tie for which finishes first aren't reported.
+With no near ties, the jets have the same members as the textbook algorithm gives in 64-bit floats. Ordinary collisions almost never have one, but particles on a regular lattice can have many, and a reported tie needn't change any jet. Two jets that only tie for which finishes first aren't reported.
+
+**Near ties don't allow for rounding momenta to whole units,** which can decide steps on a grid, in clustering and in trimming. Two calorimeter towers that are exactly a radius apart can make two jets, or one if the collision is turned around the beam, with no near tie either way.
 
 ## Speed
 Vector code measures sixteen pairs at a time in 32-bit floats, and takes a step when it's clearly the best. A close call is settled in 64-bit floats. Up to a few hundred particles, it compares all pairs. Beyond that it skips the pairs that are too far apart to matter. Calls share no state, so you can give each core its own events.
@@ -235,7 +243,7 @@ The proofs take a momentum's transverse momentum from `pt()`, and its rapidity f
 - That jets, merge order and branches match a plain version (tests/plain.tests) on generated events. The jets are also compared on one event of 600 particles. At a reported near tie the plain version is made to go the same way, and has to end with the same jets.
 - That the quick search takes the same steps as the careful one, and leaves every near tie to it. They're compared on generated events, and on 200 of up to 3,000 particles, such as dense sprays.
 - That near ties are reported, and that each report is a real one.
-- That jets form across ±π, and don't change when a collision is turned around the beam.
+- That jets form across ±π, and don't change when a collision is turned around the beam, [unless rounding decides a step](#near-ties).
 - That a harder momentum never has a lower `pt()`, and that a jet or a branch that's exactly at its threshold is kept. Momenta that are exactly as hard are proved to have the same `pt()`.
 - That lists of particles are in rising order, and that a merge has its harder branch first.
 - That calls end, and don't panic. Only a few parts are proved not to panic, among them screening the particles and picking a close call's winner.

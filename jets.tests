@@ -195,6 +195,19 @@ test "a near tie names particles by the caller's indexes" {
   expect event.near_ties == [NearTie { chosen: :merge(1, 2), rival: :merge(1, 3) }]
 }
 
+test "rounding to whole units decides towers that are a radius apart, with no near tie" {
+  apart = cluster([
+    Momentum { px: 50_000_000, py: 0, pz: 15_226_015, energy: 52_266_926 },
+    Momentum { px: 18_421_220, py: 7_788_367, pz: 6_090_406, energy: 20_906_770 },
+  ])
+  turned = cluster([
+    Momentum { px: 49_003_329, py: 9_933_467, pz: 15_226_015, energy: 52_266_926 },
+    Momentum { px: 16_506_712, py: 11_292_849, pz: 6_090_406, energy: 20_906_770 },
+  ])
+  expect memberships(apart) == [[0], [1]] and memberships(turned) == [[0, 1]]
+  expect apart.near_ties.is_empty() and turned.near_ties.is_empty()
+}
+
 test "momenta may add up to the largest Int, and no more" {
   large = Momentum { px: Int.max_value() - 1, py: 0, pz: 0, energy: Int.max_value() - 1 }
   small = Momentum { px: 1, py: 0, pz: 0, energy: 1 }

@@ -101,6 +101,21 @@ test "a jet that's softer than its share is all pileup, whatever the threshold" 
   expect event.jets.all(jet => jet.probes.size == 72 and has_pt(jet.corrected, 0.285))
 }
 
+test "nothing is subtracted if the limit leaves most of the cells empty" {
+  particles = [particle(50.0, 0.0, 0.0)]
+    + List.filled_by(3000, at => particle(0.5, (F64(at) + 0.5) / 600.0 - 2.5, 2.4 * F64(at)))
+  min_pt = F64(20 * gev)
+
+  filled = cluster_corrected(particles, 2.5, min_pt: min_pt)
+  expect in_gev(filled.pt_density).to_fixed(1) == "47.7"
+  expect filled.jets.map(jet => in_gev(jet.corrected.pt()).to_fixed(1)) == ["50.2"]
+
+  too_wide = cluster_corrected(particles, 6.0, min_pt: min_pt)
+  expect (too_wide.pt_density, too_wide.mass_density) == (0.0, 0.0) and too_wide.jets.size == 49
+  expect too_wide.jets.map(jet => jet.corrected)
+    == jets.cluster(particles, min_pt: min_pt).jets.map(jet => jet.momentum())
+}
+
 test "only the particles within the limit can be too large" {
   huge = Momentum { px: 1, py: 0, pz: 0, energy: Int.max_value() }
   expect cluster_corrected([huge, huge], 1.0) fails TooLarge { particle: 1 }
@@ -160,6 +175,26 @@ test "the hardest branch is the one that's hardest after correction" {
   jet = cluster_corrected(prongs + holed, 1.0, radius: 0.72).jets[0]
   expect jets.trim(jet.raw, min_fraction: 1.0).particles() == [0, 31]
   expect trim_corrected(jet, min_fraction: 1.0).particles() == [1, 43]
+}
+
+test "trimming makes a jet harder if it removes a branch that's softer than its share" {
+  stray = Momentum { px: 960_000, py: 280_000, pz: 0, energy: gev }
+  var particles: List<Momentum> = [particle(100.0, 0.0, 0.0), stray]
+  for rapidity in [-0.75, -0.25, 0.25, 0.75] {
+    for degrees in [-165.0, -135.0, -105.0, -75.0, 75.0, 105.0, 135.0, 165.0] {
+      particles.push(particle(10.0, rapidity, degrees.to_radians()))
+    }
+  }
+
+  [jet] = cluster_corrected(particles, 1.0, min_pt: F64(20 * gev)).jets
+    else panic("there should be one jet")
+  expect jet.raw.particles == [0, 1] and jet.probes.size == 194
+  expect in_gev(jet.corrected.pt()).to_fixed(1) == "81.9"
+
+  trimmed = trim_corrected(jet)
+  expect trimmed.particles() == [0] and probe_counts(trimmed.removed) == [52]
+  expect trimmed.removed[0].is_all_pileup()
+  expect in_gev(trimmed.momentum.pt()).to_fixed(1) == "86.0"
 }
 
 test "if every branch is all pileup, they tie for the hardest and leave no momentum" {
