@@ -173,7 +173,7 @@ Centring takes about 0.2 µs for each particle, or 0.2 s for every jet in an eve
 
 **Some calls start again with a slower, careful search,** which gives the same jets and takes about five times as long. That happens at a near tie, when two jets tie for which finishes first, with a radius above 3, when dozens of steps are in one close call, and when a large event's particles mostly have the same rapidity. An event of a million particles usually has a near tie.
 
-Time grows with the square of the number of particles that are within a radius of each other. A tiny radius may not help if the particles are crowded into a small part of the event: 40,000 in one narrow spray can still take seconds. The slowest event of 10,000 that we tried had them all identical, and took about 1.3 s. To time it yourself:
+Time grows with the square of the number of particles that are within a radius of each other. A tiny radius may not help if the particles are crowded into a small part of the event: 40,000 in one narrow spray can still take seconds. The slowest event of 10,000 that we tried had particles of 1 to 50 GeV, in keV, spread over 10⁻⁶ in rapidity and azimuth. It took about 1.4 s to cluster and 3 s to trim, where identical particles take about 1.5 s for each. To time it yourself:
 
     stet build bench/main.stet -o tmp/bench && tmp/bench
 

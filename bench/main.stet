@@ -8,7 +8,7 @@ import ../demo/collisions { collision, particle, spray }
 // Each line times about this many particles, in as many events as that takes.
 const particles_per_line = 400_000
 
-type Shape = collision | one_jet | lattice | ring | identical
+type Shape = collision | one_jet | lattice | ring | identical | needle
 
 fn event_of(edit rng: random.Rng, shape: Shape, count: Size) -> List<Momentum> {
   match shape {
@@ -28,6 +28,9 @@ fn event_of(edit rng: random.Rng, shape: Shape, count: Size) -> List<Momentum> {
         + [particle(1e6, 0.0, 0.0)]
     }
     :identical => List.filled(count, particle(1.0, 0.0, 0.0))
+    :needle => List.filled_by(count, _ => {
+      particle(1.0 + 49.0 * rng.float(), 1e-6 * rng.float(), 1e-6 * rng.float())
+    })
   }
 }
 
