@@ -1,8 +1,7 @@
 # Notes
 
 ## Open questions about the spec
-- **Does a centred merge still list its harder branch first?** We take it to, as in every other jet. So if two branches are all but equally hard, and rounding reverses them, they swap places within that merge. The merges and their sequence don't change.
-- **What has to fit the integers in a centred jet?** We take it to be every sum of its rounded particles, and not just the nodes of its tree. Trimming adds them up in other groups, and must work on any centred jet.
+None.
 
 ## Rules that must always hold
 1. Every particle ends in exactly one jet or in the rejected list.
@@ -15,6 +14,7 @@
 8. A returned jet's corrected momentum always has a rapidity.
 9. Centring never changes which particles a jet has, or which are merged with which.
 10. Every node of a centred jet has a rapidity, and the jet can be trimmed like any other.
+11. A program that imports the package as README.md shows can be released, whichever calls it makes, and can prove all of the package's claims.
 
 ## Other rules
 - A particle that trimming removes still belongs to its jet, and isn't in the rejected list.

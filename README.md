@@ -248,6 +248,12 @@ The proofs take a momentum's transverse momentum from `pt()`, and its rapidity f
 - That lists of particles are in rising order, and that a merge has its harder branch first.
 - That calls end, and don't panic. Only a few parts are proved not to panic, among them screening the particles and picking a close call's winner.
 
+**Using the package from another project is tested too.** A program's first release takes about a minute, since it proves some of the package's claims again, without the files in proofs/found/. test/release.sh releases a program that makes all five calls, and test/short_proofs.sh refuses a saved proof that took a very long search. After you change a claim or the code under one, run these from this folder, for a few minutes each:
+
+    slow/prove_deps.sh       # Proves every claim from a new project.
+    slow/any_calls.sh        # Releases a program for each set of calls.
+    slow/readme_examples.sh  # Releases the examples above, and compares what they print.
+
 After you change a search, give two of the scripts a longer run, of a few minutes each:
 
     stet build test/both_searches.stet -o tmp/both && tmp/both 10000
