@@ -219,7 +219,7 @@ The proofs take a momentum's transverse momentum from `pt()`, and its rapidity f
 - A returned jet's corrected momentum has a rapidity, and isn't below `min_pt`. Jets and branches come with the hardest after correction first.
 - Trimming removes branches by the same rule as `trim`, but by corrected pt. The trimmed momentum is exactly the sum of the kept branches' corrected momenta.
 
-**The size of a correction is only tested.** A plain version (tests/plain_pileup.tests) has to agree, on generated events, on the densities, which jet or branch gets each probe, the areas, the shares, the corrected momenta and the rejections. In events of 8,000 particles, a sample of probes is checked by putting a very soft particle there and clustering again. When these calls fail with `TooLarge` is only tested too.
+**The size of a correction is only tested.** A plain version (test/plain/plain_pileup.tests) has to agree, on generated events, on the densities, which jet or branch gets each probe, the areas, the shares, the corrected momenta and the rejections. In events of 8,000 particles, a sample of probes is checked by putting a very soft particle there and clustering again. When these calls fail with `TooLarge` is only tested too.
 
 **Proved of `centre`,** for every call that returns a jet:
 - It has the same particles, and the same merges in the same order, though a merge may list its two branches the other way round. Each merge is exactly the sum of its branches.
@@ -240,7 +240,7 @@ The proofs take a momentum's transverse momentum from `pt()`, and its rapidity f
 | A cluster that's gathering its neighbors keeps a shortlist of them, and a bound on how near any other can be. That bound isn't used if the cluster is softer than when the list was made. | That the shortlist has every partner that's nearer than the bound. |
 
 **Also only tested:**
-- That jets, merge order and branches match a plain version (tests/plain.tests) on generated events. The jets are also compared on one event of 600 particles. At a reported near tie the plain version is made to go the same way, and has to end with the same jets.
+- That jets, merge order and branches match a plain version (test/plain/plain.tests) on generated events. The jets are also compared on one event of 600 particles. At a reported near tie the plain version is made to go the same way, and has to end with the same jets.
 - That the quick search takes the same steps as the careful one, and leaves every near tie to it. They're compared on generated events, and on 200 of up to 3,000 particles, such as dense sprays.
 - That near ties are reported, and that each report is a real one.
 - That jets form across ±π, and don't change when a collision is turned around the beam, [unless rounding decides a step](#near-ties).

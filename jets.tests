@@ -2,9 +2,9 @@ import math { pi }
 import random
 import ./core/clustering { Measure }
 import ./demo/collisions { collision, gev, particle, spray }
-import ./tests/generators { lattice, of_any_size }
-import ./tests/plain { Group, Plain, plain_flaw }
-import ./tests/replay { plain_power, replayed }
+import ./test/helpers/generators { lattice, of_any_size }
+import ./test/plain/plain { Group, Plain, plain_flaw }
+import ./test/helpers/replay { plain_power, replayed }
 
 fn memberships(event: Event) -> List<List<Int>> { members_of(event.jets) }
 

@@ -1,7 +1,7 @@
 import math { tau }
 import random { Rng }
 import ../demo/collisions { particle }
-import ../tests/generators { lattice }
+import ../test/helpers/generators { lattice }
 
 // The first plans, with most of them lowered to mere bounds whose low bits could be anything.
 fn outdated_plans(edit rng: Rng, points: [Points], count: Size, radius: Radius) -> List<Row> {

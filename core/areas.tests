@@ -2,8 +2,8 @@ import math { pi }
 import random
 import ./outcome { Outcome }
 import ../demo/collisions { particle, spray }
-import ../tests/generators { scattered }
-import ../tests/plain_pileup { plain_owners }
+import ../test/helpers/generators { scattered }
+import ../test/plain/plain_pileup { plain_owners }
 
 // For each probe, the first particle of the jet that gathers it.
 fn owners(particles: [Momentum], limit: F64, radius: Radius) -> List<Int?> {

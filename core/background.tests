@@ -1,8 +1,8 @@
 import math { pi }
 import random
 import ../demo/collisions { gev, particle }
-import ../tests/generators { carpet, scattered }
-import ../tests/plain_pileup { plain_densities, plain_share }
+import ../test/helpers/generators { carpet, scattered }
+import ../test/plain/plain_pileup { plain_densities, plain_share }
 
 // The summed pt of the median cell, in GeV.
 fn median_pt(particles: [Momentum]) -> F64 {

@@ -1,7 +1,7 @@
 import math { pi }
 import random
 import ../demo/collisions { collision, particle, spray }
-import ../tests/replay { expect_plain_steps, expect_ties_reported }
+import ../test/helpers/replay { expect_plain_steps, expect_ties_reported }
 
 test "small collisions take the plain version's steps" (seed: u32, measure: Measure) {
   var rng = random.new(seed)

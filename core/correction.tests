@@ -1,6 +1,6 @@
 import random
-import ../tests/generators { of_any_size }
-import ../tests/plain_pileup { expect_plain_correction }
+import ../test/helpers/generators { of_any_size }
+import ../test/plain/plain_pileup { expect_plain_correction }
 
 fn of(px: Int, py: Int, pz: Int, energy: Int) -> Momentum { Momentum { px, py, pz, energy } }
 

@@ -1,9 +1,9 @@
 import math { pi, tau }
 import random { Rng }
 import ../demo/collisions { particle }
-import ../tests/generators { of_any_size }
-import ../tests/plain { Plain }
-import ../tests/replay { plain_power }
+import ../test/helpers/generators { of_any_size }
+import ../test/plain/plain { Plain }
+import ../test/helpers/replay { plain_power }
 
 // No key is above the true distance times this, and no ceiling is below that. So a key that's above
 // another step's ceiling belongs to a step that really comes later.

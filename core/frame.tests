@@ -1,5 +1,5 @@
 import random
-import ../tests/generators { of_any_size }
+import ../test/helpers/generators { of_any_size }
 
 fn of(px: Int, py: Int, pz: Int, energy: Int) -> Momentum { Momentum { px, py, pz, energy } }
 

@@ -1,5 +1,5 @@
 import random
-import ../tests/generators { of_any_size }
+import ../test/helpers/generators { of_any_size }
 import ./direction { Direction }
 
 fn expect_close(momentum: Momentum) {

@@ -1,7 +1,7 @@
 import math { pi }
 import random { Rng }
 import ../demo/collisions { busy_collision, collision, particle, spray }
-import ../tests/generators { lattice, of_any_size }
+import ../test/helpers/generators { lattice, of_any_size }
 
 // Expects each search to take the careful version's very steps, or to give up. Returns how many of
 // the two gave up.

@@ -1,29 +1,10 @@
-// Compares centring with a plain version in floats, on generated jets.
+// Compares centring with its plain version, on generated jets.
 
 import jets { Jet, Momentum, Node, TooLarge, centre, cluster, trim }
 import random
-import ../demo/collisions { collision }
-import ./generators { of_any_size }
-
-// The turn and the boost as they're usually written. Near the beam, these lose their precision.
-fn plainly_centred(p: Momentum, axis: Momentum) -> [F64; 4] {
-  (y, phi) = ((F64(axis.pz) / F64(axis.energy)).atanh(), F64(axis.py).atan2(F64(axis.px)))
-  (px, py, pz, energy) = (F64(p.px), F64(p.py), F64(p.pz), F64(p.energy))
-  [
-    px * phi.cos() + py * phi.sin(),
-    py * phi.cos() - px * phi.sin(),
-    pz * y.cosh() - energy * y.sinh(),
-    energy * y.cosh() - pz * y.sinh(),
-  ]
-}
-
-// The same boost divides energy + pz by eʸ, and multiplies energy - pz by it, at any rapidity.
-fn centred_by_scaling(p: Momentum, axis: Momentum) -> [F64; 4] {
-  factor = (F64(i128(axis.energy) + axis.pz) / F64(i128(axis.energy) - axis.pz)).sqrt()
-  (forward, backward) = (F64(i128(p.energy) + p.pz) / factor, F64(i128(p.energy) - p.pz) * factor)
-  turned = plainly_centred(p, axis)
-  [turned[0], turned[1], (forward - backward) / 2.0, (forward + backward) / 2.0]
-}
+import ../../demo/collisions { collision }
+import ../helpers/generators { of_any_size }
+import ../plain/plain_centring { centred_by_scaling, plainly_centred }
 
 fn expect_near(p: Momentum, exact: [F64; 4]) {
   (across, along) = (max(2.0, 1e-12 * exact[0].hypot(exact[1])), max(2.0, 1e-12 * exact[3]))

@@ -1,8 +1,8 @@
 // Centring, as a caller sees it.
 
 import jets { Jet, Momentum, Radius, TooLarge, centre, cluster, cluster_corrected, trim }
-import ../demo/collisions { gev, particle }
-import ./generators { carpet }
+import ../../demo/collisions { gev, particle }
+import ../helpers/generators { carpet }
 
 fn of(px: Int, py: Int, pz: Int, energy: Int) -> Momentum { Momentum { px, py, pz, energy } }
 

@@ -3,7 +3,7 @@
 
 import jets { Momentum, Reason }
 import math { pi, tau }
-import ../demo/collisions { particle }
+import ../../demo/collisions { particle }
 
 // The power of pt² in the distances.
 pub const anti_kt = -1

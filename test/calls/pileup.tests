@@ -5,8 +5,8 @@ import jets {
   trim_corrected,
 }
 import math { pi }
-import ../demo/collisions { gev, particle }
-import ./generators { carpet }
+import ../../demo/collisions { gev, particle }
+import ../helpers/generators { carpet }
 
 fn in_gev(value: F64) -> F64 { value / F64(gev) }
 fn has_pt(momentum: Momentum, pt: F64) -> Bool { in_gev(momentum.pt()).is_near(pt, 0.001) }

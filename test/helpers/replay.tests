@@ -1,8 +1,8 @@
 // Checks the careful search a step at a time, so that the plain version can follow it past a tie.
 
-import ../core/clustering { History, Measure, Radius, Step, history }
-import ../core/momentum { Momentum }
-import ./plain { Group, Plain }
+import ../../core/clustering { History, Measure, Radius, Step, history }
+import ../../core/momentum { Momentum }
+import ../plain/plain { Group, Plain }
 
 pub fn plain_power(measure: Measure) -> Int {
   if measure is :kt { plain.kt } else { plain.anti_kt }

@@ -2,12 +2,12 @@
 
 import jets { CorrectedEvent, CorrectedJet, Momentum, Reason, cluster_corrected, trim_corrected }
 import random
-import ../core/background { Background }
-import ../core/band { Band }
-import ../demo/collisions { gev }
-import ./generators { scattered }
-import ./plain { plain_flaw }
-import ./plain_pileup {
+import ../../core/background { Background }
+import ../../core/band { Band }
+import ../../demo/collisions { gev }
+import ../helpers/generators { scattered }
+import ../plain/plain { plain_flaw }
+import ../plain/plain_pileup {
   expect_plain_correction, plain_densities, plain_nearest, plain_owners, plain_patch_area,
   plain_rapidity, plain_share,
 }

@@ -2,11 +2,11 @@
 
 import math { pi, tau }
 import random { Rng }
-import ../core/distance { Point, Points }
-import ../core/momentum { Momentum }
-import ../core/position { Position, azimuth_shift }
-import ../core/rows { lanes }
-import ../demo/collisions { particle }
+import ../../core/distance { Point, Points }
+import ../../core/momentum { Momentum }
+import ../../core/position { Position, azimuth_shift }
+import ../../core/rows { lanes }
+import ../../demo/collisions { particle }
 
 // A particle with a direction, whose parts each have up to this many bits.
 pub fn of_any_size(edit rng: Rng, bits: Int) -> Momentum {
