@@ -2,6 +2,7 @@ import math { pi }
 import random
 import ./core/clustering { Measure }
 import ./demo/collisions { collision, gev, particle, spray }
+import ./test/helpers/accounting { has_each_once }
 import ./test/helpers/generators { lattice, of_any_size }
 import ./test/plain/plain { Group, Plain, plain_flaw }
 import ./test/helpers/replay { plain_power, replayed }
@@ -16,7 +17,7 @@ fn members_of(jets: [Jet]) -> List<List<Int>> {
 fn expect_sound(particles: [Momentum], event: Event) {
   rejected = event.rejected.map(entry => entry.particle)
   everything = event.jets.flat_map(jet => jet.particles) + rejected
-  expect everything.sorted() == List.filled_by(particles.size, index => Size(index))
+  expect has_each_once(everything, particles.size)
   expect rejected.is_sorted()
   for at, jet in event.jets {
     expect at == 0 or event.jets[at - 1].momentum().pt() >= jet.momentum().pt()

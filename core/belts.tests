@@ -1,5 +1,5 @@
 import random { Rng }
-import ../test/helpers/generators { random_point, random_points }
+import ./random_points { random_point, random_points }
 
 // The key of each step that's open to a slot, with its partner, best first.
 fn steps_of(belts: Belts, slot: Slot, others: [Slot]) -> List<(Key, Slot)> {

@@ -1,6 +1,7 @@
 import math { pi }
 import random
 import ../demo/collisions { collision, particle, spray }
+import ../test/helpers/generators { of_any_size }
 import ../test/helpers/replay { expect_plain_steps, expect_ties_reported }
 
 test "small collisions take the plain version's steps" (seed: u32, measure: Measure) {
@@ -81,18 +82,12 @@ test "momenta of every size, up to the beam's edge, take the plain version's ste
 ) {
   var rng = random.new(seed), particles = List<Momentum>()
   for _ in 0..if rng.chance(0.1) { 70 } else { rng.below(16) } {
-    (px, py, pz) = (of_any_size(edit rng), of_any_size(edit rng), of_any_size(edit rng))
-    particles.push(Momentum { px, py, pz, energy: pz.abs() + of_any_size(edit rng).abs() })
+    particles.push(of_any_size(edit rng, 55))
   }
 
   radius = 100.0 * 1e-4.pow(rng.float())
   expect_plain_steps(particles, measure, radius)
   expect_ties_reported(particles, measure, radius)
-}
-
-fn of_any_size(edit rng: random.Rng) -> Int {
-  magnitude = 1 + rng.below(1 << rng.below(55))
-  if rng.chance(0.5) { magnitude } else { -magnitude }
 }
 
 test "a close call has a best step, unless it has a tie or no steps at all" {

@@ -1,8 +1,6 @@
 import random
-import ../test/helpers/generators { of_any_size }
+import ../test/helpers/generators { of, of_any_size }
 import ../test/plain/plain_pileup { expect_plain_correction }
-
-fn of(px: Int, py: Int, pz: Int, energy: Int) -> Momentum { Momentum { px, py, pz, energy } }
 
 test "a share of zero leaves any jet as it is" {
   raw = each(of(0, 0, 0, 9), of(30, 40, 0, 1), of(3, 4, 12, 13))

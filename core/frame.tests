@@ -1,7 +1,5 @@
 import random
-import ../test/helpers/generators { of_any_size }
-
-fn of(px: Int, py: Int, pz: Int, energy: Int) -> Momentum { Momentum { px, py, pz, energy } }
+import ../test/helpers/generators { of, of_any_size }
 
 expect Frame(of(3, 4, 3, 5)).moved(of(44_800, 66_400, 62_650, 101_750))
   == of(80_000, 4_000, 2_000, 80_200)

@@ -1,6 +1,6 @@
 import math { tau }
 import random
-import ../test/helpers/generators { random_points }
+import ./random_points { random_points }
 import ./position { azimuth_shift, grain }
 
 test "a shortlist has every partner that's below its horizon" (seed: u32) {

@@ -5,25 +5,25 @@ import jets { Jet, Momentum, TooLarge }
 import math { pi, tau }
 import random { Rng }
 import ../demo/collisions { particle }
+import ./helpers/arguments { count_argument }
+import ./helpers/generators { of_any_size }
 
 type Kind = any_size | beam_edge | on_the_seam | copied | nudged | opposed | ordinary
 
-// A thousand parts of this size add up to nearly the largest Int.
-const most = 1 << 53
-
-fn any_size(edit rng: Rng) -> Int { 1 + rng.below(1 << rng.below(53)) }
-
-fn any_sign(edit rng: Rng) -> Int { 2 * rng.below(2) - 1 }
+// A thousand parts with this many bits add up to nearly the largest Int.
+const bits = 53
+const most = 1 << bits
 
 fn particle_of(edit rng: Rng, kind: Kind, earlier: Momentum) -> Momentum {
-  px = any_sign(edit rng) * any_size(edit rng)
-  py = any_sign(edit rng) * any_size(edit rng)
-  pz = any_sign(edit rng) * any_size(edit rng)
-  drawn = Momentum { px, py, pz, energy: pz.abs() + any_size(edit rng) }
+  drawn = of_any_size(edit rng, bits)
   match kind {
     :any_size => drawn
-    :beam_edge => Momentum { px, py, pz: pz.sign() * (most - rng.between(1, 9)), energy: most }
-    :on_the_seam => Momentum { ..drawn, px: -px.abs(), py: rng.between(-1, 1) }
+    :beam_edge => Momentum {
+      ..drawn,
+      pz: drawn.pz.sign() * (most - rng.between(1, 9)),
+      energy: most,
+    }
+    :on_the_seam => Momentum { ..drawn, px: -drawn.px.abs(), py: rng.between(-1, 1) }
     :copied => earlier
     :nudged => Momentum { ..earlier, py: earlier.py + rng.between(-9, 9) }
     :opposed => Momentum { ..earlier, px: -earlier.px, py: -earlier.py }
@@ -89,11 +89,5 @@ fn try_correction(edit rng: Rng, particles: [Momentum]) {
 
 // For a longer search, pass the number of events.
 fn main() {
-  events = if Env.args() is [count] {
-    count.to_int() else panic("that isn't a number")
-  } else {
-    300
-  }
-
-  for seed in 0..events { try_event(seed) }
+  for seed in 0..count_argument(300) { try_event(seed) }
 }

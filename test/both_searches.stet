@@ -9,6 +9,7 @@ import ../core/clustering { Measure }
 import ../core/momentum { Momentum }
 import ../core/outcome { Outcome }
 import ../demo/collisions { busy_collision, particle, spray }
+import ./helpers/arguments { count_argument }
 
 // Giving up is always right, but then nothing would be compared.
 const least_finished = 0.7
@@ -57,8 +58,7 @@ fn compare(shape: Shape, seed: Size) -> Int {
 
 // For a longer search, pass the number of events of each shape.
 fn main() {
-  events = if Env.args() is [count] { count.to_int() else panic("that isn't a number") } else { 40 }
-
+  events = count_argument(40)
   for shape in Shape.all {
     var finished = 0
     for seed in 0..events { finished += compare(shape, seed) }

@@ -3,6 +3,7 @@
 import jets { Momentum }
 import random
 import ../demo/collisions { collision, gev }
+import ./helpers/accounting { has_each_once }
 
 const count = 30_000
 
@@ -27,9 +28,7 @@ fn main() {
     }
   }
 
-  if seen.sorted() != List.filled_by(count, index => Size(index)) {
-    panic("a particle was lost or counted twice")
-  }
+  if not has_each_once(seen, count) { panic("a particle was lost or counted twice") }
 
   // A quarter turn puts every particle in another tile, and other jets across ±π.
   turned =

@@ -5,6 +5,9 @@ import jets { CorrectedEvent, Momentum, Radius }
 import random
 import ../core/band { Band, Probe }
 import ../demo/collisions { collision, particle }
+import ./helpers/accounting { has_each_once }
+import ./helpers/arguments { count_argument }
+import ./helpers/generators { scaled }
 
 const count = 10_000
 const limit = 4.0
@@ -12,10 +15,6 @@ const limit = 4.0
 // The collision is scaled up by this, so that a particle of 10 GeV is very soft beside it. A
 // smaller one would be moved off its probe when it's rounded to integers.
 const scale = 100_000_000
-
-fn scaled(p: Momentum) -> Momentum {
-  Momentum { px: scale * p.px, py: scale * p.py, pz: scale * p.pz, energy: scale * p.energy }
-}
 
 fn check_probe(particles: [Momentum], radius: Radius, event: CorrectedEvent, probe: Probe) {
   place = Band(limit).direction_of(probe)
@@ -44,22 +43,15 @@ fn check_accounts(event: CorrectedEvent, size: Size) {
     probes.extend(jet.probes)
   }
 
-  if seen.sorted() != List.filled_by(size, index => Size(index)) {
-    panic("a particle was lost or counted twice")
-  }
+  if not has_each_once(seen, size) { panic("a particle was lost or counted twice") }
 }
 
 // For a longer search, pass the number of probes to check at each radius.
 fn main() {
-  samples = if Env.args() is [number] {
-    number.to_int() else panic("that isn't a number")
-  } else {
-    100
-  }
-
+  samples = count_argument(100)
   var rng = random.new(4)
   for radius in [0.1, 0.4, 1.0] {
-    particles = collision(edit rng, count).map(scaled).filter(p => p.rapidity().abs() < limit)
+    particles = scaled(collision(edit rng, count), scale).filter(p => p.rapidity().abs() < limit)
     event = jets.cluster_corrected(particles, limit, radius)
     check_accounts(event, particles.size)
     for _ in 0..samples {

@@ -2,9 +2,7 @@
 
 import jets { Jet, Momentum, Radius, TooLarge, centre, cluster, cluster_corrected, trim }
 import ../../demo/collisions { gev, particle }
-import ../helpers/generators { carpet }
-
-fn of(px: Int, py: Int, pz: Int, energy: Int) -> Momentum { Momentum { px, py, pz, energy } }
+import ../helpers/generators { carpet, of }
 
 fn only_jet(particles: [Momentum], radius: Radius = 0.4) -> Jet {
   [jet] = cluster(particles, radius).jets else panic("there should be one jet")

@@ -3,7 +3,7 @@
 import jets { Jet, Momentum, Node, TooLarge, centre, cluster, trim }
 import random
 import ../../demo/collisions { collision }
-import ../helpers/generators { of_any_size }
+import ../helpers/generators { of_any_size, scaled }
 import ../plain/plain_centring { centred_by_scaling, plainly_centred }
 
 fn expect_near(p: Momentum, exact: [F64; 4]) {
@@ -60,11 +60,7 @@ test "jets of any size are centred, however soft they are or near the beam" (see
 
 test "trimming a centred jet keeps the same particles, if the unit is fine" (seed: u32) {
   var rng = random.new(seed)
-  scale = 1_000_000
-  particles = collision(edit rng, rng.below(150)).map(p => {
-    Momentum { px: scale * p.px, py: scale * p.py, pz: scale * p.pz, energy: scale * p.energy }
-  })
-
+  particles = scaled(collision(edit rng, rng.below(150)), 1_000_000)
   for jet in cluster(particles, radius: 1.0).jets {
     expect trim(centre(jet)).particles() == trim(jet).particles()
   }

@@ -6,6 +6,7 @@ import jets {
 }
 import math { pi }
 import ../../demo/collisions { gev, particle }
+import ../helpers/accounting { has_each_once }
 import ../helpers/generators { carpet }
 
 fn in_gev(value: F64) -> F64 { value / F64(gev) }
@@ -245,6 +246,6 @@ test "any momenta, with any radius and limit, are accounted for or too large" (
   }
 
   seen = event.jets.flat_map(jet => jet.raw.particles) + event.rejected.map(entry => entry.particle)
-  expect seen.sorted() == List.filled_by(particles.size, index => Size(index))
+  expect has_each_once(seen, particles.size)
   expect event.jets.all(jet => jet.corrected.has_rapidity() and jet.corrected.pt() >= min_pt)
 }
