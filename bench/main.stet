@@ -4,6 +4,7 @@ import jets { Momentum }
 import math { tau }
 import random
 import ../demo/collisions { collision, particle, spray }
+import ./timing { mean_ms }
 
 // Each line times about this many particles, in as many events as that takes.
 const particles_per_line = 400_000
@@ -52,13 +53,9 @@ fn report(shape: Shape, count: Size, events: Size) {
   }
 
   label = "{shape.name.pad_end(9)} {count.with_commas().pad_start(9)} particles:"
-  times = "cluster {mean(clustering, events)}, trim {mean(trimming, events)}"
-    + ", centre {mean(centring, events)}"
+  times = "cluster {mean_ms(clustering, events, 4)}, trim {mean_ms(trimming, events, 4)}"
+    + ", centre {mean_ms(centring, events, 4)}"
   Console.print("{label} {times}  ({events} events, {branches} branches, {near_ties} near ties)")
-}
-
-fn mean(total: Duration, events: Size) -> Text {
-  "{(1000.0 * total.float_seconds() / F64(events)).to_fixed(4).pad_start(10)} ms"
 }
 
 fn main() -> u8 {

@@ -3,6 +3,7 @@
 import jets { Radius, RapidityLimit }
 import random
 import ../demo/collisions { collision }
+import ./timing { mean_ms }
 
 // Each line times about this many particles, in as many events as that takes.
 const particles_per_line = 100_000
@@ -24,12 +25,8 @@ fn report(count: Size, limit: RapidityLimit, radius: Radius) {
 
   label =
     "{count.with_commas().pad_start(9)} particles, limit {limit}, radius {radius.to_fixed(1)}:"
-  times = "corrected {mean(clustering, events)}, trim {mean(trimming, events)}"
-  Console.print("{label} plain {mean(plain, events)}, {times}  ({branches} branches)")
-}
-
-fn mean(total: Duration, events: Size) -> Text {
-  "{(1000.0 * total.float_seconds() / F64(events)).to_fixed(2).pad_start(8)} ms"
+  times = "corrected {mean_ms(clustering, events, 2)}, trim {mean_ms(trimming, events, 2)}"
+  Console.print("{label} plain {mean_ms(plain, events, 2)}, {times}  ({branches} branches)")
 }
 
 fn main() {

@@ -4,6 +4,7 @@
 import jets { Jet, Momentum, Radius }
 import random
 import ../demo/collisions { busy_collision, gev }
+import ./timing { in_ms }
 
 table Batch | events: Int | fewest: Int | most: Int {
   small     | 4000        | 200         | 800
@@ -70,10 +71,6 @@ fn analyze(particles: [Momentum], pass: Pass, edit totals: Totals, edit digest: 
   }
 }
 
-fn in_ms(time: Duration) -> Text {
-  "{(1000.0 * time.float_seconds()).to_fixed(1).pad_start(7)} ms"
-}
-
 fn main() {
   var rng = random.new(1), digest = Digest {}, overall = 0s
   for batch in Batch.all {
@@ -85,11 +82,11 @@ fn main() {
 
     for at, total in totals {
       label = "{batch.name.pad_end(7)} at radius {Pass.all[at].radius.to_fixed(1)}:"
-      times = "cluster {in_ms(total.clustering)}, trim {in_ms(total.trimming)}"
+      times = "cluster {in_ms(total.clustering, 1)}, trim {in_ms(total.trimming, 1)}"
       Console.print("{label} {times}  ({total.jets} jets, {total.ties} near ties)")
       overall += total.clustering + total.trimming
     }
   }
 
-  Console.print("in all: {in_ms(overall)}, digest {digest.value.hex(16)}")
+  Console.print("in all: {in_ms(overall, 1)}, digest {digest.value.hex(16)}")
 }
