@@ -3,7 +3,7 @@ import random
 import ./core/clustering { Measure }
 import ./demo/collisions { collision, gev, particle, spray }
 import ./test/helpers/accounting { has_each_once }
-import ./test/helpers/generators { lattice, of_any_size }
+import ./test/helpers/generators { lattice, of, of_any_size }
 import ./test/plain/plain { Group, Plain, plain_flaw }
 import ./test/helpers/replay { plain_power, replayed }
 
@@ -11,6 +11,10 @@ fn memberships(event: Event) -> List<List<Int>> { members_of(event.jets) }
 
 fn members_of(jets: [Jet]) -> List<List<Int>> {
   jets.map(jet => jet.particles.map(index => Int(index))).sorted()
+}
+
+fn reasons(event: Event) -> List<(Size, Reason)> {
+  event.rejected.map(entry => (entry.particle, entry.reason))
 }
 
 // Expects the rules that hold of every event, whatever its ties.
@@ -78,12 +82,12 @@ fn expect_plain_event(particles: [Momentum], radius: Radius, min_pt: Threshold) 
   event = cluster(particles, radius, min_pt)
   expect_sound(particles, event)
 
-  reasons = particles.map(plain_flaw)
-  accepted = List.filled_by(particles.size, at => Size(at)).filter(at => reasons[at] is none)
+  flaws = particles.map(plain_flaw)
+  accepted = List.filled_by(particles.size, at => Size(at)).filter(at => flaws[at] is none)
   groups = plain_groups(particles, accepted, :anti_kt, radius, event.near_ties)
   hard = groups.filter(group => plain.pt_of(group) >= min_pt)
   expect memberships(event) == plain.memberships(hard)
-  expect event.rejected.all(entry => entry.reason == (reasons[entry.particle] else :soft_jet))
+  expect event.rejected.all(entry => entry.reason == (flaws[entry.particle] else :soft_jet))
 }
 
 fn expect_plain_trim(particles: [Momentum], jet: Jet, radius: Radius, min_fraction: Fraction) {
@@ -179,8 +183,7 @@ test "each rejected particle has its reason, and a jet at the threshold is kept"
 
   event = cluster(particles, min_pt: F64(20 * gev))
   expect memberships(event) == [[2]]
-  expect event.rejected.map(entry => (entry.particle, entry.reason))
-    == [(0, :soft_jet), (1, :along_beam), (3, :no_rapidity), (4, :no_rapidity)]
+  expect reasons(event) == [(0, :soft_jet), (1, :along_beam), (3, :no_rapidity), (4, :no_rapidity)]
 }
 
 test "a jet of 500 GeV that's exactly at the threshold is kept" {
@@ -194,6 +197,15 @@ test "a near tie names particles by the caller's indexes" {
   event =
     cluster([at_rest, particle(9.0, 0.0, 0.0), particle(1.0, 0.3, 0.0), particle(1.0, -0.3, 0.0)])
   expect event.near_ties == [NearTie { chosen: :merge(1, 2), rival: :merge(1, 3) }]
+}
+
+test "a rejected jet's near tie is reported" {
+  particles = [of(9000, 0, 0, 9000), of(2400, 700, 0, 2500), of(2400, -700, 0, 2500)]
+  event = cluster(particles, min_pt: 20_000.0)
+  expect event.jets.is_empty()
+  expect reasons(event) == [(0, :soft_jet), (1, :soft_jet), (2, :soft_jet)]
+  [tie] = event.near_ties else panic("there should be one near tie")
+  expect Set.of([tie.chosen, tie.rival]) == Set.of([Step.merge(0, 1), :merge(0, 2)])
 }
 
 test "rounding to whole units decides towers that are a radius apart, with no near tie" {
@@ -215,6 +227,16 @@ test "momenta may add up to the largest Int, and no more" {
   expect cluster([large, small]).jets[0].momentum().px == Int.max_value()
   expect cluster([large, small, small]) fails TooLarge { particle: 2 }
   expect cluster([Momentum { ..small, py: Int.min_value() }]) fails TooLarge { particle: 0 }
+}
+
+test "particles that have no direction don't count toward TooLarge" {
+  most = Int.max_value()
+  particles = [of(0, 0, 0, most), of(1, 0, most, most), of(most, 0, 0, most)]
+  event = cluster(particles)
+  expect memberships(event) == [[2]] and reasons(event) == [(0, :along_beam), (1, :no_rapidity)]
+  expect cluster(particles + [of(1, 0, 0, 1)]) fails TooLarge { particle: 3 }
+  expect "{TooLarge { particle: 3 }}"
+    == "the momenta up to particle 3 add up to more than an Int holds, so use a larger unit"
 }
 
 test "any momenta, with any radius, are accounted for or too large" (
@@ -260,6 +282,19 @@ test "trimming keeps both prongs of a jet across ±π, and removes the stray par
   expect trimmed.kept.map(branch => branch.particles) == [[1], [2, 4]]
   expect trimmed.removed.map(branch => branch.particles) == [[3]]
   expect trimmed.particles() == [1, 2, 4]
+}
+
+test "a branch can be trimmed again" {
+  core = of(100_000, 0, 0, 100_000)
+  particles = [of(0, 0, 5, 5), core, of(3990, 400, 0, 4010), of(24_000, 7000, 0, 25_000)]
+  [jet] = cluster(particles).jets else panic("there should be one jet")
+  trimmed = trim(jet)
+  expect trimmed.kept.map(branch => branch.particles) == [[1, 2], [3]]
+  expect trimmed.removed.is_empty()
+
+  again = trim(trimmed.kept[0], radius: 0.05)
+  expect members_of(again.kept) == [[1]] and members_of(again.removed) == [[2]]
+  expect again.momentum == core
 }
 
 test "a branch with exactly the least fraction stays, and so does the hardest" {

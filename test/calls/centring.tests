@@ -28,6 +28,11 @@ test "one particle ends up along x, and centring it again leaves it there" {
   expect centre(centred) == centred
 }
 
+test "a jet of two particles that's exactly centred is left as it is" {
+  jet = only_jet([of(60_000, -9000, 4000, 60_803), of(30_000, 9000, -4000, 31_575)], radius: 1.0)
+  expect centre(jet) == jet
+}
+
 test "a particle keeps its mass" {
   expect centre(only_jet([of(0, -24_000, -30_000, 50_000)])).momentum() == of(24_000, 0, 0, 40_000)
 }

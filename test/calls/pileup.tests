@@ -7,7 +7,7 @@ import jets {
 import math { pi }
 import ../../demo/collisions { gev, particle }
 import ../helpers/accounting { has_each_once }
-import ../helpers/generators { carpet }
+import ../helpers/generators { carpet, of, ring }
 
 fn in_gev(value: F64) -> F64 { value / F64(gev) }
 fn has_pt(momentum: Momentum, pt: F64) -> Bool { in_gev(momentum.pt()).is_near(pt, 0.001) }
@@ -57,6 +57,16 @@ test "a particle that's exactly at the limit is beyond it" {
   limit = edge.rapidity().abs()
   expect reasons(cluster_corrected([edge], limit)) == [(0, :beyond_limit)]
   expect cluster_corrected([edge], limit.nextafter(9.0)).jets.size == 1
+}
+
+test "particles beyond the limit don't count toward the density" {
+  within = cluster_corrected(carpet(1.0), 1.0)
+  expect in_gev(within.pt_density).to_fixed(3) == "3.820" and within.jets.size == 48
+
+  event = cluster_corrected(carpet(1.0) + ring(100.0, -1.25) + ring(100.0, 1.25), 1.0)
+  expect event.pt_density == within.pt_density and event.jets.size == 48
+  expect event.rejected.map(entry => entry.particle) == List.filled_by(24, at => Size(48 + at))
+  expect event.rejected.all(entry => entry.reason is :beyond_limit)
 }
 
 fn on_a_heavy_carpet() -> List<Momentum> {
@@ -136,6 +146,17 @@ test "a jet is too large if making it massless is" {
   expect cluster_corrected(wide_carpet() + [steep], 3.0) fails TooLarge { particle: 144 }
 }
 
+test "a corrected jet has to fit even if it's then left out" {
+  rings = List.filled_by(12, at => 0.5 * F64(at) - 2.75).flat_map(rapidity => ring(1.0, rapidity))
+  event = cluster_corrected(rings, 3.0, min_pt: F64.infinity())
+  expect event.jets.is_empty() and event.rejected.size == 144
+  expect cluster_corrected(
+    rings + [of(1 << 62, 0, 99, 100)],
+    3.0,
+    min_pt: F64.infinity(),
+  ) fails TooLarge { particle: 144 }
+}
+
 fn two_prongs_on_a_carpet() -> CorrectedJet {
   prongs = [particle(60.0, 0.25, pi / 12.0, 5.0), particle(20.0, -0.25, pi / 12.0, 5.0)]
   event = cluster_corrected(prongs + carpet(8.0), 1.0, radius: 0.8, min_pt: F64(20 * gev))
@@ -178,7 +199,8 @@ test "the hardest branch is the one that's hardest after correction" {
   expect trim_corrected(jet, min_fraction: 1.0).particles() == [1, 43]
 }
 
-test "trimming makes a jet harder if it removes a branch that's softer than its share" {
+// A jet of a hard particle, and a stray one that's softer than its share of the background.
+fn core_and_stray() -> CorrectedJet {
   stray = Momentum { px: 960_000, py: 280_000, pz: 0, energy: gev }
   var particles: List<Momentum> = [particle(100.0, 0.0, 0.0), stray]
   for rapidity in [-0.75, -0.25, 0.25, 0.75] {
@@ -189,6 +211,11 @@ test "trimming makes a jet harder if it removes a branch that's softer than its 
 
   [jet] = cluster_corrected(particles, 1.0, min_pt: F64(20 * gev)).jets
     else panic("there should be one jet")
+  jet
+}
+
+test "trimming makes a jet harder if it removes a branch that's softer than its share" {
+  jet = core_and_stray()
   expect jet.raw.particles == [0, 1] and jet.probes.size == 194
   expect in_gev(jet.corrected.pt()).to_fixed(1) == "81.9"
 
@@ -196,6 +223,13 @@ test "trimming makes a jet harder if it removes a branch that's softer than its 
   expect trimmed.particles() == [0] and probe_counts(trimmed.removed) == [52]
   expect trimmed.removed[0].is_all_pileup()
   expect in_gev(trimmed.momentum.pt()).to_fixed(1) == "86.0"
+}
+
+test "a branch that's all pileup can be trimmed again" {
+  [branch] = trim_corrected(core_and_stray()).removed else panic("one branch should be removed")
+  again = trim_corrected(branch)
+  expect again.particles() == [1] and probe_counts(again.kept) == [52]
+  expect again.removed.is_empty() and again.momentum == of(0, 0, 0, 0)
 }
 
 test "if every branch is all pileup, they tie for the hardest and leave no momentum" {

@@ -38,11 +38,14 @@ pub fn lattice(edit rng: Rng, count: Size, jitter: F64) -> List<Momentum> {
   particles
 }
 
+// Twelve particles at one rapidity, at azimuths of -165°, -135° and so on up to 165°.
+pub fn ring(pt: F64, rapidity: F64, mass: F64 = 0.0) -> List<Momentum> {
+  List.filled_by(12, at => particle(pt, rapidity, pi * (F64(at) - 5.5) / 6.0, mass))
+}
+
 // A particle at the centre of each cell, for a rapidity limit of 1.
 pub fn carpet(pt: F64, mass: F64 = 0.0) -> List<Momentum> {
-  List.filled_by(48, at => {
-    particle(pt, 0.5 * F64(at / 12) - 0.75, pi * (F64(at % 12) - 5.5) / 6.0, mass)
-  })
+  [-0.75, -0.25, 0.25, 0.75].flat_map(rapidity => ring(pt, rapidity, mass))
 }
 
 // Particles of 1 to `hardest` GeV, of which half have a mass, spread evenly up to a rapidity.
