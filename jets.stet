@@ -6,7 +6,6 @@ pub module
 import ./core/assembly { are_in_soft_jets, rejections }
 import ./core/band { Band }
 import ./core/centring { any_group_fits, has_same_merges, leaves }
-import ./core/clustering
 import ./core/corrected_jet { are_in_corrected_order, particle_count, probe_count }
 import ./core/corrected_trimming
 import ./core/event as events { grouping }
@@ -14,12 +13,13 @@ import ./core/frame { is_moved }
 import ./core/jet as trees { appearances, are_hardest_first, jets_total, total_of }
 import ./core/momentum { Part, part_of }
 import ./core/pileup
+import ./core/steps
 import ./core/trimming
 
 pub type Momentum = momentum.Momentum
-pub type Radius = clustering.Radius
-pub type Step = clustering.Step
-pub type NearTie = clustering.NearTie
+pub type Radius = steps.Radius
+pub type Step = steps.Step
+pub type NearTie = steps.NearTie
 pub type Jet = trees.Jet
 pub type Node = trees.Node
 pub type Origin = trees.Origin

@@ -1,11 +1,12 @@
 import math { pi }
 import random
-import ./core/clustering { Measure }
+import ./core/clustering
+import ./core/steps { Measure }
 import ./demo/collisions { collision, gev, particle, spray }
 import ./test/helpers/accounting { has_each_once }
 import ./test/helpers/generators { lattice, of, of_any_size }
-import ./test/plain/plain { Group, Plain, plain_flaw }
 import ./test/helpers/replay { plain_power, replayed }
+import ./test/plain/plain { Group, Plain, plain_flaw }
 
 fn memberships(event: Event) -> List<List<Int>> { members_of(event.jets) }
 

@@ -6,11 +6,12 @@
 
 import masks
 import ./belts { Belts }
-import ./clustering { Measure, Radius }
+import ./close_call { clear_best }
 import ./distance { Point, Points, Reach, ceiling, lesser, point_of, squared_separation }
 import ./momentum { Momentum }
 import ./outcome { Merge, Outcome }
 import ./rows { Key, Slot, lanes, least_of, no_key }
+import ./steps { Measure, Radius }
 
 // A best key's low bits are its partner's slot. When that partner changes or leaves, the best key
 // falls back on the second, and a cluster whose two keys are that close has to look around again.
@@ -286,5 +287,5 @@ simd fn settle(
     if steps.size > 64 { return none }
   }
 
-  clustering.clear_best(steps.map(step => (step.1, step.2)), slot => momenta[slot], measure, radius)
+  clear_best(steps.map(step => (step.1, step.2)), slot => momenta[slot], measure, radius)
 }

@@ -2,6 +2,7 @@ import math { tau }
 import random { Rng }
 import ../demo/collisions { particle }
 import ../test/helpers/generators { lattice }
+import ./clustering
 
 // The first plans, with most of them lowered to mere bounds whose low bits could be anything.
 fn outdated_plans(edit rng: Rng, points: [Points], count: Size, radius: Radius) -> List<Row> {
@@ -35,7 +36,7 @@ test "whichever plans are out of date, a search takes the careful version's step
     var clusters = outdated_plans(edit rng, points, particles.size, 0.4)
     var momenta = copy particles, found = Outcome {}
     if run(edit clusters, edit momenta, edit found, measure, 0.4, mask_for(points.size)) {
-      expect history.near_ties.is_empty() and found == Outcome.of(history)
+      expect history.near_ties.is_empty() and found == history.outcome()
     }
   }
 }

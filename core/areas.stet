@@ -13,11 +13,11 @@
 
 import bitset { BitSet }
 import ./band { Band }
-import ./clustering { Measure, Radius }
 import ./direction { Direction }
 import ./momentum { Momentum }
 import ./outcome { Merge }
 import ./queue { Queue }
+import ./steps { Measure, Radius }
 
 // For each probe, a particle of the jet that gathers it, if any does. The merges must be those of
 // these particles by the anti-kT measure.

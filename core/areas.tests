@@ -1,13 +1,13 @@
 import math { pi }
 import random
-import ./outcome { Outcome }
 import ../demo/collisions { particle, spray }
 import ../test/helpers/generators { scattered }
 import ../test/plain/plain_pileup { plain_owners }
+import ./clustering
 
 // For each probe, the first particle of the jet that gathers it.
 fn owners(particles: [Momentum], limit: F64, radius: Radius) -> List<Int?> {
-  found = Outcome.of(clustering.history(particles, :anti_kt, radius))
+  found = clustering.history(particles, :anti_kt, radius).outcome()
   numbers = found.jet_numbers(particles.size)
   gatherers(particles, found.merges, radius, Band(limit))
     .map(gatherer => gatherer.map(at => Int(found.finishes[numbers[at]])))

@@ -5,12 +5,13 @@
 
 import ./agenda { Agenda }
 import ./belts { Belts }
-import ./clustering { Measure, Radius }
+import ./close_call { clear_best }
 import ./distance { Plan, Point, ceiling, lesser, point_of, unknown }
 import ./momentum { Momentum }
 import ./outcome { Merge, Outcome }
 import ./rows { Key, Slot, lanes, no_key }
 import ./shortlist { Shortlist }
+import ./steps { Measure, Radius }
 
 // A cluster gets a shortlist after this many merges in a row.
 const sprint_after = 4
@@ -248,8 +249,7 @@ simd fn Search.settle(edit self, limit: Key) -> Bool {
   }
 
   for (slot, key) in owners { @agenda.insert(slot, key) }
-  (a, b) = clustering.clear_best(steps, slot => @clusters[slot].momentum, @measure, @radius)
-    else return false
+  (a, b) = clear_best(steps, slot => @clusters[slot].momentum, @measure, @radius) else return false
   for slot in [a, b] { @withdraw(slot) }
   if a == b {
     @finish(a)

@@ -1,42 +1,31 @@
-// Repeatedly merges the closest pair of clusters, or finishes one as a jet.
-//
-// Two clusters are as distant as their separation times the lesser of their weights, and a cluster
-// is as distant from the beam as the radius times its weight. Those are the square roots of the
-// textbook's distances, times the radius, so they sort the same way.
+// The careful search, which makes every decision in F64 and reports the near ties. It takes over
+// when the quick search gives up.
 //
 // Each cluster has a plan: the best step that it could take when it last looked around. A cluster
 // looks around whenever it changes, so the queue always has an entry that's at least as good as any
 // step. A plan that has gone stale is only made again if it reaches the front of the queue.
 
+import ./contest { Candidate, Contest, uncertainty }
 import ./direction { Direction }
 import ./grid { Grid, Point }
 import ./momentum { Momentum }
+import ./outcome { Merge, Outcome }
 import ./queue { Queue }
-
-pub type Measure = anti_kt | kt
-pub type Radius = F64 where it > 0.0 and it.is_finite()
-
-// A cluster is named by the lowest index of its particles, and a merge has the lower name first.
-pub type Step = merge(Size, Size) | finish(Size)
-
-// A step that was taken, and another that rounding could have put first.
-pub data NearTie { chosen: Step, rival: Step }
+import ./steps { Measure, NearTie, Radius, Step }
 
 pub data History { steps: List<Step> = [], near_ties: List<NearTie> = [] }
 
-// How far a separation, or the radius, is taken to be uncertain. The rounding of F64 comes to less
-// than a tenth of this, even between the two ends of the beam.
-const uncertainty = 1e-12
-
-// Any transverse momentum but 0 is at least 1. This stands in for 0, to keep every weight finite.
-const least_pt = 1e-6
-
-pub fn Measure.weight(self, momentum: Momentum) -> F64 {
-  pt = max(momentum.pt(), least_pt)
-  match self {
-    :anti_kt => 1.0 / pt
-    :kt => pt
+pub fn History.outcome(self) -> Outcome {
+  var outcome = Outcome {}
+  for step in @steps {
+    match step {
+      :merge(kept, absorbed) =>
+        outcome.merges.push(Merge { kept: u32(kept), absorbed: u32(absorbed) })
+      :finish(name) => outcome.finishes.push(u32(name))
+    }
   }
+
+  outcome
 }
 
 // Times count the steps that have been taken.
@@ -179,109 +168,14 @@ fn Clustering.replan(edit self, id: u32) {
     })
   }
 
-  @plans[id] = contest.plan(@now)
-  @queue.put(id, contest.best.at_least)
+  Candidate { partner, at_least, at_most } = contest.best
+  @plans[id] = Plan { partner, rival: contest.rival(), at_most, made_at: @now }
+  @queue.put(id, at_least)
 }
-
-// A partner, and the range that its distance is in.
-type Candidate { partner: u32, at_least: F64, at_most: F64 }
 
 fn Clustering.candidate(self, id: u32, partner: u32) -> Candidate {
   own = @clusters[id]
   other = @clusters[partner]
   separation = if partner == id { @radius } else { own.direction.separation(other.direction) }
   Candidate(partner, separation, min(own.weight, other.weight))
-}
-
-fn Candidate.new(partner: u32, separation: F64, weight: F64) -> Candidate {
-  Candidate {
-    partner,
-    at_least: max(separation - uncertainty, 0.0) * weight,
-    at_most: (separation + uncertainty) * weight,
-  }
-}
-
-// The best of the steps between these pairs of clusters, unless it's in a near tie with another.
-pub fn clear_best(
-  pairs: [(u32, u32)],
-  momentum_of: fn(u32) -> Momentum,
-  measure: Measure,
-  radius: Radius,
-) -> (u32, u32)? {
-  var steps = pairs.map(((a, b)) => (min(a, b), max(a, b))).sorted()
-  steps.dedup()
-  if steps.size == 1 { return steps[0] }
-
-  candidates = List.filled_by(steps.size, at => {
-    (a, b) = steps[at]
-    (own, other) = (Cluster(momentum_of(a), measure, 0), Cluster(momentum_of(b), measure, 0))
-    separation = if a == b { radius } else { own.direction.separation(other.direction) }
-    Candidate(u32(at), separation, min(own.weight, other.weight))
-  })
-
-  steps[try clear_winner(candidates)]
-}
-
-// The partner of a candidate that's certainly better than all the others. With no candidates
-// there's none, so a quick search whose bounds have let it down gives up, and the careful one takes
-// over.
-fn clear_winner(candidates: [Candidate]) -> u32? {
-  spec are_ranges = every each in candidates {
-    0.0 <= each.at_least <= each.at_most < F64.infinity()
-  }
-
-  claim never panics
-  claim if are_ranges {
-    match result {
-      some(partner) => any at, each in candidates {
-        each.partner == partner and is_clear(candidates, at)
-      }
-      none => every at in 0..candidates.size { not is_clear(candidates, at) }
-    }
-  }
-
-  var contest = Contest { best: try candidates.first() }
-  spec var best_at = 0
-  for at in 1..candidates.size {
-    invariant 0 <= best_at < at and identical(contest.best, candidates[best_at])
-    invariant if are_ranges { contest.has_the_second(candidates[..at], best_at) }
-
-    spec best_at = if candidates[at].at_least < contest.best.at_least { at } else { best_at }
-    contest.enter(candidates[at])
-  }
-
-  plan = contest.plan(0)
-  if plan.rival is none { plan.partner } else { none }
-}
-
-spec fn is_clear(candidates: [Candidate], at: Int) -> Bool {
-  0 <= at < candidates.size
-    and every other, each in candidates { other == at or candidates[at].at_most < each.at_least }
-}
-
-spec fn Contest.has_the_second(self, entered: [Candidate], best_at: Int) -> Bool {
-  second = @second else return entered.size == 1
-  @best.at_least <= second.at_least
-    and (any at, each in entered { at != best_at and identical(each, second) })
-    and every at, each in entered { at == best_at or second.at_least <= each.at_least }
-}
-
-type Contest { best: Candidate, second: Candidate? = none }
-
-fn Contest.enter(edit self, candidate: Candidate) {
-  if candidate.at_least < @best.at_least {
-    @second = replace(edit @best, candidate)
-  } else if candidate.at_least < (@second?.at_least else F64.infinity()) {
-    @second = candidate
-  }
-}
-
-fn Contest.plan(self, now: u32) -> Plan {
-  rival = if @second is some(second) and second.at_least <= @best.at_most {
-    some(second.partner)
-  } else {
-    none
-  }
-
-  Plan { partner: @best.partner, rival, at_most: @best.at_most, made_at: now }
 }

@@ -1,12 +1,12 @@
 // Trims a jet that's been corrected for pileup, by its branches' corrected momenta.
 
 import ./band { Band, Probe }
-import ./clustering { NearTie, Radius }
 import ./corrected_jet { Anchor, CorrectedJet, correct_all }
 import ./direction { Direction }
 import ./event { too_large }
 import ./jet { Jet }
 import ./momentum { Momentum, Part, part_of }
+import ./steps { NearTie, Radius }
 import ./trimming { Fraction, Trimmed, rounding_margin, split_off_weak }
 
 // Like a Trimmed, but `momentum` is the sum of the kept branches' corrected momenta, and the branch

@@ -5,11 +5,11 @@
 
 part proofs/distance
 
-import ./clustering { Measure }
 import ./direction { shortest_turn }
 import ./momentum { Momentum }
 import ./position { Position, azimuth_shift, grain }
 import ./rows { Key, Slot, lanes, least_of, no_key }
+import ./steps { Measure }
 
 // A separation s is off by less than 3 grains, and so its square by less than 6s + 9. That's at
 // most s² × 4e-6, plus this.

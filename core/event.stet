@@ -1,11 +1,12 @@
 // Runs a search, and builds the jets and rejections from the steps that it took.
 
 import ./assembly { Rejected, Threshold, are_in_soft_jets, assemble, rejections }
-import ./clustering { Measure, NearTie, Radius, Step }
+import ./clustering
 import ./jet { Jet, appearances, are_among, are_hardest_first, jets_total }
 import ./momentum { Momentum, Part, part_of }
 import ./outcome { Outcome }
 import ./quick
+import ./steps { Measure, NearTie, Radius, Step }
 
 // The hardest jet is first, the rejected particles are in the caller's order, and the near ties are
 // in the order that they came up.
@@ -73,7 +74,7 @@ fn search(momenta: [Momentum], measure: Measure, radius: Radius) -> (Outcome, Li
   if quick.outcome_of(momenta, measure, radius) is some(found) { return (found, []) }
 
   history = clustering.history(momenta, measure, radius)
-  (Outcome.of(history), history.near_ties)
+  (history.outcome(), history.near_ties)
 }
 
 // The number of the jet that the search puts each particle in, whether or not it's kept. Claims use

@@ -1,25 +1,10 @@
 // What clustering found, in the least space that the jets can be built from.
 
-import ./clustering { History }
-
 // A cluster is named by the lowest index of its particles, so `kept` is the lower name.
 pub data Merge { kept: u32, absorbed: u32 }
 
 // Every merge, and the name of every jet, each in the order that they happened.
 pub data Outcome { merges: List<Merge> = [], finishes: List<u32> = [] }
-
-pub fn Outcome.of(history: History) -> Outcome {
-  var outcome = Outcome {}
-  for step in history.steps {
-    match step {
-      :merge(kept, absorbed) =>
-        outcome.merges.push(Merge { kept: u32(kept), absorbed: u32(absorbed) })
-      :finish(name) => outcome.finishes.push(u32(name))
-    }
-  }
-
-  outcome
-}
 
 // Whether the cluster with this name is still there after these merges.
 pub spec fn survives(merges: [Merge], name: Int) -> Bool {

@@ -4,13 +4,13 @@ import ./areas
 import ./assembly { Reason, Rejected, Threshold, rejections }
 import ./background { Background }
 import ./band { Band }
-import ./clustering { NearTie, Radius }
 import ./corrected_jet {
   Anchor, CorrectedJet, are_in_corrected_order, correct_all, particle_count, probe_count,
 }
 import ./event { Event }
 import ./jet { are_among }
 import ./momentum { Momentum }
+import ./steps { NearTie, Radius }
 
 // Like an Event, but the jet that's hardest after correction is first. The densities are in the
 // particles' unit, for each unit of area.

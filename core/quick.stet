@@ -5,9 +5,10 @@
 
 import ./all_pairs
 import ./by_belts
-import ./clustering { Measure, Radius }
+import ./clustering
 import ./momentum { Momentum }
 import ./outcome { Outcome }
+import ./steps { Measure, Radius }
 
 // From π up, a merge could cancel all transverse momentum, and leave a cluster with no position.
 const widest_radius = 3.0

@@ -2,6 +2,7 @@ import math { pi }
 import random { Rng }
 import ../demo/collisions { busy_collision, collision, particle, spray }
 import ../test/helpers/generators { lattice, of_any_size }
+import ./clustering
 
 // Expects each search to take the careful version's very steps, or to give up. Returns how many of
 // the two gave up.
@@ -15,7 +16,7 @@ fn given_up(particles: [Momentum], measure: Measure, radius: Radius) -> Int {
   for attempt in outcomes {
     if attempt is some(found) {
       expect history.near_ties.is_empty()
-      expect found == Outcome.of(history)
+      expect found == history.outcome()
     }
   }
 
@@ -87,7 +88,7 @@ test "an event on either side of the limit for all pairs gets its own measure an
   (measure, radius) = (each(Measure.all), each(0.2, 1.0))
   particles = collision(edit rng, all_pairs_limit(measure) + each(0, 1))
   expect outcome_of(particles, measure, radius)
-    == Outcome.of(clustering.history(particles, measure, radius))
+    == clustering.history(particles, measure, radius).outcome()
 }
 
 test "a tie at the edge of a jet isn't missed after a long run of merges" (seed: u32) {

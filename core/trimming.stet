@@ -3,10 +3,10 @@
 // An anti-kT tree mostly grows one particle at a time, so it doesn't show where a jet's prongs are.
 // The kT measure does, since it merges the soft particles first.
 
-import ./clustering { NearTie, Radius }
 import ./event { Event, gather }
 import ./jet { Jet, appearances, are_hardest_first, jets_total, leaf_total, total_of }
 import ./momentum { Momentum, Part, is_pt, part_of }
+import ./steps { NearTie, Radius }
 
 pub type Fraction = F64 where 0.0 <= it <= 1.0
 

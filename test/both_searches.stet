@@ -5,9 +5,9 @@ import math { pi, tau }
 import random { Rng }
 import ../core/all_pairs
 import ../core/by_belts
-import ../core/clustering { Measure }
+import ../core/clustering
 import ../core/momentum { Momentum }
-import ../core/outcome { Outcome }
+import ../core/steps { Measure }
 import ../demo/collisions { busy_collision, particle, spray }
 import ./helpers/arguments { count_argument }
 
@@ -45,7 +45,7 @@ fn compare(shape: Shape, seed: Size) -> Int {
     by_belts.outcome_of(particles, measure, radius),
   ].filter_map(attempt => attempt)
 
-  expected = Outcome.of(history)
+  expected = history.outcome()
   for found in finished {
     if not history.near_ties.is_empty() or found != expected {
       Log.line("{shape} with seed {seed}")

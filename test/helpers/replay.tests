@@ -1,7 +1,8 @@
 // Checks the careful search a step at a time, so that the plain version can follow it past a tie.
 
-import ../../core/clustering { History, Measure, Radius, Step, history }
+import ../../core/clustering { History, history }
 import ../../core/momentum { Momentum }
+import ../../core/steps { Measure, Radius, Step }
 import ../plain/plain { Group, Plain }
 
 pub fn plain_power(measure: Measure) -> Int {
