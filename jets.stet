@@ -4,15 +4,15 @@
 pub module
 
 import ./core/assembly { are_in_soft_jets, rejections }
-import ./core/band { Band }
-import ./core/centring { any_group_fits, has_same_merges, leaves }
-import ./core/corrected_jet { are_in_corrected_order, particle_count, probe_count }
-import ./core/corrected_trimming
+import ./core/centring/centring { any_group_fits, has_same_merges, leaves }
+import ./core/centring/frame { is_moved }
 import ./core/event as events { grouping }
-import ./core/frame { is_moved }
 import ./core/jet as trees { appearances, are_hardest_first, jets_total, total_of }
 import ./core/momentum { Part, part_of }
-import ./core/pileup
+import ./core/pileup/band { Band }
+import ./core/pileup/corrected_jet { are_in_corrected_order, particle_count, probe_count }
+import ./core/pileup/corrected_trimming
+import ./core/pileup/pileup
 import ./core/steps
 import ./core/trimming
 

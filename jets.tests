@@ -1,6 +1,6 @@
 import math { pi }
 import random
-import ./core/clustering
+import ./core/careful/careful
 import ./core/steps { Measure }
 import ./demo/collisions { collision, gev, particle, spray }
 import ./test/helpers/accounting { has_each_once }
@@ -61,7 +61,7 @@ fn plain_groups(
   groups = if reported.is_empty() {
     plain.plain_jets(momenta, plain_power(measure), radius)
   } else {
-    taken = clustering.history(momenta, measure, radius)
+    taken = careful.history(momenta, measure, radius)
     expect reported.map(tie => names_in(tie))
       == taken.near_ties.map(tie => names_in(tie).map(at => indexes[at]))
     replayed(Plain(momenta, plain_power(measure), radius), taken)

@@ -1,11 +1,11 @@
 // Runs a search, and builds the jets and rejections from the steps that it took.
 
 import ./assembly { Rejected, Threshold, are_in_soft_jets, assemble, rejections }
-import ./clustering
+import ./careful/careful
 import ./jet { Jet, appearances, are_among, are_hardest_first, jets_total }
 import ./momentum { Momentum, Part, part_of }
 import ./outcome { Outcome }
-import ./quick
+import ./quick/quick
 import ./steps { Measure, NearTie, Radius, Step }
 
 // The hardest jet is first, the rejected particles are in the caller's order, and the near ties are
@@ -73,7 +73,7 @@ pub fn gather(
 fn search(momenta: [Momentum], measure: Measure, radius: Radius) -> (Outcome, List<NearTie>) {
   if quick.outcome_of(momenta, measure, radius) is some(found) { return (found, []) }
 
-  history = clustering.history(momenta, measure, radius)
+  history = careful.history(momenta, measure, radius)
   (history.outcome(), history.near_ties)
 }
 

@@ -3,10 +3,10 @@
 
 import math { pi, tau }
 import random { Rng }
-import ../core/all_pairs
-import ../core/by_belts
-import ../core/clustering
+import ../core/careful/careful
 import ../core/momentum { Momentum }
+import ../core/quick/all_pairs
+import ../core/quick/by_belts
 import ../core/steps { Measure }
 import ../demo/collisions { busy_collision, particle, spray }
 import ./helpers/arguments { count_argument }
@@ -39,7 +39,7 @@ fn compare(shape: Shape, seed: Size) -> Int {
   particles = event_of(edit rng, shape, 3 + rng.below(if seed % 2 == 0 { 3000 } else { 300 }))
   measure: Measure = if rng.chance(0.7) { :anti_kt } else { :kt }
   radius = if rng.chance(0.5) { 0.4 } else { 0.01 + 2.99 * rng.float() }
-  history = clustering.history(particles, measure, radius)
+  history = careful.history(particles, measure, radius)
   finished = [
     all_pairs.outcome_of(particles, measure, radius),
     by_belts.outcome_of(particles, measure, radius),

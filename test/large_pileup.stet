@@ -3,7 +3,7 @@
 
 import jets { CorrectedEvent, Momentum, Radius }
 import random
-import ../core/band { Band, Probe }
+import ../core/pileup/band { Band, Probe }
 import ../demo/collisions { collision, particle }
 import ./helpers/accounting { has_each_once }
 import ./helpers/arguments { count_argument }

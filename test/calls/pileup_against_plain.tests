@@ -2,8 +2,8 @@
 
 import jets { CorrectedEvent, CorrectedJet, Momentum, Reason, cluster_corrected, trim_corrected }
 import random
-import ../../core/background { Background }
-import ../../core/band { Band }
+import ../../core/pileup/background { Background }
+import ../../core/pileup/band { Band }
 import ../../demo/collisions { gev }
 import ../helpers/generators { scattered }
 import ../plain/plain { plain_flaw }

@@ -1,6 +1,6 @@
 // Checks the careful search a step at a time, so that the plain version can follow it past a tie.
 
-import ../../core/clustering { History, history }
+import ../../core/careful/careful { History, history }
 import ../../core/momentum { Momentum }
 import ../../core/steps { Measure, Radius, Step }
 import ../plain/plain { Group, Plain }
