@@ -11,7 +11,8 @@ import ../momentum { Momentum }
 import ../outcome { Merge, Outcome }
 import ../queue { Queue }
 import ../steps { Measure, NearTie, Radius, Step }
-import ./grid { Grid, Point }
+import ./grid { Grid, GridPoint }
+import ./ticks { Ticks }
 
 pub data History { steps: List<Step> = [], near_ties: List<NearTie> = [] }
 
@@ -36,22 +37,22 @@ fn Cluster.new(momentum: Momentum, measure: Measure, now: u32) -> Cluster {
   Cluster { momentum, direction: Direction(momentum), weight, changed_at: now }
 }
 
-fn Cluster.point(self, id: u32) -> Point {
-  Point { id, ticks: @direction.ticks(), weight: F32(@weight) }
+fn Cluster.point(self, id: u32) -> GridPoint {
+  GridPoint { id, ticks: Ticks.of(@direction), weight: F32(@weight) }
 }
 
 // A cluster that's its own partner plans to finish. The rival is a partner that's nearly as good.
-type Plan { partner: u32, rival: u32?, at_most: F64, made_at: u32 }
+type CarefulPlan { partner: u32, rival: u32?, at_most: F64, made_at: u32 }
 
 fn step_between(id: u32, partner: u32) -> Step {
   if id == partner { :finish(id) } else { :merge(min(id, partner), max(id, partner)) }
 }
 
-type Clustering {
+type CarefulSearch {
   measure: Measure,
   radius: Radius,
   clusters: List<Cluster>,
-  plans: List<Plan>,
+  plans: List<CarefulPlan>,
   grid: Grid,
   queue: Queue,
   now: u32 = 0,
@@ -59,25 +60,26 @@ type Clustering {
 
 // Every particle must have a rapidity, and no sum of them may overflow.
 pub fn history(particles: [Momentum], measure: Measure, radius: Radius) -> History {
-  var clustering = Clustering(particles, measure, radius), taken = History {}
+  var search = CarefulSearch(particles, measure, radius), taken = History {}
 
   // Each step leaves one cluster fewer.
   for _ in 0..particles.size {
-    (chosen, runner_up) = clustering.choose()
+    (chosen, runner_up) = search.choose()
     if runner_up is some(rival) { taken.near_ties.push(NearTie { chosen, rival }) }
-    clustering.apply(chosen)
+    search.apply(chosen)
     taken.steps.push(chosen)
   }
 
   taken
 }
 
-fn Clustering.new(particles: [Momentum], measure: Measure, radius: Radius) -> Clustering {
+fn CarefulSearch.new(particles: [Momentum], measure: Measure, radius: Radius) -> CarefulSearch {
   clusters = particles.map(particle => Cluster(particle, measure, 0))
   reach = radius + 3.0 * uncertainty  // A pair just past the radius can still be in a near tie.
   grid = Grid(List.filled_by(clusters.size, id => clusters[id].point(u32(id))), reach)
-  plans = List.filled(particles.size, Plan { partner: 0, rival: none, at_most: 0.0, made_at: 0 })
-  var clustering = Clustering {
+  plans =
+    List.filled(particles.size, CarefulPlan { partner: 0, rival: none, at_most: 0.0, made_at: 0 })
+  var search = CarefulSearch {
     measure,
     radius,
     clusters,
@@ -86,12 +88,12 @@ fn Clustering.new(particles: [Momentum], measure: Measure, radius: Radius) -> Cl
     queue: Queue(particles.size),
   }
 
-  for id in 0..particles.size { clustering.replan(u32(id)) }
-  clustering
+  for id in 0..particles.size { search.replan(u32(id)) }
+  search
 }
 
 // Returns the best step, and its rival if there's a near tie.
-fn Clustering.choose(edit self) -> (Step, Step?) {
+fn CarefulSearch.choose(edit self) -> (Step, Step?) {
   id = @first_fresh_within(F64.infinity()) else panic("every active cluster is in the queue")
   chosen = step_between(id, @plans[id].partner)
   rival = @take_rival(id, chosen)
@@ -108,7 +110,7 @@ fn Clustering.choose(edit self) -> (Step, Step?) {
 
 // Takes the plans for the chosen step off the queue, and returns a different step that's as good,
 // within the uncertainty. Both clusters of a merge may have planned it.
-fn Clustering.take_rival(edit self, first: u32, chosen: Step) -> Step? {
+fn CarefulSearch.take_rival(edit self, first: u32, chosen: Step) -> Step? {
   limit = @plans[first].at_most
   var id = first
   loop {
@@ -120,10 +122,10 @@ fn Clustering.take_rival(edit self, first: u32, chosen: Step) -> Step? {
   }
 }
 
-fn Clustering.planned_rival(self, id: u32) -> Step? { step_between(id, try @plans[id].rival) }
+fn CarefulSearch.planned_rival(self, id: u32) -> Step? { step_between(id, try @plans[id].rival) }
 
 // Returns the cluster with the best plan, unless that plan's distance is above the limit.
-fn Clustering.first_fresh_within(edit self, limit: F64) -> u32? {
+fn CarefulSearch.first_fresh_within(edit self, limit: F64) -> u32? {
   loop {
     id = try @queue.first_within(limit)
     if @is_fresh(@plans[id]) { return id }
@@ -131,12 +133,12 @@ fn Clustering.first_fresh_within(edit self, limit: F64) -> u32? {
   }
 }
 
-fn Clustering.is_fresh(self, plan: Plan) -> Bool {
+fn CarefulSearch.is_fresh(self, plan: CarefulPlan) -> Bool {
   if plan.rival is some(rival) and @clusters[rival].changed_at > plan.made_at { return false }
   @clusters[plan.partner].changed_at <= plan.made_at
 }
 
-fn Clustering.apply(edit self, step: Step) {
+fn CarefulSearch.apply(edit self, step: Step) {
   @now += 1
   match step {
     :finish(id) => @retire(u32(id))
@@ -150,7 +152,7 @@ fn Clustering.apply(edit self, step: Step) {
   }
 }
 
-fn Clustering.retire(edit self, id: u32) {
+fn CarefulSearch.retire(edit self, id: u32) {
   @clusters[id].changed_at = @now
   @grid.remove(id)
   @queue.remove(id)
@@ -158,7 +160,7 @@ fn Clustering.retire(edit self, id: u32) {
 
 // The grid proposes a partner, but every decision is made in F64. If the grid can't rule the other
 // neighbors out, they're all measured.
-fn Clustering.replan(edit self, id: u32) {
+fn CarefulSearch.replan(edit self, id: u32) {
   proposal = @grid.propose(id)
   var contest = Contest { best: @candidate(id, id) }
   if proposal.nearest is some(nearest) { contest.enter(@candidate(id, nearest)) }
@@ -169,11 +171,11 @@ fn Clustering.replan(edit self, id: u32) {
   }
 
   Candidate { partner, at_least, at_most } = contest.best
-  @plans[id] = Plan { partner, rival: contest.rival(), at_most, made_at: @now }
+  @plans[id] = CarefulPlan { partner, rival: contest.rival(), at_most, made_at: @now }
   @queue.put(id, at_least)
 }
 
-fn Clustering.candidate(self, id: u32, partner: u32) -> Candidate {
+fn CarefulSearch.candidate(self, id: u32, partner: u32) -> Candidate {
   own = @clusters[id]
   other = @clusters[partner]
   separation = if partner == id { @radius } else { own.direction.separation(other.direction) }

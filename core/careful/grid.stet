@@ -1,25 +1,26 @@
 // Finds a cluster's nearest neighbor with vector code. The distances here are lower bounds in F32,
 // so the grid only proposes a neighbor, and says how close any other could be.
 
-import ../direction { Ticks }
+import ./ticks { Ticks }
 import ./tiling { Tiling }
 
-const lanes = 8
+// How many slots a block has, which is one for each lane of a vector.
+const block_size = 8
 
 // The id in a slot that has no cluster.
 const vacant = u32.max_value()
 
 // A cluster, as the grid sees it. Two are as distant as their separation times the lesser weight.
-pub data Point { id: u32, ticks: Ticks, weight: F32 }
+pub data GridPoint { id: u32, ticks: Ticks, weight: F32 }
 
 pub data Proposal { nearest: u32?, others_at_least: F32 }
 
 // A vector of slots.
 type Block {
-  ids: [u32; lanes] = [vacant; lanes],
-  rapidities: [i32; lanes] = [0; lanes],
-  azimuths: [i32; lanes] = [0; lanes],
-  weights: [F32; lanes] = [0.0; lanes],
+  ids: [u32; block_size] = [vacant; block_size],
+  rapidities: [i32; block_size] = [0; block_size],
+  azimuths: [i32; block_size] = [0; block_size],
+  weights: [F32; block_size] = [0.0; block_size],
 }
 
 // The tiles' slots are laid end to end through the blocks, so a run of tiles is a run of blocks.
@@ -32,7 +33,7 @@ pub type Grid {
 }
 
 // Points that are separated by more than `reach` aren't neighbors.
-pub fn Grid.new(points: [Point], reach: F64) -> Grid {
+pub fn Grid.new(points: [GridPoint], reach: F64) -> Grid {
   var lowest = i32.max_value(), highest = i32.min_value(), id_limit = 0
   for point in points {
     lowest = min(lowest, point.ticks.rapidity)
@@ -48,7 +49,7 @@ pub fn Grid.new(points: [Point], reach: F64) -> Grid {
     tiling,
     tile_starts: next_slots,
     slot_by_id: List.filled(id_limit, 0),
-    blocks: List.filled(next_slots[tiling.size()] / lanes, Block {}),
+    blocks: List.filled(next_slots[tiling.size()] / block_size, Block {}),
   }
 
   for at, tile in tiles {
@@ -67,40 +68,44 @@ fn tile_starts_for(tiling: Tiling, tiles: [Int]) -> List<Size> {
   for column in 0..tiling.columns {
     end = (column + 1) * tiling.rows
     for tile in end - tiling.rows..end { starts[tile + 1] += starts[tile] + 1 }
-    starts[end] = starts[end].round_up(lanes)
+    starts[end] = starts[end].round_up(block_size)
   }
 
   starts
 }
 
-fn Grid.store(edit self, slot: Size, point: Point) {
+fn Grid.store(edit self, slot: Size, point: GridPoint) {
   @slot_by_id[point.id] = slot
-  edit block = @blocks[slot / lanes]
-  lane = slot % lanes
+  edit block = @blocks[slot / block_size]
+  lane = slot % block_size
   block.ids[lane] = point.id
   block.rapidities[lane] = point.ticks.rapidity
   block.azimuths[lane] = point.ticks.azimuth
   block.weights[lane] = point.weight
 }
 
-fn Grid.point_at(self, slot: Size) -> Point { @blocks[slot / lanes].point(slot % lanes) }
-
-inline fn Block.point(self, lane: Size) -> Point {
-  ticks = Ticks { rapidity: @rapidities[lane], azimuth: @azimuths[lane] }
-  Point { id: @ids[lane], ticks, weight: @weights[lane] }
+fn Grid.point_at(self, slot: Size) -> GridPoint {
+  @blocks[slot / block_size].point(slot % block_size)
 }
 
-fn Grid.points(self) -> List<Point> {
-  List.filled_by(@blocks.size * lanes, slot => @point_at(slot)).filter(point => point.id != vacant)
+inline fn Block.point(self, lane: Size) -> GridPoint {
+  ticks = Ticks { rapidity: @rapidities[lane], azimuth: @azimuths[lane] }
+  GridPoint { id: @ids[lane], ticks, weight: @weights[lane] }
+}
+
+fn Grid.points(self) -> List<GridPoint> {
+  List
+    .filled_by(@blocks.size * block_size, slot => @point_at(slot))
+    .filter(point => point.id != vacant)
 }
 
 pub fn Grid.remove(edit self, id: u32) {
   slot = @slot_by_id[id]
-  @blocks[slot / lanes].ids[slot % lanes] = vacant
+  @blocks[slot / block_size].ids[slot % block_size] = vacant
 }
 
 // Gives a point that's in the grid a new direction and weight.
-pub fn Grid.move(edit self, point: Point) {
+pub fn Grid.move(edit self, point: GridPoint) {
   @remove(point.id)
   tile = @tiling.tile_of(point.ticks)
   for slot in @tile_starts[tile]..@tile_starts[tile + 1] {
@@ -125,8 +130,8 @@ pub fn Grid.each_around(self, id: u32, visit: fn(u32)) {
 
 inline fn Grid.each_block_around(self, ticks: Ticks, visit: fn(Block)) {
   @tiling.each_run_around(ticks, (first, last) => {
-    start = @tile_starts[first] / lanes
-    end = @tile_starts[last + 1].ceil_div(lanes)
+    start = @tile_starts[first] / block_size
+    end = @tile_starts[last + 1].ceil_div(block_size)
     for block in @blocks[start..end] { visit(block) }
   })
 }
@@ -134,15 +139,15 @@ inline fn Grid.each_block_around(self, ticks: Ticks, visit: fn(Block)) {
 pub simd fn Grid.propose(self, id: u32) -> Proposal {
   from = @point_at(@slot_by_id[id])
   reach = F32(@reach)
-  var leaders = Leaders {}
-  @each_block_around(from.ticks, block => leaders.add(block.ids, block.distances(from, reach)))
-  leaders.proposal()
+  var nearest_two = NearestTwo {}
+  @each_block_around(from.ticks, block => nearest_two.add(block.ids, block.distances(from, reach)))
+  nearest_two.proposal()
 }
 
 // A distance is infinite where the slot has no neighbor of the point.
-inline fn Block.distances(self, from: Point, reach: F32) -> [F32; lanes] {
-  var distances = [F32(0); lanes]
-  for k in 0..lanes {
+inline fn Block.distances(self, from: GridPoint, reach: F32) -> [F32; block_size] {
+  var distances = [F32(0); block_size]
+  for k in 0..block_size {
     to = @point(k)
     separation = from.ticks.separation_at_least(to.ticks)
     is_neighbor = (to.id != vacant) & (to.id != from.id) & (separation <= reach)
@@ -154,21 +159,21 @@ inline fn Block.distances(self, from: Point, reach: F32) -> [F32; lanes] {
 }
 
 // The two least distances that each lane has seen, and whose the least was.
-type Leaders {
-  ids: [u32; lanes] = [vacant; lanes],
-  least: [F32; lanes] = [F32.infinity(); lanes],
-  second: [F32; lanes] = [F32.infinity(); lanes],
+type NearestTwo {
+  ids: [u32; block_size] = [vacant; block_size],
+  least: [F32; block_size] = [F32.infinity(); block_size],
+  second: [F32; block_size] = [F32.infinity(); block_size],
 }
 
-inline fn Leaders.add(edit self, ids: [u32; lanes], distances: [F32; lanes]) {
-  for k in 0..lanes {
+inline fn NearestTwo.add(edit self, ids: [u32; block_size], distances: [F32; block_size]) {
+  for k in 0..block_size {
     @ids[k] = if distances[k] < @least[k] { ids[k] } else { @ids[k] }
     @second[k] = lesser(@second[k], greater(distances[k], @least[k]))
     @least[k] = lesser(distances[k], @least[k])
   }
 }
 
-inline fn Leaders.proposal(self) -> Proposal {
+inline fn NearestTwo.proposal(self) -> Proposal {
   overall = @joined(4).joined(2).joined(1)
   nearest = overall.ids[0]
   Proposal {
@@ -178,16 +183,16 @@ inline fn Leaders.proposal(self) -> Proposal {
 }
 
 // Combines each lane with the one whose number differs from its own in this bit.
-inline fn Leaders.joined(self, bit: Size) -> Leaders {
+inline fn NearestTwo.joined(self, bit: Size) -> NearestTwo {
   var other = self, both = self
-  for k in 0..lanes {
+  for k in 0..block_size {
     other.ids[k] = @ids[k ^ bit]
     other.least[k] = @least[k ^ bit]
     other.second[k] = @second[k ^ bit]
   }
 
   both.add(other.ids, other.least)
-  for k in 0..lanes { both.second[k] = lesser(both.second[k], other.second[k]) }
+  for k in 0..block_size { both.second[k] = lesser(both.second[k], other.second[k]) }
   both
 }
 

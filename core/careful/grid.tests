@@ -2,12 +2,12 @@ import math { pi, tau }
 import random { Rng }
 import ../direction { Direction }
 
-fn random_point(edit rng: Rng, id: u32, spread: F64) -> Point {
+fn random_point(edit rng: Rng, id: u32, spread: F64) -> GridPoint {
   direction = Direction { rapidity: spread * rng.float(), azimuth: tau * rng.float() - pi }
-  Point { id, ticks: direction.ticks(), weight: F32(rng.float()) }
+  GridPoint { id, ticks: Ticks.of(direction), weight: F32(rng.float()) }
 }
 
-fn expect_right_proposal(grid: Grid, points: [Point], from: Point, reach: F64) {
+fn expect_right_proposal(grid: Grid, points: [GridPoint], from: GridPoint, reach: F64) {
   var neighbors = List<(F32, u32)>(), around = List<u32>()
   for to in points {
     separation = from.ticks.separation_at_least(to.ticks)
@@ -28,7 +28,7 @@ fn expect_right_proposal(grid: Grid, points: [Point], from: Point, reach: F64) {
 }
 
 test "a grid agrees with a search of every point, as points move and leave" (seed: u32) {
-  var rng = random.new(seed), points = List<Point>()
+  var rng = random.new(seed), points = List<GridPoint>()
   for id in 0..rng.below(120) { points.push(random_point(edit rng, u32(id), 3.0)) }
 
   reach = 2.0 * rng.float()

@@ -2,10 +2,11 @@
 // its own tile or one that touches it. A column of tiles runs along the beam.
 
 import math { tau }
-import ../direction { Ticks, azimuth_tick, full_turn, rapidity_tick }
+import ../direction { full_turn }
+import ./ticks { Ticks, azimuth_tick, rapidity_tick }
 
 // With this few clusters, it's quickest to put them in one tile and compare all pairs.
-const all_pairs_limit = 64
+const one_tile_limit = 64
 
 // Tiles are made wider than the reach if they'd otherwise hold fewer clusters than this on average.
 const least_occupancy = 2.0
@@ -21,7 +22,7 @@ pub type Tiling {
 pub fn Tiling.new(count: Size, lowest: i32, highest: i32, reach: F64) -> Tiling {
   claim if lowest <= highest and 0.0 < reach <= 100.0 { result.is_as_wide_as(reach) }
 
-  if count <= all_pairs_limit {
+  if count <= one_tile_limit {
     return Tiling { columns: 1, rows: 1, lowest_rapidity: lowest, row_height: 1 }
   }
 

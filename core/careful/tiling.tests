@@ -25,9 +25,9 @@ test "a direction within reach is in exactly one of the tiles around" (seed: u32
         azimuth: (from.azimuth + pi + reach * heading.sin()).floor_mod(tau) - pi,
       }
 
-      tiles = tiling.tiles_around(from.ticks())
+      tiles = tiling.tiles_around(Ticks.of(from))
       expect tiles.size <= 9 and tiles.all(tile => 0 <= tile < tiling.size())
-      expect tiles.count(tile => tile == tiling.tile_of(to.ticks())) == 1
+      expect tiles.count(tile => tile == tiling.tile_of(Ticks.of(to))) == 1
     }
   }
 }
