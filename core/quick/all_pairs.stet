@@ -28,22 +28,29 @@ type Front { key: Key, next: Key }
 // With more particles than this, it pays to sort them before making their first plans.
 const unsorted_limit = 128
 
-// Stands for no slot.
-const nobody = u32.max_value()
+// The clusters fill the first `count` slots. The last one moves into each slot that a step frees,
+// so there are ever fewer rows to pass over.
+type Search {
+  measure: Measure,
+  radius: Radius,
+  reach: Reach,
+  mask: Key,
+  clusters: List<Row>,
+  momenta: List<Momentum>,  // By slot.
+  count: u32,
+  outcome: Outcome = Outcome {},
+}
 
 pub simd fn outcome_of(particles: [Momentum], measure: Measure, radius: Radius) -> Outcome? {
   points = distance.points_of(particles, measure)
-  mask = mask_for(points.size)
-  var (clusters, momenta) = if particles.size <= unsorted_limit {
+  (clusters, momenta) = if particles.size <= unsorted_limit {
     (planned_from_all(points, particles.size, Reach(radius)), copy particles)
   } else {
     (sorted, names) = Belts.of(points, particles.size, radius)
     (planned_from_nearby(sorted, names), names.map(name => particles[name]))
   }
 
-  var found = Outcome {}
-  found.merges.reserve_exact(momenta.size - 1)
-  if run(edit clusters, edit momenta, edit found, measure, radius, mask) { found } else { none }
+  run(clusters, momenta, measure, radius)
 }
 
 // The bits of a key that hold a slot.
@@ -109,127 +116,111 @@ inline fn planned_from_nearby(sorted: Belts, names: [u32]) -> List<Row> {
   clusters
 }
 
-// Returns false if it gave up.
+// Starts from the clusters' first plans, and returns none if it gives up.
+//
+// A step takes so little time that all it calls but `settle` is inline. That also gives each kind
+// of step a pass of its own, which does only what that step needs.
 simd fn run(
-  edit clusters: [Row],
-  edit momenta: [Momentum],
-  edit found: Outcome,
+  take clusters: List<Row>,
+  take momenta: List<Momentum>,
   measure: Measure,
   radius: Radius,
-  mask: Key,
-) -> Bool {
-  reach = Reach(radius)
-  var count = u32(momenta.size), looks = 0
-  var changed = nobody, gone = nobody, point = clusters[0].points.point(0), range = -F32.infinity()
-  while count > 0 {
-    var front =
-      update(edit clusters[..(count + lanes - 1) / lanes], point, range, changed, gone, count, mask)
-    if changed != nobody {
-      finish = marked(reach.radius_squared * point.weight, i32.wrap(changed), mask)
-      edit row = clusters[changed / lanes]
-      row.points.store(changed % lanes, point)
-      (row.best[changed % lanes], row.second[changed % lanes]) = (finish, no_key)
-      front = Front { key: min(front.key, finish), next: min(front.next, max(front.key, finish)) }
-    }
+) -> Outcome? {
+  (mask, count) = (mask_for(clusters.size), u32(momenta.size))
+  var search = Search { measure, radius, reach: Reach(radius), mask, clusters, momenta, count }
+  search.outcome.merges.reserve_exact(count - 1)
 
-    var slot = u32.wrap(front.key & mask)
-    var partner = u32.wrap(clusters[slot / lanes].best[slot % lanes] & mask)
-    point = clusters[slot / lanes].points.point(slot % lanes)
-    second = clusters[slot / lanes].second[slot % lanes]
-
-    // If the two keys are this close, the partner may not be a cluster at all.
-    is_unsure = second <= front.key | mask
-
-    // Clusters that really are in a close call could pass it among themselves forever.
-    if is_unsure and looks < count {
-      looks += 1
-      vacate(edit clusters[slot / lanes], slot % lanes)
-      (changed, gone, range) = (slot, nobody, reach.squared)
-      continue
-    }
-
-    limit = if is_unsure {
-      no_key
-    } else {
-      weight = lesser(clusters[partner / lanes].points.weights[partner % lanes], point.weight)
-      ceiling(max(front.key, 0) | mask, weight)
-    }
-
-    if min(front.next, second) & ~mask <= limit {
-      (slot, partner) = settle(clusters, momenta[..count], measure, radius) else return false
-    }
-
-    // The last cluster fills the slot that this step frees, so there are ever fewer rows.
-    name = clusters[slot / lanes].names[slot % lanes]
-    their_name = clusters[partner / lanes].names[partner % lanes]
-    gone = max(slot, partner)
-    (count, looks) = (count - 1, 0)
-    if slot == partner {
-      found.finishes.push(name)
-      move(edit clusters, edit momenta, count, gone)
-      (changed, range) = (nobody, -F32.infinity())
-    } else {
-      (changed, range) = (min(slot, partner), reach.squared)
-      sum = momenta[slot].plus(momenta[partner])
-      momenta[changed] = sum
-      move(edit clusters, edit momenta, count, gone)
-      vacate(edit clusters[changed / lanes], changed % lanes)
-      clusters[changed / lanes].names[changed % lanes] = min(name, their_name)
-      point = point_of(sum, measure)
-      found.merges.push(Merge { kept: min(name, their_name), absorbed: max(name, their_name) })
-    }
+  var front = search.pass((edit _row) => {})
+  while search.count > 0 {
+    front = search.refreshed(front)
+    (slot, partner) = try search.best_step(front)
+    front = if slot == partner { search.finish(slot) } else { search.merge(slot, partner) }
   }
 
-  true
+  take search.outcome
 }
 
-inline fn vacate(edit row: Row, lane: Int) {
-  require 0 <= lane < lanes
+// Has the front cluster look around again, until there's one that's sure of its plan.
+inline fn Search.refreshed(edit self, start: Front) -> Front {
+  var front = start
 
-  (row.points.weights[lane], row.best[lane], row.second[lane]) = (F32.nan(), no_key, no_key)
+  // Clusters that really are in a close call could pass it among themselves forever.
+  for _ in 0..@count {
+    if not @is_unsure(front) { break }
+    front = @look_around(@slot_in(front.key))
+  }
+
+  front
 }
 
-inline fn move(edit clusters: [Row], edit momenta: [Momentum], from: Slot, to: Slot) {
-  momenta[to] = momenta[from]
-  (source, lane) = (from / lanes, from % lanes)
-  point = clusters[source].points.point(lane)
-  (best, second, name) =
-    (clusters[source].best[lane], clusters[source].second[lane], clusters[source].names[lane])
-  edit row = clusters[to / lanes]
-  row.points.store(to % lanes, point)
-  (row.best[to % lanes], row.second[to % lanes], row.names[to % lanes]) = (best, second, name)
-  vacate(edit clusters[source], lane)
+// If its two keys are this close, the front cluster's partner may not be a cluster at all.
+inline fn Search.is_unsure(self, front: Front) -> Bool {
+  slot = @slot_in(front.key)
+  @clusters[slot / lanes].second[slot % lanes] <= front.key | @mask
 }
 
-// Tells every cluster that `changed` is now at this point, and that `moved` has replaced `gone`.
-// Those whose squared separation from the point is within `range` take on that pair.
-inline fn update(
-  edit clusters: [Row],
-  point: Point,
-  range: F32,
-  changed: Slot,
-  gone: Slot,
-  moved: Slot,
-  mask: Key,
-) -> Front {
+// The slots of the next step, which are the same for a finish. Returns none at a near tie.
+inline fn Search.best_step(self, front: Front) -> (Slot, Slot)? {
+  slot = @slot_in(front.key)
+  row = @clusters[slot / lanes]
+  if not @is_unsure(front) {
+    partner = @slot_in(row.best[slot % lanes])
+    weight = lesser(@point_at(partner).weight, row.points.weights[slot % lanes])
+    rival = min(front.next, row.second[slot % lanes]) & ~@mask
+    if rival > ceiling(max(front.key, 0) | @mask, weight) { return (slot, partner) }
+  }
+
+  settle(@clusters, @momenta[..@count], @measure, @radius)
+}
+
+// Each of the next three changes the clusters in one pass, and returns the new front.
+inline fn Search.look_around(edit self, slot: Slot) -> Front {
+  (point, reach, mask) = (@point_at(slot), @reach, @mask)
+  @vacate(slot)
+  others = @pass((edit row) => {
+    row.forget(slot, mask)
+    row.consider(slot, point, reach, mask)
+  })
+
+  @place(slot, point, others)
+}
+
+inline fn Search.finish(edit self, slot: Slot) -> Front {
+  @outcome.finishes.push(@name_at(slot))
+  (last, mask) = (@refill(slot), @mask)
+  @pass((edit row) => row.follow_step(slot, slot, last, mask))
+}
+
+inline fn Search.merge(edit self, slot: Slot, partner: Slot) -> Front {
+  (name, their_name) = (@name_at(slot), @name_at(partner))
+  (kept, freed) = (min(slot, partner), max(slot, partner))
+  sum = @momenta[slot].plus(@momenta[partner])
+
+  // Time any change to this order. Storing the sum after the refill made trimming 20% slower.
+  @momenta[kept] = sum
+  @vacate(kept)
+  last = @refill(freed)
+  point = point_of(sum, @measure)
+  @clusters[kept / lanes].names[kept % lanes] = min(name, their_name)
+  @outcome.merges.push(Merge { kept: min(name, their_name), absorbed: max(name, their_name) })
+
+  (reach, mask) = (@reach, @mask)
+  others = @pass((edit row) => {
+    row.follow_step(kept, freed, last, mask)
+    row.consider(kept, point, reach, mask)
+  })
+
+  @place(kept, point, others)
+}
+
+// Revises each row that's in use, and finds the front while the row is still in registers.
+inline fn Search.pass(edit self, revise: fn(edit Row)) -> Front {
   var least = [no_key; lanes], next = [no_key; lanes], slots = [i32(0); lanes]
   for k in 0..lanes { slots[k] = i32(k) }
-  for edit row in clusters {
-    distances = row.points.distances(point, range)
+  for edit row in @clusters[..(@count + lanes - 1) / lanes] {
+    revise(edit row)
     for k in 0..lanes {
-      partner = u32.wrap(row.best[k] & mask)
-      renamed = if partner == moved {
-        row.best[k] ^ (i32.wrap(moved ^ gone) & mask)
-      } else {
-        row.best[k]
-      }
-
-      before = if (partner == changed) | (partner == gone) { row.second[k] } else { renamed }
-      key = marked(distances[k], i32.wrap(changed) & mask, mask)
-      best = min(before, key)
-      row.second[k] = min(row.second[k], max(before, key))
-      row.best[k] = best
-      own = (best & ~mask) | slots[k]
+      own = (row.best[k] & ~@mask) | slots[k]
       next[k] = min(next[k], max(least[k], own))
       least[k] = min(least[k], own)
       slots[k] = slots[k] +% lanes
@@ -242,6 +233,72 @@ inline fn update(
   }
 
   Front { key, next: least_of(next) }
+}
+
+// Puts a cluster in a vacant slot, after a pass in which the others took on its pairs. That leaves
+// it only its own finish to plan.
+inline fn Search.place(edit self, slot: Slot, point: Point, others: Front) -> Front {
+  finish = marked(@reach.radius_squared * point.weight, i32.wrap(slot), @mask)
+  edit row = @clusters[slot / lanes]
+  row.points.store(slot % lanes, point)
+  (row.best[slot % lanes], row.second[slot % lanes]) = (finish, no_key)
+  Front { key: min(others.key, finish), next: min(others.next, max(others.key, finish)) }
+}
+
+// Moves the last cluster into a slot that a step has freed, and returns the slot that it was in.
+inline fn Search.refill(edit self, freed: Slot) -> Slot {
+  @count -= 1
+  last = @count
+  @momenta[freed] = @momenta[last]
+  (point, name) = (@point_at(last), @name_at(last))
+  (best, second) =
+    (@clusters[last / lanes].best[last % lanes], @clusters[last / lanes].second[last % lanes])
+  edit row = @clusters[freed / lanes]
+  lane = freed % lanes
+  row.points.store(lane, point)
+  (row.best[lane], row.second[lane], row.names[lane]) = (best, second, name)
+  @vacate(last)
+  last
+}
+
+inline fn Search.vacate(edit self, slot: Slot) {
+  edit row = @clusters[slot / lanes]
+  lane = slot % lanes
+  (row.points.weights[lane], row.best[lane], row.second[lane]) = (F32.nan(), no_key, no_key)
+}
+
+inline fn Search.slot_in(self, key: Key) -> Slot { u32.wrap(key & @mask) }
+inline fn Search.name_at(self, slot: Slot) -> u32 { @clusters[slot / lanes].names[slot % lanes] }
+
+inline fn Search.point_at(self, slot: Slot) -> Point {
+  @clusters[slot / lanes].points.point(slot % lanes)
+}
+
+// Those that planned to merge with this cluster fall back on their second keys.
+inline fn Row.forget(edit self, slot: Slot, mask: Key) {
+  for k in 0..lanes {
+    @best[k] = if u32.wrap(@best[k] & mask) == slot { @second[k] } else { @best[k] }
+  }
+}
+
+// The same for both clusters of a step, while those whose partner was `last` follow it to `freed`.
+// As separate loops, each would have to wait for the one before.
+inline fn Row.follow_step(edit self, kept: Slot, freed: Slot, last: Slot, mask: Key) {
+  for k in 0..lanes {
+    partner = u32.wrap(@best[k] & mask)
+    followed = if partner == last { (@best[k] & ~mask) | i32.wrap(freed) } else { @best[k] }
+    @best[k] = if (partner == kept) | (partner == freed) { @second[k] } else { followed }
+  }
+}
+
+// Each takes on its pair with the cluster that's about to be placed in this slot.
+inline fn Row.consider(edit self, slot: Slot, point: Point, reach: Reach, mask: Key) {
+  distances = @points.distances(point, reach.squared)
+  for k in 0..lanes {
+    key = marked(distances[k], i32.wrap(slot), mask)
+    @second[k] = min(@second[k], max(@best[k], key))
+    @best[k] = min(@best[k], key)
+  }
 }
 
 // Returns the best step, unless there's a near tie.

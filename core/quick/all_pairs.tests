@@ -33,9 +33,8 @@ test "whichever plans are out of date, a search takes the careful version's step
   var points = distance.points_of(particles, measure)
   points.grow_to(5, Points {})
   for _ in 0..20 {
-    var clusters = outdated_plans(edit rng, points, particles.size, 0.4)
-    var momenta = copy particles, found = Outcome {}
-    if run(edit clusters, edit momenta, edit found, measure, 0.4, mask_for(points.size)) {
+    clusters = outdated_plans(edit rng, points, particles.size, 0.4)
+    if run(clusters, particles, measure, 0.4) is some(found) {
       expect history.near_ties.is_empty() and found == history.outcome()
     }
   }
@@ -45,7 +44,7 @@ test "whichever plans are out of date, a search takes the careful version's step
 test "a tie is given up, however many bits a key has lost to its slot" (seed: u32) {
   var rng = random.new(seed)
   for _ in 0..20 {
-    var momenta: List<Momentum> = [particle(1e9, 0.0, 0.0)], found = Outcome {}
+    var momenta: List<Momentum> = [particle(1e9, 0.0, 0.0)]
     (separation, heading) = (0.2 + 0.15 * rng.float(), tau * rng.float())
     for angle in [heading, heading + 2.0] {
       momenta.push(particle(1e8, separation * angle.cos(), separation * angle.sin()))
@@ -53,7 +52,7 @@ test "a tie is given up, however many bits a key has lost to its slot" (seed: u3
 
     var points = distance.points_of(momenta, :anti_kt)
     points.grow_to(if rng.chance(0.2) { 1 } else { 33 }, Points {})
-    var clusters = planned_from_all(points, momenta.size, Reach(0.4))
-    expect not run(edit clusters, edit momenta, edit found, :anti_kt, 0.4, mask_for(points.size))
+    clusters = planned_from_all(points, momenta.size, Reach(0.4))
+    expect run(clusters, momenta, :anti_kt, 0.4) is none
   }
 }
