@@ -91,30 +91,17 @@ simd fn Search.run(edit self) -> Bool {
 // Meanwhile it stays out of the agenda and the belts. If it stops at a step that's too close to
 // call, this returns that step's ceiling.
 inline fn Search.pursue(edit self, edit list: Shortlist, first: Slot) -> Key? {
-  var slot = first, point = @belts.point_at(first), streak = 0, is_listed = true
-  var plan = Plan {
-    key: @agenda.least() & -lanes,
-    partner: @clusters[slot].partner,
-    others: @clusters[slot].others,
-  }
-
-  if not @is_fresh(slot) {
-    @withdraw(slot)
-    (plan.partner, is_listed) = (unknown, false)
-  }
-
+  var slot = first, point = @belts.point_at(first), plan = @first_plan(), streak = 0
+  @withdraw(slot)
   loop {
-    if not is_listed {
-      if plan.partner == unknown { plan = @belts.plan(slot, point) }
-      if plan.key > @agenda.least() {
-        @put_back(slot, point, plan)
-        return none
-      }
+    if plan.partner == unknown { plan = @belts.plan(slot, point) }
+    if plan.key > @agenda.least() {
+      @put_back(slot, point, plan)
+      return none
     }
 
     partner = plan.partner
     if partner == slot {
-      if is_listed { @withdraw(slot) }
       limit = ceiling(plan.key, point.weight)
       if min(plan.others, @agenda.least()) <= limit {
         @put_back(slot, point, plan)
@@ -129,7 +116,6 @@ inline fn Search.pursue(edit self, edit list: Shortlist, first: Slot) -> Key? {
     sum = @clusters[slot].momentum.plus(@clusters[partner].momentum)
     merged = point_of(sum, @measure)
 
-    if is_listed { @withdraw(slot) }
     (other, their_key) = (@belts.point_at(partner), @agenda.key_of(partner))
     @withdraw(partner)
     limit = ceiling(plan.key, lesser(point.weight, other.weight))
@@ -143,15 +129,28 @@ inline fn Search.pursue(edit self, edit list: Shortlist, first: Slot) -> Key? {
     }
 
     // The sum is nearest to the harder of the two, so it stays in that one's belt.
-    exchange = (slot ^ partner) * u32((other.weight > point.weight) == (@measure is :kt))
-    slot ^= exchange
-    @merge(slot, partner ^ exchange, sum)
-    (point, plan.partner, is_listed) = (merged, unknown, false)
+    is_partner_harder = (other.weight > point.weight) == (@measure is :kt)
+    (kept, absorbed) = swapped_if(is_partner_harder, slot, partner)
+    @merge(kept, absorbed, sum)
+    (slot, point, plan.partner) = (kept, merged, unknown)
     streak += 1
     if streak >= sprint_after and @measure is :anti_kt {
       (point, plan) = @sprint(edit list, slot, point)
     }
   }
+}
+
+// The plan of the agenda's first cluster. If that has gone stale, its key is still a lower bound.
+inline fn Search.first_plan(self) -> Plan {
+  slot = @agenda.first()
+  partner = if @is_fresh(slot) { @clusters[slot].partner } else { unknown }
+  Plan { key: @agenda.least() & -lanes, partner, others: @clusters[slot].others }
+}
+
+// This uses XOR since a branch would be unpredictable: either of two clusters may be the harder.
+inline fn swapped_if(should_swap: Bool, a: Slot, b: Slot) -> (Slot, Slot) {
+  difference = (a ^ b) * u32(should_swap)
+  (a ^ difference, b ^ difference)
 }
 
 // Lets the cluster in hand gather its neighbors for as long as that's clearly the best step.
