@@ -9,7 +9,7 @@ import ../momentum { Momentum }
 import ../outcome { Merge, Outcome }
 import ../steps { Measure, Radius }
 import ./belts { Belts }
-import ./close_call { clear_best }
+import ./close_call { clear_best, most_close_steps }
 import ./distance { Point, Points, Reach, ceiling, lesser, point_of, squared_separation }
 import ./rows { Key, Slot, lanes, least_of, no_key }
 
@@ -301,7 +301,7 @@ inline fn Row.consider(edit self, slot: Slot, point: Point, reach: Reach, mask: 
   }
 }
 
-// Returns the best step, unless there's a near tie.
+// Returns the best step, unless there's a near tie or too many steps are close to it.
 simd fn settle(
   clusters: [Row],
   momenta: [Momentum],
@@ -341,7 +341,7 @@ simd fn settle(
     }
 
     steps.retain(step => step.0 <= distance.distance_of(limit))
-    if steps.size > 64 { return none }
+    if steps.size > most_close_steps { return none }
   }
 
   clear_best(steps.map(step => (step.1, step.2)), slot => momenta[slot], measure, radius)

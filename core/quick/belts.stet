@@ -16,6 +16,11 @@ import ./rows { Key, Slot, each_lane, lanes, least_of, no_key, slot_at }
 // How many belts on each side of a cluster's own count as nearby.
 const nearby = 2
 
+// An event is flat if the middle half of its particles span less rapidity than this. That's a
+// twentieth of the usual radius, so almost every belt is in reach of any cluster, and the careful
+// search is quicker since it sorts by azimuth too. The number only affects speed.
+const flat_extent = 0.02
+
 // Equal ranges of rapidity, and the slot where each one's particles started.
 type Bins { lowest: i32, shift: Shift, starts: List<Slot> }
 
@@ -228,7 +233,7 @@ inline fn lightest_of(belt: Points) -> F32 {
 // dimensions. Sorting by it then does little for a search.
 pub fn Belts.are_flat(self) -> Bool {
   quarter = @belts.size / 4
-  quarter > 0 and F64(@highest[@belts.size - 1 - quarter] - @lowest[quarter]) * grain < 0.02
+  quarter > 0 and F64(@highest[@belts.size - 1 - quarter] - @lowest[quarter]) * grain < flat_extent
 }
 
 pub inline fn Belts.belt(self, at: Size) -> Points { @belts[at] }

@@ -8,10 +8,12 @@ import ../outcome { Merge, Outcome }
 import ../steps { Measure, Radius }
 import ./agenda { Agenda }
 import ./belts { Belts }
-import ./close_call { clear_best }
+import ./close_call { clear_best, most_close_steps }
 import ./distance { Plan, Point, ceiling, lesser, point_of, unknown }
 import ./rows { Key, Slot, lanes, no_key }
 import ./shortlist { Shortlist }
+
+// These constants were chosen for speed, and none of them changes an answer.
 
 // A cluster gets a shortlist after this many merges in a row.
 const sprint_after = 4
@@ -20,8 +22,20 @@ const sprint_after = 4
 // search.
 const wanted = F32(70)
 
+// This is added to both counts when a shortlist is resized, so that one that was empty or nearly so
+// grows about five times at most.
+const damping = 16
+
+// A shortlist that overflows has probably run into a spray, which is far denser than the rest of
+// it. So the next one shrinks by this too, on top of what its count suggests.
+const overflow_shrink = F32(0.25)
+
 // A sprint ends if this many shortlists in a row were no use.
 const most_setbacks = 8
+
+// A close call may have one more step for this many particles. More steps are close by chance in a
+// large event, and starting it again costs more.
+const particles_per_extra_step = 1024
 
 // Times count the steps that have been taken.
 type Cluster {
@@ -157,13 +171,16 @@ inline fn swapped_if(should_swap: Bool, a: Slot, b: Slot) -> (Slot, Slot) {
 // Returns where that leaves it, and its next plan if that's known.
 simd fn Search.sprint(edit self, edit list: Shortlist, slot: Slot, start: Point) -> (Point, Plan) {
   var point = start
+
+  // These are squared radii. A shortlist covers the circle that has been cleared of partners, and a
+  // shell around it that's resized each time to hold about `wanted` of them.
   var cleared = F32(0), shell = wanted * @belts.spacing_squared, setbacks = 0
   while setbacks < most_setbacks {
     count = list.fill(@belts, point, (cleared + shell).sqrt())
-    shell *= (wanted + 16.0) / F32(count + 16)
+    shell *= (wanted + F32(damping)) / F32(count + damping)
     setbacks += 1
     if count > distance.places {
-      shell *= 0.25
+      shell *= overflow_shrink
       continue
     }
 
@@ -231,7 +248,8 @@ inline fn Search.put_back(edit self, slot: Slot, point: Point, plan: Plan) {
   (cluster.planned_at, cluster.partner, cluster.others) = (@now, plan.partner, plan.others)
 }
 
-// Takes the best of the steps whose keys are within the limit. Returns false at a near tie.
+// Takes the best of the steps whose keys are within the limit. Returns false at a near tie, or if
+// there are too many.
 simd fn Search.settle(edit self, limit: Key) -> Bool {
   var owners = List<(Slot, Key)>(), steps = List<(Slot, Slot)>()
   while @agenda.least() <= limit {
@@ -244,7 +262,7 @@ simd fn Search.settle(edit self, limit: Key) -> Bool {
       steps.push((slot, @clusters[slot].partner))
     }
 
-    if steps.size > 64 + @clusters.size / 1024 { return false }
+    if steps.size > most_close_steps + @clusters.size / particles_per_extra_step { return false }
   }
 
   for (slot, key) in owners { @agenda.insert(slot, key) }

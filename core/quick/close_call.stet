@@ -5,6 +5,11 @@ import ../direction { Direction }
 import ../momentum { Momentum }
 import ../steps { Measure, Radius }
 
+// A search gives up on a close call with more steps than this. So many are seldom close by chance,
+// and they'd all be measured again at each later step, which is slower than the careful search. The
+// number only affects speed.
+pub const most_close_steps = 64
+
 // The best of the steps between these pairs of clusters, unless it's in a near tie with another.
 pub fn clear_best(
   pairs: [(u32, u32)],
