@@ -6,6 +6,7 @@
 part proofs/belts
 
 import masks
+import ./bins { Bins, rapidity_at, sorted_into_bins, starts_rise }
 import ./distance {
   Leaders, Place, places, Plan, Point, Points, Reach, distance_of, key_of, lesser, squared,
   squared_separation, unknown,
@@ -20,15 +21,6 @@ const nearby = 2
 // twentieth of the usual radius, so almost every belt is in reach of any cluster, and the careful
 // search is quicker since it sorts by azimuth too. The number only affects speed.
 const flat_extent = 0.02
-
-// Equal ranges of rapidity, and the slot where each one's particles started.
-type Bins { lowest: i32, shift: Shift, starts: List<Slot> }
-
-type Shift = Int where 0 <= it < 32
-
-inline fn Bins.bin_of(self, rapidity: Int) -> Int {
-  min(max(rapidity - @lowest, 0) >> @shift, @starts.size - 2)
-}
 
 pub type Belts {
   belts: List<Points>,
@@ -95,13 +87,13 @@ pub simd fn Belts.of(points: [Points], size: Size, radius: F64) -> (Belts, List<
         and low <= lowest[done]
         and highest[done] <= high
         and is_between(belts[done], lowest[done], highest[done])
-        and bins.reaches(done, lowest[done])
-        and bins.reaches(done, highest[done])
+        and reaches(bins, done, lowest[done])
+        and reaches(bins, done, highest[done])
     }
 
     prove every k in 0..lanes { belt.rapidities[k] == rapidity_at(belts, at * lanes + k) }
     prove every k in 0..lanes {
-      low <= belt.rapidities[k] <= high and bins.reaches(at, belt.rapidities[k])
+      low <= belt.rapidities[k] <= high and reaches(bins, at, belt.rapidities[k])
     }
 
     (least, most) = extent_of(belt)
@@ -134,92 +126,6 @@ inline fn extent_of(row: Points) -> (i32, i32) {
   for k in 0..lanes { least = min(least, row.rapidities[k]) }
   for k in 0..lanes { most = max(most, row.rapidities[k]) }
   (least, most)
-}
-
-// A counting sort. It returns the bins, the belts and which point is in each slot.
-inline fn sorted_into_bins(
-  points: [Points],
-  size: Size,
-  low: i32,
-  high: i32,
-) -> (Bins, List<Points>, List<u32>) {
-  proved require 0 < size <= points.size * lanes,
-    every at in 0..size { low <= rapidity_at(points, at) <= high }
-  claim result.1.size == points.size
-  claim result.0.are_rising() and result.0.start_of(high, 1) == size
-  claim every slot in 0..size {
-    low <= rapidity_at(result.1, slot) <= high and result.0.has(slot, rapidity_at(result.1, slot))
-  }
-
-  shift: Shift = ((Int(high) - low) / (size / 2 + 1)).bit_width()
-  var starts = List.filled(((Int(high) - low) >> shift) + 2, u32(0))
-  spec keys = range_list(0, size).map(at => (rapidity_at(points, at) - low) >> shift)
-  prove every at in 0..size { 0 <= keys[at] < starts.size - 1 } by {
-    shifting_keeps_order(rapidity_at(points, at) - low, Int(high) - low, shift)
-  }
-
-  for at in 0..size {
-    invariant every bin, start in starts { start == keys[..at].count(key => key == bin) }
-
-    starts[(Int(points[at / lanes].rapidities[at % lanes]) - low) >> shift] += 1
-  }
-
-  var total = u32(0)
-  for at in 0..starts.size {
-    invariant total == below(keys, at)
-    invariant every bin, start in starts {
-      start == if bin < at { below(keys, bin + 1) } else { keys.count(key => key == bin) }
-    }
-
-    proof each_bin_adds_its_own(keys, at)
-    total += starts[at]
-    starts[at] = total
-  }
-
-  var belts = List.filled(points.size, Points {}), names = List.filled(size, u32(0))
-  for at in 0..size {
-    invariant every bin, start in starts {
-      start == below(keys, bin + 1) - keys[..at].count(key => key == bin)
-    }
-
-    invariant every bin, start in starts {
-      every filled in Int(start)..below(keys, bin + 1) {
-        is_sorted_at(keys, filled, rapidity_at(belts, filled), low, high, shift)
-      }
-    }
-
-    proof each_bin_adds_its_own(keys, keys[at])
-    prove keys[..at].count(key => key == keys[at]) < keys.count(key => key == keys[at])
-    spec before = belts
-    point = points[at / lanes].point(at % lanes)
-    bin = (Int(point.position.rapidity) - low) >> shift
-    slot = starts[bin] - 1
-    starts[bin] = slot
-    belts[slot / lanes].store(slot % lanes, point)
-    names[slot] = u32(at)
-    prove is_sorted_at(keys, slot, rapidity_at(belts, slot), low, high, shift)
-    prove every other in 0..size {
-      other == slot or rapidity_at(belts, other) == rapidity_at(before, other)
-    }
-  }
-
-  prove every bin, start in starts { start == below(keys, bin) } by {
-    each_bin_adds_its_own(keys, bin)
-  }
-
-  prove every slot in 0..size {
-    is_sorted_at(keys, slot, rapidity_at(belts, slot), low, high, shift)
-  } by {
-    some_bin_has(keys, slot, starts.size - 1)
-  }
-
-  prove every slot in 0..size {
-    0 <= (rapidity_at(belts, slot) - low) >> shift <= starts.size - 2
-  } by {
-    shifting_keeps_order(rapidity_at(belts, slot) - low, Int(high) - low, shift)
-  }
-
-  (Bins { lowest: low, shift, starts }, belts, names)
 }
 
 // This is a NaN if the belt is empty.
@@ -275,8 +181,7 @@ inline fn Belts.range_around(self, rapidity: i32, reach: i32) -> (Int, Int) {
     starts_rise(@bins, @homes[at].0, Int(rapidity) + reach + @drift)
   }
 
-  first = @bins.starts[@bins.bin_of(Int(rapidity) - reach - @drift)]
-  end = @bins.starts[@bins.bin_of(Int(rapidity) + reach + @drift) + 1]
+  (first, end) = @bins.slots_between(Int(rapidity) - reach - @drift, Int(rapidity) + reach + @drift)
   (first / lanes, (Int(end) + lanes - 1) / lanes)
 }
 
@@ -312,7 +217,7 @@ pub inline fn Belts.first_plans(self, at: Size) -> RowOfPlans {
 
   // The particles are only sorted by bin, so those outside the window can be a bin's width inside
   // it.
-  width = i32.wrap(1 << @bins.shift)
+  width = @bins.width()
   (floor, roof) = (@lowest[first] +% width, @highest[end - 1] -% width)
   open_below = if first == 0 { i32.max_value() } else { 0 }
   open_above = if end == @belts.size { i32.max_value() } else { 0 }
