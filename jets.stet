@@ -3,7 +3,7 @@
 
 pub module
 
-import ./core/assembly { are_in_soft_jets, rejections }
+import ./core/assembly { are_in_soft_jets }
 import ./core/centring/centring { any_group_fits, has_same_merges, leaves }
 import ./core/centring/frame { is_moved }
 import ./core/event as events { grouping }
@@ -13,6 +13,11 @@ import ./core/pileup/band { Band }
 import ./core/pileup/corrected_jet { are_in_corrected_order, particle_count, probe_count }
 import ./core/pileup/corrected_trimming
 import ./core/pileup/pileup
+import ./core/rejection { add_in_order, rejections }
+import ./core/screening {
+  admit, check_sums_fit, has_direction, is_within, largest_part, screen, screen_within,
+  why_no_direction,
+}
 import ./core/steps
 import ./core/trimming
 
@@ -24,11 +29,11 @@ pub type Jet = trees.Jet
 pub type Node = trees.Node
 pub type Origin = trees.Origin
 pub type Event = events.Event
-pub type Rejected = assembly.Rejected
-pub type Reason = assembly.Reason
+pub type Rejected = rejection.Rejected
+pub type Reason = rejection.Reason
 pub type Fraction = trimming.Fraction
 pub type Trimmed = trimming.Trimmed
-pub type Threshold = assembly.Threshold
+pub type Threshold = rejection.Threshold
 pub type TooLarge = events.TooLarge
 pub type RapidityLimit = band.RapidityLimit
 pub type CorrectedJet = corrected_jet.CorrectedJet
@@ -76,7 +81,7 @@ pub fn cluster(particles: [Momentum], radius: Radius = 0.4, min_pt: Threshold = 
   claim if succeeds {
     every entry in result.rejected {
       entry.particle < particles.size
-        and entry.reason == reason_to_reject(particles[entry.particle])
+        and entry.reason == (why_no_direction(particles[entry.particle]) else :soft_jet)
     }
   }
 
@@ -97,85 +102,18 @@ pub fn cluster(particles: [Momentum], radius: Radius = 0.4, min_pt: Threshold = 
 
   claim fails == (momenta.sum(largest_part) > Int.max_value())
 
-  if are_ordinary(particles) {
-    prove usable == List.filled_by(particles.size, at => Size(at))
-    prove momenta == particles
-    return events.gather(
-      List.filled_by(particles.size, at => Size(at)),
-      particles,
-      :anti_kt,
-      radius,
-      min_pt,
-    ).0
+  (accepted, flawed) = admit(particles)
+
+  // With no flawed particle, there's nothing to copy here, or to sort afterward.
+  selected: [Momentum] = if flawed.is_empty() {
+    particles
+  } else {
+    accepted.map(index => particles[index])
   }
 
-  (accepted, flawed) = screen(particles)
-  check_sums_fit(particles, accepted)
-  var event =
-    events.gather(accepted, accepted.map(index => particles[index]), :anti_kt, radius, min_pt).0
-  event.rejected.append(flawed)
-  event.rejected.sort_by_int(entry => entry.particle)
+  var event = events.gather(accepted, selected, :anti_kt, radius, min_pt).0
+  if not flawed.is_empty() { add_in_order(edit event.rejected, flawed) }
   event
-}
-
-spec fn has_direction(p: Momentum) -> Bool {
-  (p.px != 0 or p.py != 0) and p.energy > max(p.pz, -p.pz)
-}
-
-spec fn reason_to_reject(p: Momentum) -> Reason {
-  if has_direction(p) { return :soft_jet }
-  if p.px == 0 and p.py == 0 { :along_beam } else { :no_rapidity }
-}
-
-// A quick test, which is only true if no particle has a flaw and no sum of them could be too large.
-simd fn are_ordinary(particles: [Momentum]) -> Bool {
-  claim never panics
-  claim if result { particles.all(particle => flaw(particle) is none) }
-  claim if result { particles.sum(largest_part) <= Int.max_value() }
-
-  var largest = u64(0), flaws = 0
-  for at, particle in particles {
-    invariant particles[..at].sum(largest_part) <= at * largest
-
-    across = max(magnitude(particle.px), magnitude(particle.py))
-    energy = u64(max(particle.energy, 0))
-    flaws |= Int((across == 0) | (energy <= magnitude(particle.pz)))
-    largest = max(largest, max(across, energy))
-  }
-
-  flaws == 0 and i128(largest) * particles.size <= Int.max_value()
-}
-
-spec fn largest_part(p: Momentum) -> Int { max(p.energy, max(max(p.px, -p.px), max(p.py, -p.py))) }
-
-inline fn magnitude(part: Int) -> u64 { u64.wrap(max(part, 0 -% part)) }
-
-// Returns the indexes of the particles that can be clustered, and the rejections of the rest.
-fn screen(particles: [Momentum]) -> (List<Size>, List<Rejected>) {
-  claim never panics
-  claim every index: Int {
-    result.0.count(each => each == index) + rejections(result.1, index)
-      == Int(0 <= index < particles.size)
-  }
-
-  claim every index in result.0 { index < particles.size and has_direction(particles[index]) }
-  claim every entry in result.1 {
-    entry.particle < particles.size and flaw(particles[entry.particle]) == entry.reason
-  }
-
-  claim if result.1.is_empty() {
-    result.0.size == particles.size and every at, index in result.0 { index == at }
-  }
-
-  var accepted = List<Size>(), rejected = List<Rejected>()
-  for index, particle in particles {
-    match flaw(particle) {
-      some(reason) => rejected.push(Rejected { particle: index, reason })
-      none => accepted.push(index)
-    }
-  }
-
-  (accepted, rejected)
 }
 
 // Regroups a jet into branches of a smaller radius, and removes those that have less than
@@ -295,7 +233,7 @@ pub fn cluster_corrected(
     every entry in result.rejected {
       entry.particle < particles.size
         and if not has_direction(particles[entry.particle]) {
-          entry.reason == reason_to_reject(particles[entry.particle])
+          entry.reason == why_no_direction(particles[entry.particle])
         } else if particles[entry.particle].rapidity().abs() < rapidity_limit {
           entry.reason is :all_pileup or (entry.reason is :soft_jet and min_pt > 0.0)
         } else {
@@ -314,52 +252,8 @@ pub fn cluster_corrected(
   check_sums_fit(particles, accepted)
   momenta = accepted.map(index => particles[index])
   var event = pileup.gather(accepted, momenta, Band(rapidity_limit), radius, min_pt)
-  event.rejected.append(left_out)
-  event.rejected.sort_by_int(entry => entry.particle)
+  add_in_order(edit event.rejected, left_out)
   event
-}
-
-spec fn is_within(particles: [Momentum], index: Int, limit: F64) -> Bool {
-  0 <= index < particles.size
-    and has_direction(particles[index])
-    and particles[index].rapidity().abs() < limit
-}
-
-// Like `screen`, but it also rejects the particles that are beyond the limit.
-fn screen_within(particles: [Momentum], limit: RapidityLimit) -> (List<Size>, List<Rejected>) {
-  claim every index: Int {
-    result.0.count(each => each == index) + rejections(result.1, index)
-      == Int(0 <= index < particles.size)
-  }
-
-  claim every index in result.0 { is_within(particles, index, limit) }
-  claim every entry in result.1 {
-    entry.particle < particles.size
-      and if has_direction(particles[entry.particle]) {
-        entry.reason is :beyond_limit and not (particles[entry.particle].rapidity().abs() < limit)
-      } else {
-        entry.reason == reason_to_reject(particles[entry.particle])
-      }
-  }
-
-  var (directed, rejected) = screen(particles)
-  var accepted = List<Size>()
-  for at, index in directed {
-    invariant every other: Int {
-      accepted.count(each => each == other)
-          + rejections(rejected, other)
-          + directed[at..].count(each => each == other)
-        == Int(0 <= other < particles.size)
-    }
-
-    if particles[index].rapidity().abs() < limit {
-      accepted.push(index)
-    } else {
-      rejected.push(Rejected { particle: index, reason: :beyond_limit })
-    }
-  }
-
-  (accepted, rejected)
 }
 
 // Finds the same branches as `trim`, and corrects each for its own share of the pileup. Which ones
@@ -410,31 +304,4 @@ pub fn trim_corrected(
   }
 
   corrected_trimming.trim(jet, radius, min_fraction)
-}
-
-// Says why a particle has no direction to cluster by. Its mass isn't checked, since rounding leaves
-// many massless particles with a little less energy than momentum.
-fn flaw(particle: Momentum) -> Reason? {
-  claim (result is none) == has_direction(particle)
-  claim if result is some(reason) { reason == reason_to_reject(particle) }
-
-  if particle.px == 0 and particle.py == 0 { return :along_beam }
-  if particle.has_rapidity() { none } else { :no_rapidity }
-}
-
-// Bounds every sum of these particles, since trimming adds them up in other groups than clustering.
-fn check_sums_fit(particles: [Momentum], accepted: [Size]) {
-  proved require every index in accepted { index < particles.size }
-  claim never panics
-  claim fails == (accepted.sum(index => largest_part(particles[index])) > Int.max_value())
-
-  var total: i128 = 0
-  for at, index in accepted {
-    invariant total <= Int.max_value()
-      and total == accepted[..at].sum(each => largest_part(particles[each]))
-
-    particle = particles[index]
-    total += max(i128(particle.energy), max(i128(particle.px).abs(), i128(particle.py).abs()))
-    if total > Int.max_value() { fail TooLarge { particle: index } }
-  }
 }

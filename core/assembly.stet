@@ -8,22 +8,7 @@ import ./jet {
 }
 import ./momentum { Momentum, Part, part_of, pt_of }
 import ./outcome { Merge, Outcome, survives }
-
-// A transverse momentum, in the same unit as the particles'.
-pub type Threshold = F64 where it >= 0.0
-
-pub type Reason =
-  | along_beam    // It has no transverse momentum, and so no angle around the beam.
-  | no_rapidity   // Its energy isn't above its momentum along the beam.
-  | soft_jet      // Its jet was below `min_pt`.
-  | beyond_limit  // Its |rapidity| isn't below the limit that pileup correction was given.
-  | all_pileup    // Its jet's share of the pileup has at least the jet's transverse momentum.
-
-pub data Rejected { particle: Size, reason: Reason }
-
-pub spec fn rejections(rejected: [Rejected], index: Int) -> Int {
-  rejected.count(entry => entry.particle == index)
-}
+import ./rejection { Rejected, Threshold, rejections }
 
 // Each entry is for a particle whose jet, by these numbers, adds up to less than `min_pt`.
 pub spec fn are_in_soft_jets(

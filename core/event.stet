@@ -1,11 +1,12 @@
 // Runs a search, and builds the jets and rejections from the steps that it took.
 
-import ./assembly { Rejected, Threshold, are_in_soft_jets, assemble, rejections }
+import ./assembly { are_in_soft_jets, assemble }
 import ./careful/careful
 import ./jet { Jet, appearances, are_among, are_hardest_first, jets_total }
 import ./momentum { Momentum, Part, part_of }
 import ./outcome { Outcome }
 import ./quick/quick
+import ./rejection { Rejected, Threshold, rejections }
 import ./steps { Measure, NearTie, Radius, Step }
 
 // The hardest jet is first, the rejected particles are in the caller's order, and the near ties are

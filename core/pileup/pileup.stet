@@ -1,9 +1,9 @@
 // Clusters an event as usual, and then corrects its jets for pileup and chooses among them.
 
-import ../assembly { Reason, Rejected, Threshold, rejections }
 import ../event { Event }
 import ../jet { are_among }
 import ../momentum { Momentum }
+import ../rejection { Reason, Rejected, Threshold, rejections }
 import ../steps { NearTie, Radius }
 import ./areas
 import ./background { Background }
