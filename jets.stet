@@ -6,7 +6,7 @@ pub module
 import ./core/assembly { are_in_soft_jets }
 import ./core/centring/centring { any_group_fits, has_same_merges, leaves }
 import ./core/centring/frame { is_moved }
-import ./core/event as events { grouping }
+import ./core/event as events
 import ./core/jet as trees { appearances, are_hardest_first, jets_total, total_of }
 import ./core/momentum { Part, part_of }
 import ./core/pileup/band { Band }
@@ -18,6 +18,7 @@ import ./core/screening {
   admit, check_sums_fit, has_direction, is_within, largest_part, screen, screen_within,
   why_no_direction,
 }
+import ./core/search { grouping }
 import ./core/steps
 import ./core/trimming
 
@@ -111,7 +112,7 @@ pub fn cluster(particles: [Momentum], radius: Radius = 0.4, min_pt: Threshold = 
     accepted.map(index => particles[index])
   }
 
-  var event = events.gather(accepted, selected, :anti_kt, radius, min_pt).0
+  var event = events.gather(accepted, selected, :anti_kt, radius, min_pt)
   if not flawed.is_empty() { add_in_order(edit event.rejected, flawed) }
   event
 }
@@ -201,7 +202,7 @@ pub fn cluster_corrected(
   min_pt: Threshold = 0.0,
 ) -> CorrectedEvent fails TooLarge {
   spec within = screen_within(particles, rapidity_limit).0
-  spec usual = events.gather(within, within.map(index => particles[index]), :anti_kt, radius, 0.0).0
+  spec usual = events.gather(within, within.map(index => particles[index]), :anti_kt, radius, 0.0)
 
   require particles.size <= u32.max_value()
   claim if succeeds {

@@ -63,7 +63,7 @@ pub fn trim(whole: Jet, radius: Radius, min_fraction: Fraction) -> Trimmed {
   }
 
   momenta = whole.tree[..whole.particles.size].map(node => node.momentum)
-  Event { jets: branches, near_ties, .. } = gather(whole.particles, momenta, :kt, radius, 0.0).0
+  Event { jets: branches, near_ties, .. } = gather(whole.particles, momenta, :kt, radius, 0.0)
   (kept, removed) = split_off_weak(
     branches,
     branch => branch.momentum(),

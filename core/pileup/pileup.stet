@@ -4,6 +4,7 @@ import ../event { Event }
 import ../jet { are_among }
 import ../momentum { Momentum }
 import ../rejection { Reason, Rejected, Threshold, rejections }
+import ../search
 import ../steps { NearTie, Radius }
 import ./areas
 import ./background { Background }
@@ -31,7 +32,7 @@ pub fn gather(
   radius: Radius,
   min_pt: Threshold,
 ) -> CorrectedEvent {
-  spec usual = event.gather(indexes, momenta, :anti_kt, radius, 0.0).0
+  spec usual = event.gather(indexes, momenta, :anti_kt, radius, 0.0)
 
   require indexes.size == momenta.size
   claim if succeeds {
@@ -69,11 +70,12 @@ pub fn gather(
     every jet in result.jets { are_among(jet.raw.particles, jet.raw.tree, indexes, momenta) }
   }
 
+  found = search.findings(momenta, :anti_kt, radius)
+
   // No jet can be left out yet, since correction can make one harder.
-  (Event { jets: raw, near_ties, .. }, found) =
-    event.gather(indexes, momenta, :anti_kt, radius, 0.0)
+  Event { jets: raw, near_ties, .. } = event.event_of(indexes, momenta, found, 0.0)
   background = Background.of(momenta, band)
-  anchors = anchors_of(areas.gatherers(momenta, found.merges, radius, band), indexes)
+  anchors = anchors_of(areas.gatherers(momenta, found.outcome.merges, radius, band), indexes)
   (jets, rejected) = select(correct_all(raw, anchors, background), min_pt)
   Background { pt_density, mass_density, .. } = background
   CorrectedEvent { jets, rejected, near_ties, pt_density, mass_density }
