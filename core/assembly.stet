@@ -6,7 +6,7 @@ import ./jet {
   Draft, Jet, Node, appearances, are_among, are_hardest_first, has_one_root, jets_total, leaf_total,
   times_merged,
 }
-import ./momentum { Momentum, Part, part_of, pt_of }
+import ./momentum { Momentum, Part, part_of, pt_of, zero }
 import ./outcome { Merge, Outcome, survives }
 import ./rejection { Rejected, Threshold, rejections }
 
@@ -86,7 +86,7 @@ pub inline fn assemble(
 }
 
 // The sum of a jet's particles, and how many it has.
-type Tally { total: Momentum = Momentum { px: 0, py: 0, pz: 0, energy: 0 }, size: Size = 0 }
+type Tally { total: Momentum = zero, size: Size = 0 }
 
 fn tallies_of(momenta: [Momentum], numbers: [u32], jet_count: Size) -> List<Tally> {
   claim result.size == jet_count

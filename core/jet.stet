@@ -92,6 +92,9 @@ pub fn Jet.momentum(self) -> Momentum {
   @root().momentum
 }
 
+// The node of each of the jet's particles, in the order of `particles`.
+internal inline fn Jet.particle_nodes(self) -> [Node] { @tree[..@particles.size] }
+
 // A jet whose clusters haven't all been merged yet.
 pub type Draft { pub readonly particles: List<Size>, pub readonly tree: List<Node> }
   claim is_forest(@particles, @tree)

@@ -3,6 +3,8 @@
 // The beam runs along z. All four parts are in one unit of the caller's choice, such as keV.
 pub data Momentum { px: Int, py: Int, pz: Int, energy: Int }
 
+pub const zero = Momentum { px: 0, py: 0, pz: 0, energy: 0 }
+
 // A claim about every part covers a whole momentum, and its sums can't overflow.
 pub type Part = px | py | pz | energy
 
@@ -32,8 +34,17 @@ pub fn Momentum.total(momenta: [Momentum]) -> Momentum {
   claim result.pz == momenta.sum(each => each.pz)
   claim result.energy == momenta.sum(each => each.energy)
 
-  var total = Momentum { px: 0, py: 0, pz: 0, energy: 0 }
-  for momentum in momenta { total = total.plus(momentum) }
+  sum_by(momenta, each => each)
+}
+
+// The same for things that each have a momentum, without making a list of those.
+pub inline fn sum_by<Item>(items: [Item], momentum_of: pure fn(Item) -> Momentum) -> Momentum {
+  claim every part: Part {
+    part_of(result, part) == items.sum(item => part_of(momentum_of(item), part))
+  }
+
+  var total = zero
+  for item in items { total = total.plus(momentum_of(item)) }
   total
 }
 

@@ -5,7 +5,7 @@
 
 import ./event { Event, gather }
 import ./jet { Jet, appearances, are_hardest_first, jets_total, leaf_total, total_of }
-import ./momentum { Momentum, Part, is_pt, part_of }
+import ./momentum { Momentum, Part, is_pt, part_of, sum_by }
 import ./steps { NearTie, Radius }
 
 pub type Fraction = F64 where 0.0 <= it <= 1.0
@@ -62,7 +62,7 @@ pub fn trim(whole: Jet, radius: Radius, min_fraction: Fraction) -> Trimmed {
     return Trimmed { momentum: whole.momentum(), kept: [whole], removed: [], near_ties: [] }
   }
 
-  momenta = whole.tree[..whole.particles.size].map(node => node.momentum)
+  momenta = whole.particle_nodes().map(node => node.momentum)
   Event { jets: branches, near_ties, .. } = gather(whole.particles, momenta, :kt, radius, 0.0)
   (kept, removed) = split_off_weak(
     branches,
@@ -70,20 +70,7 @@ pub fn trim(whole: Jet, radius: Radius, min_fraction: Fraction) -> Trimmed {
     whole.momentum().pt(),
     min_fraction * rounding_margin,
   )
-  Trimmed { momentum: momentum_of(kept), kept, removed, near_ties }
-}
-
-fn momentum_of(branches: [Jet]) -> Momentum {
-  claim every part: Part { part_of(result, part) == jets_total(branches, part) }
-
-  var total = Momentum { px: 0, py: 0, pz: 0, energy: 0 }
-  for at, branch in branches {
-    invariant every part: Part { part_of(total, part) == jets_total(branches[..at], part) }
-
-    total = total.plus(branch.momentum())
-  }
-
-  total
+  Trimmed { momentum: sum_by(kept, branch => branch.momentum()), kept, removed, near_ties }
 }
 
 // `judged` gives the momentum that a branch is judged by, and the hardest comes first. That one is

@@ -26,9 +26,8 @@ pub spec fn any_group_fits(momenta: [Momentum], part: Part) -> Bool {
 
 pub fn centre(whole: Jet) -> Jet {
   frame = Frame(whole.momentum())
-  momenta = whole.tree[..whole.particles.size].map(leaf => {
-    frame.moved(leaf.momentum) else fail too_large(whole)
-  })
+  momenta =
+    whole.particle_nodes().map(leaf => { frame.moved(leaf.momentum) else fail too_large(whole) })
 
   if not every_sum_fits(momenta) { fail too_large(whole) }
   with_leaves(whole, momenta)

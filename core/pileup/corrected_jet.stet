@@ -2,7 +2,7 @@
 
 import ../event { too_large }
 import ../jet { Jet, appearances }
-import ../momentum { Momentum }
+import ../momentum { Momentum, zero }
 import ./background { Background }
 import ./band { Probe }
 import ./correction
@@ -15,7 +15,7 @@ pub type CorrectedJet {
   internal readonly background: Background,
 }
   claim correction.corrected(@raw.momentum(), @background.share_of(@probes)) == some(@corrected)
-  claim @corrected == correction.zero or @corrected.has_rapidity()
+  claim @corrected == zero or @corrected.has_rapidity()
 
 // How many times a particle is listed in these jets.
 pub spec fn particle_count(jets: [CorrectedJet], index: Int) -> Int {
@@ -47,7 +47,7 @@ fn CorrectedJet.new(
 }
 
 pub fn CorrectedJet.area(self) -> F64 { F64(@probes.size) * @background.band.patch_area() }
-pub fn CorrectedJet.is_all_pileup(self) -> Bool { @corrected == correction.zero }
+pub fn CorrectedJet.is_all_pileup(self) -> Bool { @corrected == zero }
 
 // A probe, and a particle of the jet that it belongs to.
 pub data Anchor { probe: Probe, particle: Size }

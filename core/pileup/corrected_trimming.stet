@@ -60,9 +60,10 @@ fn nearest_particles(jet: Jet, probes: [Probe], band: Band) -> List<Anchor> {
     result.count(anchor => anchor.probe == probe) == probes.count(each => each == probe)
   }
 
-  var leaves = List.filled_by(jet.particles.size, at => Leaf {
+  nodes = jet.particle_nodes()
+  var leaves = List.filled_by(nodes.size, at => Leaf {
     particle: jet.particles[at],
-    direction: Direction(jet.tree[at].momentum),
+    direction: Direction(nodes[at].momentum),
   })
 
   leaves.sort_by(leaf => leaf.direction.rapidity)

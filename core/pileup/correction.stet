@@ -1,8 +1,6 @@
 // Takes a jet's share of the background out of its momentum.
 
-import ../momentum { Momentum, transverse_mass }
-
-pub const zero = Momentum { px: 0, py: 0, pz: 0, energy: 0 }
+import ../momentum { Momentum, transverse_mass, zero }
 
 // Returns none if the corrected momentum doesn't fit in Ints. It's zero for a jet that's all
 // pileup.
