@@ -12,7 +12,7 @@ pub type Fraction = F64 where 0.0 <= it <= 1.0
 
 // A share is the ratio of two rounded square roots, so one that's exactly `min_fraction` can come
 // out a little lower. It's never as low as this times `min_fraction`.
-pub const rounding_margin = 1.0 - 1e-15
+const rounding_margin = 1.0 - 1e-15
 
 // The branches are narrow jets, with the hardest first. `momentum` is the sum of those that were
 // kept, and the near ties are those that came up in finding the branches.
@@ -64,13 +64,16 @@ pub fn trim(whole: Jet, radius: Radius, min_fraction: Fraction) -> Trimmed {
 
   momenta = whole.particle_nodes().map(node => node.momentum)
   Event { jets: branches, near_ties, .. } = gather(whole.particles, momenta, :kt, radius, 0.0)
-  (kept, removed) = split_off_weak(
-    branches,
-    branch => branch.momentum(),
-    whole.momentum().pt(),
-    min_fraction * rounding_margin,
-  )
+  (kept, removed) =
+    split_off_weak(branches, branch => branch.momentum(), whole.momentum().pt(), min_fraction)
   Trimmed { momentum: sum_by(kept, branch => branch.momentum()), kept, removed, near_ties }
+}
+
+// All of a jet's branches, and the near ties that came up in finding them. No branch is weak at a
+// fraction of 0, so that trims nothing away.
+pub inline fn branches_of(whole: Jet, radius: Radius) -> (List<Jet>, List<NearTie>) {
+  Trimmed { kept, near_ties, .. } = trim(whole, radius, 0.0)
+  (kept, near_ties)
 }
 
 // `judged` gives the momentum that a branch is judged by, and the hardest comes first. That one is
@@ -94,25 +97,26 @@ pub fn split_off_weak<Branch: Owned>(
     (at >= result.0.size)
       == (judged(branch).pt() < judged(result.0[0]).pt()
         and whole_pt > 0.0
-        and judged(branch).pt() / whole_pt < min_fraction)
+        and judged(branch).pt() / whole_pt < min_fraction * rounding_margin)
   }
 
   claim if min_fraction == 0.0 { result.1.is_empty() }
 
+  least_share: Fraction = min_fraction * rounding_margin
   hardest_pt = judged(branches[0]).pt()
   strong = branches.find_where(branch => {
     pt = judged(branch).pt()
-    pt < hardest_pt and is_weak(pt, whole_pt, min_fraction)
+    pt < hardest_pt and is_weak(pt, whole_pt, least_share)
   }) else branches.size
 
   prove every at in strong..branches.size {
-    judged(branches[at]).pt() / whole_pt < min_fraction and min_fraction > 0.0
+    judged(branches[at]).pt() / whole_pt < least_share and least_share > 0.0
   } by {
     softer_is_weak_too(
       judged(branches[at]).pt(),
       judged(branches[strong]).pt(),
       whole_pt,
-      min_fraction,
+      least_share,
     )
   }
 
@@ -120,12 +124,12 @@ pub fn split_off_weak<Branch: Owned>(
   (branches, weak)
 }
 
-fn is_weak(pt: F64, whole_pt: F64, min_fraction: Fraction) -> Bool {
-  whole_pt > 0.0 and pt / whole_pt < min_fraction
+fn is_weak(pt: F64, whole_pt: F64, least_share: Fraction) -> Bool {
+  whole_pt > 0.0 and pt / whole_pt < least_share
 }
 
-proof fn softer_is_weak_too(softer: F64, weak: F64, whole: F64, min_fraction: Fraction) {
+proof fn softer_is_weak_too(softer: F64, weak: F64, whole: F64, least_share: Fraction) {
   require is_pt(softer), is_pt(weak), is_pt(whole)
-  require softer <= weak, whole > 0.0, weak / whole < min_fraction
-  claim softer / whole < min_fraction and min_fraction > 0.0
+  require softer <= weak, whole > 0.0, weak / whole < least_share
+  claim softer / whole < least_share and least_share > 0.0
 }

@@ -5,7 +5,7 @@ import ../event { too_large }
 import ../jet { Jet }
 import ../momentum { Momentum, Part, part_of }
 import ../steps { NearTie, Radius }
-import ../trimming { Fraction, Trimmed, rounding_margin, split_off_weak }
+import ../trimming { Fraction, branches_of, split_off_weak }
 import ./band { Band, Probe }
 import ./corrected_jet { Anchor, CorrectedJet, correct_all }
 
@@ -24,13 +24,13 @@ pub fn CorrectedTrimmed.particles(self) -> List<Size> {
 }
 
 pub fn trim(whole: CorrectedJet, radius: Radius, min_fraction: Fraction) -> CorrectedTrimmed {
-  Trimmed { kept: raw, near_ties, .. } = trimming.trim(whole.raw, radius, 0.0)
+  (raw, near_ties) = branches_of(whole.raw, radius)
   anchors = nearest_particles(whole.raw, whole.probes, whole.background.band)
   (kept, removed) = split_off_weak(
     correct_all(raw, anchors, whole.background),
     branch => branch.corrected,
     whole.corrected.pt(),
-    min_fraction * rounding_margin,
+    min_fraction,
   )
 
   momentum = corrected_total(kept) else fail too_large(whole.raw)
