@@ -10,7 +10,9 @@ import ./core/event as events
 import ./core/jet as trees { appearances, are_hardest_first, jets_total, total_of }
 import ./core/momentum { Part, part_of }
 import ./core/pileup/band { Band }
-import ./core/pileup/corrected_jet { are_in_corrected_order, particle_count, probe_count }
+import ./core/pileup/corrected_jet {
+  are_in_corrected_order, particle_appearances, probe_appearances,
+}
 import ./core/pileup/corrected_trimming
 import ./core/pileup/pileup
 import ./core/rejection { add_in_order, rejections }
@@ -207,7 +209,7 @@ pub fn cluster_corrected(
   require particles.size <= u32.max_value()
   claim if succeeds {
     every index: Int {
-      particle_count(result.jets, index) + rejections(result.rejected, index)
+      particle_appearances(result.jets, index) + rejections(result.rejected, index)
         == Int(0 <= index < particles.size)
     }
   }
@@ -219,7 +221,7 @@ pub fn cluster_corrected(
   }
 
   claim if succeeds {
-    every probe: Int { probe_count(result.jets, probe) <= 1 }
+    every probe: Int { probe_appearances(result.jets, probe) <= 1 }
   }
 
   claim if succeeds {
@@ -274,14 +276,15 @@ pub fn trim_corrected(
 
   claim if succeeds {
     every index: Int {
-      particle_count(result.kept + result.removed, index)
+      particle_appearances(result.kept + result.removed, index)
         == jet.raw.particles.count(each => each == index)
     }
   }
 
   claim if succeeds {
     every probe: Int {
-      probe_count(result.kept + result.removed, probe) == jet.probes.count(each => each == probe)
+      probe_appearances(result.kept + result.removed, probe)
+        == jet.probes.count(each => each == probe)
     }
   }
 

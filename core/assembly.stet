@@ -255,7 +255,10 @@ fn sort_by_pt(edit jets: List<Jet>) {
   claim is_permutation(jets, old jets)
   claim are_hardest_first(jets)
 
-  // A pt's bits sort as it does, and more quickly.
+  // The sort is stable, so this puts the one that finished last first among equally hard jets. No
+  // order is promised for those, but without this it would change.
   jets.reverse()
+
+  // A pt's bits sort as it does, and more quickly.
   jets.sort_by_int(jet => -Int(jet.momentum().pt().bits()))
 }

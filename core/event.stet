@@ -11,7 +11,9 @@ import ./steps { Measure, NearTie, Radius, Step }
 // in the order that they came up.
 pub data Event { jets: List<Jet>, rejected: List<Rejected>, near_ties: List<NearTie> }
 
-// With this particle, a sum of momenta might not fit in an Int.
+// A momentum might not fit in Ints. If the particles to cluster are too large, this names the one
+// that takes their sum past the limit. If a centred, corrected or trimmed momentum is, it names the
+// last particle of that jet or branch.
 pub data TooLarge { particle: Size }
 
 pub TooLarge is Shown {

@@ -34,7 +34,8 @@ pub spec fn Outcome.is_complete(self, count: Int) -> Bool {
     })
 }
 
-// Nothing is proved about the searches, so the proofs about jets start from this check.
+// Only parts of the searches are proved, and not that their steps are complete. So the proofs about
+// jets start from this check.
 pub fn Outcome.accounts_for(self, count: Size) -> Bool {
   claim never panics
   claim result == @is_complete(count)

@@ -18,11 +18,12 @@ pub type CorrectedJet {
   claim @corrected == zero or @corrected.has_rapidity()
 
 // How many times a particle is listed in these jets.
-pub spec fn particle_count(jets: [CorrectedJet], index: Int) -> Int {
+pub spec fn particle_appearances(jets: [CorrectedJet], index: Int) -> Int {
   jets.sum(jet => jet.raw.particles.count(each => each == index))
 }
 
-pub spec fn probe_count(jets: [CorrectedJet], probe: Int) -> Int {
+// How many times a probe is listed in these jets.
+pub spec fn probe_appearances(jets: [CorrectedJet], probe: Int) -> Int {
   jets.sum(jet => jet.probes.count(each => each == probe))
 }
 
@@ -61,13 +62,13 @@ pub fn correct_all(
   claim if succeeds { is_permutation(result.map(jet => jet.raw), old jets) }
   claim if succeeds {
     every index: Int {
-      particle_count(result, index) == appearances(old jets, index)
+      particle_appearances(result, index) == appearances(old jets, index)
     }
   }
 
   claim if succeeds {
     every probe: Int {
-      probe_count(result, probe) == anchors.count(anchor => anchor.probe == probe)
+      probe_appearances(result, probe) == anchors.count(anchor => anchor.probe == probe)
     }
   }
 
@@ -77,7 +78,8 @@ pub fn correct_all(
   for at, raw in take jets {
     // An importer's search doesn't find the proof without this.
     invariant every probe: Int {
-      probe_count(corrected, probe) == probes[..at].sum(own => own.count(each => each == probe))
+      probe_appearances(corrected, probe)
+        == probes[..at].sum(own => own.count(each => each == probe))
     }
 
     corrected.push(CorrectedJet(raw, probes[at], background))

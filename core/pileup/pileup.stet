@@ -10,7 +10,8 @@ import ./areas
 import ./background { Background }
 import ./band { Band }
 import ./corrected_jet {
-  Anchor, CorrectedJet, are_in_corrected_order, correct_all, particle_count, probe_count,
+  Anchor, CorrectedJet, are_in_corrected_order, correct_all, particle_appearances,
+  probe_appearances,
 }
 
 // Like an Event, but the jet that's hardest after correction is first. The densities are in the
@@ -37,13 +38,13 @@ pub fn gather(
   require indexes.size == momenta.size
   claim if succeeds {
     every index: Int {
-      particle_count(result.jets, index) + rejections(result.rejected, index)
+      particle_appearances(result.jets, index) + rejections(result.rejected, index)
         == indexes.count(each => each == index)
     }
   }
 
   claim if succeeds {
-    every probe: Int { probe_count(result.jets, probe) <= 1 }
+    every probe: Int { probe_appearances(result.jets, probe) <= 1 }
   }
 
   claim if succeeds {
@@ -100,10 +101,14 @@ fn anchors_of(gatherers: [u32?], indexes: [Size]) -> List<Anchor> {
 fn select(take all: List<CorrectedJet>, min_pt: Threshold) -> (List<CorrectedJet>, List<Rejected>) {
   claim identical(result.0, (old all).filter(jet => reason_to_reject(jet, min_pt) is none))
   claim every index: Int {
-    particle_count(result.0, index) + rejections(result.1, index) == particle_count(old all, index)
+    particle_appearances(result.0, index) + rejections(result.1, index)
+      == particle_appearances(old all, index)
   }
 
-  claim every probe: Int { probe_count(result.0, probe) <= probe_count(old all, probe) }
+  claim every probe: Int {
+    probe_appearances(result.0, probe) <= probe_appearances(old all, probe)
+  }
+
   claim every entry in result.1 {
     any jet in old all {
       jet.raw.particles.has(entry.particle) and reason_to_reject(jet, min_pt) == entry.reason
