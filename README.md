@@ -1,7 +1,20 @@
 # jets
-A Stet package that gathers the particles of a simulated collision into jets, by the anti-kT measure. It returns each jet with its merge tree, and trims a jet down to its strong inner branches. It can also [centre a jet](#centring), and [correct jets for pileup](#pileup).
+When particles collide, much of what comes out flies off in a few narrow sprays, which are called jets. This Stet package takes the particles of a simulated collision, and says which of them form each jet. It can then [trim](#trimming) the stray radiation from a jet, [centre](#centring) a jet so that its shape can be compared with others, and correct jets for [pileup](#pileup) from other collisions.
 
-Add it to your project with `stet add PATH/TO/THIS/FOLDER physics/jets`, and then:
+[What's proved, and what's tested](#whats-proved-and-whats-tested) says how far you can rely on it. The last section is [for those who change the code](#working-on-the-package).
+
+## Terms
+You give each particle as a `Momentum`, which is four integers: `px`, `py`, `pz` and `energy`. The beam runs along z. The unit is your choice, but choose a fine one, such as keV, since a coarse one blurs directions near the beam.
+
+- **Transverse momentum,** or **pt,** is the part of a momentum that's across the beam, √(px² + py²). A particle or a jet with more of it is **harder,** and one with less is **softer.**
+- **Azimuth** is the angle around the beam, from −π to π. It wraps, so particles on either side of ±π are neighbors.
+- **Rapidity** says how far a direction leans along the beam. It's ½ ln((energy + pz) / (energy − pz)), which is 0 at right angles to the beam and grows in size toward either end.
+- The **separation** of two directions is √(Δrapidity² + Δazimuth²). A **radius** is the greatest separation at which two things are merged.
+
+A `Momentum` has the methods `pt()`, `azimuth()` and `rapidity()`.
+
+## Cluster and trim a collision
+Add the package to your project with `stet add PATH/TO/THIS/FOLDER physics/jets`. This program then finds the jets among five particles, and trims each one:
 
 ```stet
 import physics/jets { Momentum }
@@ -33,28 +46,32 @@ fn main() {
 4 is rejected: along_beam
 ```
 
-The demo does the same for a collision of 2,000 particles, and walks the merge trees:
+Results name particles by their indexes in your list. Here the first three make one jet, and trimming removes the stray one. The fourth is a jet by itself, and the fifth has no azimuth, so it's rejected. The last loop prints nothing, since rounding couldn't have changed any step, which is what a [near tie](#near-ties) would mean.
+
+Your program's first release takes about a minute, since it proves some of the package's claims again.
+
+The demo does the same for a collision of 2,000 particles, and prints some of the merges. Run it from this folder:
 
     stet build demo/main.stet -o tmp/demo && tmp/demo
 
 ## Clustering
-`cluster(particles, radius: 0.4, min_pt: 0.0)` returns an `Event`. A `Momentum` is four integers in a unit of your choice, with the beam along z. Choose a fine unit, such as keV, since a coarse one blurs directions near the beam. `min_pt` is in the same unit. Distances use rapidity and azimuth, and merging adds four-momenta. Results name particles by their indexes in your list.
+`cluster(particles, radius: 0.4, min_pt: 0.0)` returns an `Event`. Each particle starts as a cluster of its own. Each step then merges the closest two clusters by adding their momenta, or finishes one as a jet. Closeness goes by the anti-kT measure, which divides a pair's separation by the greater of their pts, so that hard particles gather their neighbors first. A jet whose pt is below `min_pt`, which is in your unit, is left out.
 
 | In an `Event` | What it has |
 |-|-|
-| `jets` | The jets, with the hardest (the most transverse momentum) first. Each has its `particles`, its `momentum()` and its `tree`. |
+| `jets` | The jets, with the hardest first. Each has its `particles`, its `momentum()` and its `tree`. |
 | `rejected` | Each other particle, with its reason: `along_beam` (px and py are 0), `no_rapidity` (its energy isn't above \|pz\|) or `soft_jet` (its jet is below `min_pt`). |
 | `near_ties` | The steps that the rounding of floats could have changed. On a grid, [an empty list isn't safe](#near-ties). |
 
-A `tree` is a list of nodes that ends with `jet.root()`. A node has a `momentum` and an `origin`, which is `:particle(index)`, or `:merge(harder, softer)` with two earlier positions in the list.
+A `tree` records how a jet was merged. It's a list of nodes that ends with `jet.root()`. A node has a `momentum` and an `origin`, which is `:particle(index)`, or `:merge(harder, softer)` with two earlier positions in the list.
 
 `cluster` fails with `TooLarge` if the energies of the particles to cluster add up to more than an Int holds. Where |px| or |py| is above a particle's energy, that counts in its place.
 
 ## Trimming
-`trim(jet, radius: 0.2, min_fraction: 0.05)` regroups a jet into narrow branches by the kT measure, and removes those with less than `min_fraction` of its transverse momentum. **The hardest branch always stays,** with any that are just as hard, whereas the usual recipe can leave nothing. The result has the trimmed `momentum` and `particles()`, the `kept` and `removed` branches, and its own [`near_ties`](#near-ties). Each branch is a `Jet` with a tree of its own.
+`trim(jet, radius: 0.2, min_fraction: 0.05)` regroups a jet's particles into narrow branches, and removes those with less than `min_fraction` of the jet's pt. It finds the branches by the kT measure, which merges the soft particles first. **The hardest branch always stays,** with any that are just as hard, whereas the usual recipe can leave nothing. The result has the trimmed `momentum` and `particles()`, the `kept` and `removed` branches, and its own [`near_ties`](#near-ties). Each branch is a `Jet` with a tree of its own.
 
 ## Centring
-`centre(jet)` turns a jet around the beam and boosts it along the beam, to rapidity 0 and azimuth 0, so that jets can be compared by their shapes. It returns a `Jet` with the same particles and merges, which you can trim like any other. Transverse momenta, masses and separations stay as they were, to rounding.
+`centre(jet)` moves a jet to rapidity 0 and azimuth 0, so that jets can be compared by their shapes. It turns the jet around the beam, and boosts it along the beam, which shifts every rapidity by the same amount. It returns a `Jet` with the same particles and merges, which you can trim like any other. Transverse momenta, masses and separations stay as they were, to rounding.
 
 ```stet
 import physics/jets { Momentum }
@@ -79,7 +96,7 @@ trimmed: Momentum { px: 100000, py: 0, pz: -1000, energy: 100900 }
 It takes any jet or branch, or the `raw` of a corrected one. A jet with no transverse momentum is only boosted. Each particle is rounded to whole units, and the merges are exact sums of those, so the jet's py and pz can miss 0 by up to a unit or so for each particle. If rounding reverses which branch of a merge is harder, the two swap places. `centre` fails with `TooLarge` if a centred particle, or the sum of any group of them, doesn't fit in Ints.
 
 ## Pileup
-A realistic collision comes with thousands of unrelated soft particles, which make every jet too hard. `cluster_corrected` and `trim_corrected` measure that background and subtract it. **They suppose that it's even,** all around the beam and up to the rapidity limit that you give. So choose a limit that your particles fill: where the background is denser than its median, too little is subtracted, and where it's thinner, too much.
+A realistic collision comes with thousands of unrelated soft particles, which are called pileup and make every jet too hard. `cluster_corrected` and `trim_corrected` measure that background and subtract it. **They suppose that it's even,** all around the beam and up to the rapidity limit that you give. So choose a limit that your particles fill: where the background is denser than its median, too little is subtracted, and where it's thinner, too much.
 
 ```stet
 import physics/jets { Momentum }
@@ -157,9 +174,7 @@ With no near ties, the jets have the same members as the textbook algorithm give
 **Near ties don't allow for rounding momenta to whole units,** which can decide steps on a grid, in clustering and in trimming. Two calorimeter towers that are exactly a radius apart can make two jets, or one if the collision is turned around the beam, with no near tie either way.
 
 ## Speed
-Vector code measures sixteen pairs at a time in 32-bit floats, and takes a step when it's clearly the best. A close call is settled in 64-bit floats. Up to a few hundred particles, it compares all pairs. Beyond that it skips the pairs that are too far apart to matter. Calls share no state, so you can give each core its own events.
-
-These are rough times for toy collisions, on one Xeon core with AVX-512. With AVX2 they're about 40% longer. They keep every jet, and a `min_pt` saves the time of building the soft jets' trees.
+These are rough times for toy collisions, on one Xeon core with AVX-512. With AVX2 they're about 40% longer. They keep every jet, and a `min_pt` saves the time of building the soft jets' trees. Calls share no state, so you can give each core its own events.
 
 | Particles | `cluster` | `trim`, on every jet |
 |-:|-:|-:|
@@ -171,11 +186,9 @@ These are rough times for toy collisions, on one Xeon core with AVX-512. With AV
 
 Centring takes about 0.2 µs for each particle, or 0.2 s for every jet in an event of a million.
 
-**Some calls start again with a slower, careful search,** which gives the same jets and takes about five times as long. That happens at a near tie, when two jets tie for which finishes first, with a radius above 3, when dozens of steps are in one close call, and when a large event's particles mostly have the same rapidity. An event of a million particles usually has a near tie.
+**Some calls start again with a slower, careful search,** which gives the same jets and takes about five times as long. That happens at a near tie, when two jets tie for which finishes first, with a radius above 3, when dozens of steps are almost equally close, and when a large event's particles mostly have the same rapidity. An event of a million particles usually has a near tie.
 
-Time grows with the square of the number of particles that are within a radius of each other. A tiny radius may not help if the particles are crowded into a small part of the event: 40,000 in one narrow spray can still take seconds. The slowest event of 10,000 that we tried had particles of 1 to 50 GeV, in keV, spread over 10⁻⁶ in rapidity and azimuth. It took about 1.4 s to cluster and 3 s to trim, where identical particles take about 1.5 s for each. To time it yourself:
-
-    stet build bench/main.stet -o tmp/bench && tmp/bench
+Time grows with the square of the number of particles that are within a radius of each other. A tiny radius may not help if the particles are crowded into a small part of the event: 40,000 in one narrow spray can still take seconds. The slowest event of 10,000 that we tried had particles of 1 to 50 GeV, in keV, spread over 10⁻⁶ in rapidity and azimuth. It took about 1.4 s to cluster and 3 s to trim, where identical particles take about 1.5 s for each.
 
 Pileup correction adds a cost that depends mostly on the number of probes that jets cover. With a limit of 5, these are rough times for `cluster_corrected`, and for `trim_corrected` on every jet:
 
@@ -187,16 +200,12 @@ Pileup correction adds a cost that depends mostly on the number of probes that j
 | 10,000 | 3 | 60 ms | 17 ms |
 | 1,000,000 (with near ties, in 330 MB) | 0.4 | 54 s | 1 s |
 
-An event that's slow to cluster or trim without correction is as slow with it. To time it yourself:
+An event that's slow to cluster or trim without correction is as slow with it.
 
-    stet build bench/pileup.stet -o tmp/pileup && tmp/pileup
-
-A theorist's sample of 4,700 collisions has 4.2 million particles. Clustering it at two radii and trimming the hard jets takes about 2.3 s, in 2.4 MB:
-
-    stet build bench/sample.stet -o tmp/sample && tmp/sample
+A theorist's sample of 4,700 collisions has 4.2 million particles. Clustering it at two radii and trimming the hard jets takes about 2.3 s, in 2.4 MB.
 
 ## What's proved, and what's tested
-A search chooses the merges, and the jets are then built from its steps. What's proved is mostly the accounting: no particle is lost or counted twice, and momenta add up. **Which particles go together in a jet or a branch, and the order of their merges, are only tested.**
+What's proved holds for every input, while what's tested has only been seen to hold on the inputs that were tried. A search chooses the merges, and the jets are then built from its steps. What's proved is mostly the accounting: no particle is lost or counted twice, and momenta add up. **Which particles go together in a jet or a branch, and the order of their merges, are only tested.**
 
 The proofs take a momentum's transverse momentum from `pt()`, and its rapidity from `rapidity()`. That those two are accurate is only tested.
 
@@ -219,7 +228,7 @@ The proofs take a momentum's transverse momentum from `pt()`, and its rapidity f
 - A returned jet's corrected momentum has a rapidity, and isn't below `min_pt`. Jets and branches come with the hardest after correction first.
 - Trimming removes branches by the same rule as `trim`, but by corrected pt. The trimmed momentum is exactly the sum of the kept branches' corrected momenta.
 
-**The size of a correction is only tested.** A plain version (test/plain/plain_pileup.tests) has to agree, on generated events, on the densities, which jet or branch gets each probe, the areas, the shares, the corrected momenta and the rejections. In events of 8,000 particles, a sample of probes is checked by putting a very soft particle there and clustering again. When these calls fail with `TooLarge` is only tested too.
+**The size of a correction is only tested.** A plain version, which is slow and simple and shares no code with the package, has to agree, on generated events, on the densities, which jet or branch gets each probe, the areas, the shares, the corrected momenta and the rejections. In events of 8,000 particles, a sample of probes is checked by putting a very soft particle there and clustering again. When these calls fail with `TooLarge` is only tested too.
 
 **Proved of `centre`,** for every call that returns a jet:
 - It has the same particles, and the same merges in the same order, though a merge may list its two branches the other way round. Each merge is exactly the sum of its branches.
@@ -228,7 +237,39 @@ The proofs take a momentum's transverse momentum from `pt()`, and its rapidity f
 
 **Only tested of `centre`:** that it fails only when a sum is too large, that it leaves a centred particle as it is, and that its result can be trimmed without a panic. Trimming needn't keep the same particles as before centring: on a regular grid, rounding to whole units can change them, with no near tie reported.
 
-**Proved of parts of the searches.** There's a quick search, in 32-bit floats, and a careful one that takes over when the quick one gives up. That they put these parts together rightly is only tested.
+**Also only tested:**
+- That jets, merge order and branches match a plain version of the textbook algorithm on generated events. The jets are also compared on one event of 600 particles. At a reported near tie the plain version is made to go the same way, and has to end with the same jets.
+- That near ties are reported, and that each report is a real one.
+- That jets form across ±π, and don't change when a collision is turned around the beam, [unless rounding decides a step](#near-ties).
+- That a harder momentum never has a lower `pt()`, and that a jet or a branch that's exactly at its threshold is kept. Momenta that are exactly as hard are proved to have the same `pt()`.
+- That lists of particles are in rising order, and that a merge has its harder branch first.
+- That calls end, and don't panic. Only a few parts are proved not to panic, such as finding the particles that have no direction.
+- That a program which imports the package can be released, whichever calls it makes.
+
+## Working on the package
+### A map of the code
+`cluster` screens the particles, runs a search, and builds the jets from the search's steps. The other calls build on that.
+
+| Where | What's there |
+|-|-|
+| jets.stet | The five public calls, with their claims. |
+| core/screening, search, assembly and event | The stages of clustering, in that order. event.stet joins the last two. |
+| core/quick/ | The quick search. all_pairs.stet takes up to a few hundred particles, and by_belts.stet takes more. |
+| core/careful/ | The careful search, which takes over when the quick one gives up, and reports the near ties. |
+| core/steps, outcome, contest and direction | What the two searches share: the measures, their result, and comparing steps in 64-bit floats. |
+| core/trimming.stet, core/centring/ and core/pileup/ | The other four calls. |
+| core/momentum, jet, rejection and queue | The types that several of those use. |
+| jets.tests and test/calls/ | The tests of whole calls. A module's own tests are beside it. |
+| test/plain/ | The plain versions that the tests compare with. They must call none of the package's code. |
+| test/ and test/helpers/ | The scripts that `stet test --scripts` runs, and what the tests and scripts share. |
+| slow/, bench/ and demo/ | The scripts that are too slow for that, the benchmarks, and the demo with its toy collisions. |
+
+A module's longer proofs are in the proofs/ folder beside it. The proofs/found/ at the top is written by `stet prove`.
+
+### What's proved of the searches
+The quick search measures sixteen pairs at a time in 32-bit floats, and takes a step when it's clearly the best. It settles a close call in 64-bit floats, and gives up if that's a near tie. Up to a few hundred particles, it compares all pairs. Beyond that it skips the pairs that are too far apart to matter. The careful search makes every decision in 64-bit floats.
+
+Some parts of them are proved. That they put these parts together rightly is only tested.
 
 | Proved | Only tested |
 |-|-|
@@ -239,16 +280,12 @@ The proofs take a momentum's transverse momentum from `pt()`, and its rapidity f
 | The quick search sorts a large event into belts around the beam. The belts that it picks hold every cluster that's near enough in rapidity, even after merges have moved them. No belt is taken to be further away in rapidity than one of its clusters. | That every rapidity is within ±25, as this proof supposes. Skipping a belt because of its clusters' pt, reading the other belts, and finding each particle's first partner. |
 | A cluster that's gathering its neighbors keeps a shortlist of them, and a bound on how near any other can be. That bound isn't used if the cluster is softer than when the list was made. | That the shortlist has every partner that's nearer than the bound. |
 
-**Also only tested:**
-- That jets, merge order and branches match a plain version (test/plain/plain.tests) on generated events. The jets are also compared on one event of 600 particles. At a reported near tie the plain version is made to go the same way, and has to end with the same jets.
-- That the quick search takes the same steps as the careful one, and leaves every near tie to it. They're compared on generated events, and on 200 of up to 3,000 particles, such as dense sprays.
-- That near ties are reported, and that each report is a real one.
-- That jets form across ±π, and don't change when a collision is turned around the beam, [unless rounding decides a step](#near-ties).
-- That a harder momentum never has a lower `pt()`, and that a jet or a branch that's exactly at its threshold is kept. Momenta that are exactly as hard are proved to have the same `pt()`.
-- That lists of particles are in rising order, and that a merge has its harder branch first.
-- That calls end, and don't panic. Only a few parts are proved not to panic, among them screening the particles and picking a close call's winner.
+Picking a close call's winner is also proved not to panic. It's only tested that the quick search takes the same steps as the careful one, and leaves every near tie to it. They're compared on generated events, and on 200 of up to 3,000 particles, such as dense sprays.
 
-**Using the package from another project is tested too.** A program's first release takes about a minute, since it proves some of the package's claims again, without the files in proofs/found/. test/release.sh releases a program that makes all five calls, and test/short_proofs.sh refuses a saved proof that took a very long search. After you change a claim or the code under one, run these from this folder, for a few minutes each:
+### After a change
+Run `stet prove --thorough`, and then `stet test --thorough --scripts`.
+
+A program that imports the package has to prove some of its claims again, without the files in proofs/found/. So test/release.sh releases a program that makes all five calls, and test/short_proofs.sh refuses a saved proof that took a very long search. After you change a claim or the code under one, also run these from this folder, for a few minutes each:
 
     slow/prove_deps.sh       # Proves every claim from a new project.
     slow/any_calls.sh        # Releases a program for each set of calls.
@@ -258,3 +295,9 @@ After you change a search, give two of the scripts a longer run, of a few minute
 
     stet build test/both_searches.stet -o tmp/both && tmp/both 10000
     stet build test/awkward_events.stet -o tmp/awkward && tmp/awkward 100000
+
+These give the times under [Speed](#speed). The last is the theorist's sample, and also prints a digest of its answers, which two builds should agree on.
+
+    stet build bench/main.stet -o tmp/bench && tmp/bench
+    stet build bench/pileup.stet -o tmp/pileup && tmp/pileup
+    stet build bench/sample.stet -o tmp/sample && tmp/sample
