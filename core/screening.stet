@@ -32,6 +32,7 @@ pub fn admit(particles: [Momentum]) -> (List<Size>, List<Rejected>) fails TooLar
 
   // Nearly every event is ordinary, and vector code shows that far sooner.
   if are_ordinary(particles) {
+    // Screening would accept every particle, in order.
     prove screen(particles).0 == List.filled_by(particles.size, at => Size(at))
     prove screen(particles).0.map(index => particles[index]) == particles
     return (List.filled_by(particles.size, at => Size(at)), [])

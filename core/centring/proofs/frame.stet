@@ -38,7 +38,7 @@ proof fn boost_is_near(frame: Frame, p: Momentum, pz: Int, energy: Int) {
   if p.has_rapidity() {
     // Both are positive, so the exact energy is above the exact |pz|.
     prove t + z == (p.energy + p.pz) * (axis.energy - axis.pz)
-    prove t - z == (p.energy - p.pz) * (axis.energy + axis.pz)
+    prove t - z == (p.energy - p.pz) * (axis.energy + axis.pz)  // This is the second.
     root.raising_is_near(energy, t, pz, z, frame.transverse_mass, square)
   }
 }
